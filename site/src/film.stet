@@ -1,0 +1,137 @@
+// A film of rainwater, and the way that it finds down the facade, one cell at a time.
+import ./dice { Dice }
+import ./grid { Cell, Column, Row, rows }
+import ./relief { Relief }
+
+// The direction that the wet wind blows in, as the percentage of a cell that it carries the rain to
+// the right while that falls by one.
+pub type Wind = Int where -100 <= it <= 100
+
+pub const most_water = 20_000
+pub const most_load = 1_000_000
+
+pub type Water = Int where 0 <= it <= most_water
+pub type Load = Int where 0 <= it <= most_load
+pub type Side = Int where it == -1 or it == 1
+
+pub type Stage = on_wall | falling | in_street
+
+// `heading` is the way that it turns at an obstacle. `sway` is how far it has leaned toward the
+// next column, in hundredths of a cell.
+pub data Film {
+  x: Column,
+  y: Row,
+  water: Water,
+  heading: Side = 1,
+  sway: Int = 0,
+  stage: Stage = :on_wall,
+  soot: Load = 0,
+  copper: Load = 0,
+}
+
+// A step outward of this many cells turns water aside.
+const obstacle_depth = 2
+const rows_per_fall = 3
+
+pub fn Film.cell(self) -> Cell { grid.cell_at(@x, @y) }
+
+pub fn Film.advance(edit self, relief: Relief, wind: Wind, edit dice: Dice) {
+  spec was = old self
+  spec under = relief.surface(old @cell())
+
+  // Water leaves the wall at a drip groove, or where the building ends, and nowhere else. So it
+  // clings around a plain ledge.
+  claim if was.stage == :on_wall { (@stage == :falling) == (under is :groove | :air) }
+
+  // Once it has left, it never comes back.
+  claim if was.stage != :on_wall { @stage != :on_wall }
+
+  // On the wall it never jumps a cell, and only reaches the street from the last row.
+  claim if @stage == :on_wall { (@x - was.x).abs() <= 1 and was.y <= @y <= was.y + 1 }
+  claim if was.stage == :on_wall and @stage == :in_street { was.y == rows - 1 }
+
+  // Moving doesn't change what it carries.
+  claim @water == was.water and @soot == was.soot and @copper == was.copper
+
+  if @stage != :on_wall { return @fall(wind) }
+
+  match relief.surface(@cell()) {
+    :air | :groove => @stage = :falling
+    :gutter => @follow_gutter(relief)
+    :lip => @cling(relief, edit dice)
+    :stone | :glass | :copper => @run_down(relief, wind, edit dice)
+  }
+}
+
+fn Film.move(edit self, across: Int, down: Int) {
+  @x = grid.nearest_column(@x + across)
+  if @y + down >= rows { @stage = :in_street }
+  @y = grid.nearest_row(@y + down)
+}
+
+// Adds to the film's sway, and returns the columns that it crosses as a result.
+fn Film.lean(edit self, push: Int) -> Int {
+  sway = @sway + push
+  across = if sway > 50 { 1 } else if sway < -50 { -1 } else { 0 }
+  @sway = (sway - across * 100).clamp(-50, 50)
+  across
+}
+
+fn Film.fall(edit self, wind: Wind) { @move(@lean(wind / 2), rows_per_fall) }
+
+fn Film.is_blocked(self, relief: Relief, across: Int, down: Int) -> Bool {
+  relief.depth_at(@x + across, @y + down) >= relief.depth(@cell()) + obstacle_depth
+}
+
+fn Film.run_down(edit self, relief: Relief, wind: Wind, edit dice: Dice) {
+  if relief.surface_at(@x, @y + 1) == :gutter { return @move(0, 1) }
+  if @is_blocked(relief, 0, 1) { return @run_around(relief, edit dice) }
+
+  across = @lean(wind / 16 + grain(@x, @y) + dice.within(14))
+  is_open = not @is_blocked(relief, across, 1) and relief.surface_at(@x + across, @y + 1) != :air
+  @move(if is_open { across } else { 0 }, 1)
+}
+
+// Water runs along the top of an obstacle until it finds a way down, or spills over the front. It
+// turns back at each rise, and so ends up at the lower end of a slope.
+fn Film.run_around(edit self, relief: Relief, edit dice: Dice) {
+  if dice.percent(spill_chance(@x, @y)) { return @move(0, 1) }
+
+  if @is_blocked(relief, @heading, 0) { @heading = -@heading } else { @move(@heading, 0) }
+}
+
+// Under a plain ledge, water creeps along to a low spot, and there goes on down the wall.
+fn Film.cling(edit self, relief: Relief, edit dice: Dice) {
+  can_creep = relief.surface_at(@x + @heading, @y) == :lip
+  if can_creep and not dice.percent(spill_chance(@x, @y) * 2) {
+    @move(@heading, 0)
+  } else {
+    @move(0, 1)
+  }
+}
+
+// Water keeps to the lowest part of a gutter or a pipe, and pours out where that ends.
+fn Film.follow_gutter(edit self, relief: Relief) {
+  if relief.surface_at(@x, @y + 1) == :gutter { return @move(0, 1) }
+  if relief.surface_at(@x + @heading, @y + 1) == :gutter { return @move(@heading, 1) }
+
+  slopes_back = relief.surface_at(@x - @heading, @y + 1) == :gutter
+  rises_ahead = relief.surface_at(@x + @heading, @y) != :gutter
+    and relief.surface_at(@x + @heading, @y - 1) == :gutter
+  if slopes_back or rises_ahead { @heading = -@heading } else { @move(@heading, 0) }
+}
+
+// No edge is quite true. Most of it holds water back, and a few chipped places let it over, which
+// is why it comes down in fingers.
+fn spill_chance(x: Column, y: Row) -> Int {
+  flaw = dice.scramble(u32(x * 16 + y / 32)) % 64
+  if flaw < 3 { 45 } else if flaw < 12 { 10 } else { 2 }
+}
+
+// The stone's faint unevenness pushes every film the same way at the same place, which gathers them
+// into streaks.
+fn grain(x: Column, y: Row) -> Int {
+  band = u32(x / 3)
+  stretch = (u32(y) + dice.scramble(band) % 64) / 64
+  Int(dice.scramble(band * 16 + stretch) % 15) - 7
+}

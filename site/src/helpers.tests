@@ -1,0 +1,31 @@
+// Hand-built walls for the tests of the rules.
+import ./grid { cell_at }
+import ./relief { Relief, Surface }
+
+// Sets the cells from `left` up to `right`, and from `top` down to `bottom`.
+pub fn fill(
+  edit relief: Relief,
+  across: (Int, Int),
+  down: (Int, Int),
+  surface: Surface,
+  depth: u8,
+) {
+  for x in across.0..across.1 {
+    for y in down.0..down.1 { relief.set(cell_at(x, y), surface, depth) }
+  }
+}
+
+// Flat stone from column 100 to 300, and from row 200 to the street.
+pub fn flat_wall() -> Relief {
+  var relief = Relief()
+  fill(edit relief, (100, 300), (200, grid.rows), :stone, 8)
+  relief
+}
+
+// The same, with a ledge from column 150 to 250 whose underside is rows 306 and 307.
+pub fn wall_with_ledge(underside: Surface) -> Relief {
+  var relief = flat_wall()
+  fill(edit relief, (150, 250), (300, 306), :stone, 14)
+  fill(edit relief, (150, 250), (306, 308), underside, 14)
+  relief
+}

@@ -1,0 +1,46 @@
+// The facade as the water feels it: what each cell is made of, and how far it stands out.
+import ./grid { Cell, Column, Row, cell_at, cell_count }
+
+// A `lip` is the underside of a plain ledge, and a `groove` is the underside of one that has a drip
+// groove. `thirst` is how much water a dry cell drinks from a film that crosses it, and `grip` is
+// how much soot settles on it at a time.
+pub table Surface | thirst: Size | grip: Size {
+  air             | 0            | 0
+  stone           | 14           | 200
+  lip             | 14           | 300
+  groove          | 14           | 300
+  glass           | 1            | 60
+  copper          | 6            | 200
+  gutter          | 0            | 200
+}
+
+// Depths are measured in cells, outward from the back of the deepest recess.
+pub type Relief { surfaces: List<Surface>, depths: List<u8> }
+  where surfaces.size == cell_count and depths.size == cell_count
+
+// Open air, with nothing built in it.
+pub fn Relief.new() -> Relief {
+  Relief { surfaces: List.filled(cell_count, Surface.air), depths: List.filled(cell_count, u8(0)) }
+}
+
+pub fn Relief.set(edit self, cell: Cell, surface: Surface, depth: u8) {
+  @surfaces[cell] = surface
+  @depths[cell] = depth
+}
+
+pub fn Relief.surface(self, cell: Cell) -> Surface { @surfaces[cell] }
+
+pub fn Relief.depth(self, cell: Cell) -> Int { Int(@depths[cell]) }
+
+// Everything beyond the grid is air.
+pub fn Relief.surface_at(self, x: Int, y: Int) -> Surface {
+  column = Column.of(x) else return :air
+  row = Row.of(y) else return :air
+  @surface(cell_at(column, row))
+}
+
+pub fn Relief.depth_at(self, x: Int, y: Int) -> Int {
+  column = Column.of(x) else return 0
+  row = Row.of(y) else return 0
+  @depth(cell_at(column, row))
+}
