@@ -1,0 +1,56 @@
+// Where one substance has come to rest: on each cell of the wall, and on the street below each
+// column.
+import ./grid { Cell, Column, cell_count, columns }
+
+// The thickest crust that a cell can hold.
+pub const most = 65_535
+
+pub type Stain {
+  pub readonly cells: List<u16>,
+  pub readonly street: List<Size>,
+  pub readonly on_wall: Size = 0,
+  pub readonly in_street: Size = 0,
+} where cells.size == cell_count and street.size == columns
+  // The totals that the page shows are those of the cells that it draws.
+  claim @on_wall == @cells.sum(amount => Int(amount))
+  claim @in_street == @street.sum()
+
+pub fn Stain.new() -> Stain {
+  claim result.total() == 0
+
+  Stain { cells: List.filled(cell_count, u16(0)), street: List.filled(columns, 0) }
+}
+
+pub fn Stain.at(self, cell: Cell) -> Int { Int(@cells[cell]) }
+
+pub fn Stain.total(self) -> Int { @on_wall + @in_street }
+
+// Leaves as much on a cell as it has room for, and returns how much that was.
+pub fn Stain.add(edit self, cell: Cell, offered: Size) -> Size {
+  added = min(offered, most - @at(cell))
+  @cells[cell] += u16(added)
+  @on_wall += added
+  added
+}
+
+// Lifts as much from a cell as it has to give, and returns how much that was.
+pub fn Stain.lift(edit self, cell: Cell, wanted: Size) -> Size {
+  lifted = min(wanted, @at(cell))
+  @cells[cell] -= u16(lifted)
+  @on_wall -= lifted
+  lifted
+}
+
+pub fn Stain.add_to_street(edit self, column: Column, amount: Size) {
+  @street[column] += amount
+  @in_street += amount
+}
+
+// Knocks some of a cell's crust down into the street.
+pub fn Stain.knock_off(edit self, cell: Cell, wanted: Size) {
+  claim @total() == old @total()
+  claim @at(cell) == max(old @at(cell) - wanted, 0)
+  claim every other: Cell { other == cell or @at(other) == old @at(other) }
+
+  @add_to_street(grid.column_of(cell), @lift(cell, wanted))
+}

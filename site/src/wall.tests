@@ -1,0 +1,79 @@
+import ./grid { cell_at }
+import ./helpers { fill, flat_wall, wall_with_ledge }
+
+fn dirty(take relief: Relief, rounds: Int = 10) -> Wall {
+  var wall = Wall(relief)
+  for turn in 0..settling_turns * rounds { wall.settle(turn) }
+  wall
+}
+
+// Pours films on the wall at one place, and lets them all run out.
+fn pour(edit wall: Wall, x: Column, y: Row, water: Water, count: Int = 40) {
+  var dice = Dice(7)
+  for k in 0..count {
+    wall.wet(x, y, water, if k % 2 == 0 { 1 } else { -1 })
+  }
+
+  while not wall.films.is_empty() { wall.flow(0, edit dice) }
+}
+
+fn total(stain: Stain, across: (Int, Int), down: (Int, Int)) -> Int {
+  var sum = 0
+  for x in across.0..across.1 {
+    for y in down.0..down.1 { sum += stain.at(cell_at(x, y)) }
+  }
+
+  sum
+}
+
+test "soot settles evenly on all of the stone, and not on the air" {
+  wall = dirty(flat_wall(), rounds: 2)
+  for cell in 0..cell_count {
+    expect wall.soot.at(cell) == (if wall.relief.surface(cell) == :air { 0 } else { 400 })
+  }
+
+  expect wall.landed == 200 * 232 * 400
+}
+
+test "a strong film washes soot into the street below it" {
+  var wall = dirty(flat_wall())
+  pour(edit wall, 200, 380, 5000)
+  expect wall.soot.at(cell_at(200, 380)) < 1000
+  expect wall.soot.street[190..210].sum() == wall.soot.in_street > 0
+}
+
+test "a weak film takes soot from where it starts, and leaves all of it where it dries" {
+  var wall = dirty(flat_wall())
+  pour(edit wall, 200, 200, 400)
+  expect total(wall.soot, (190, 210), (200, 215)) < 20 * 15 * 2000
+  expect total(wall.soot, (170, 230), (240, 400)) > 60 * 160 * 2000
+  expect wall.soot.in_street == 0
+}
+
+test "the wall under a drip groove is untouched, and under a plain ledge it's streaked" {
+  var grooved = dirty(wall_with_ledge(:groove)), plain = dirty(wall_with_ledge(:lip))
+  pour(edit grooved, 200, 302, 2000)
+  pour(edit plain, 200, 302, 2000)
+  expect every x in 100..300 { grooved.soot.at(cell_at(x, 315)) == 2000 }
+  expect any x in 100..300 { plain.soot.at(cell_at(x, 315)) < 1900 }
+  expect grooved.soot.in_street > 0
+}
+
+test "green trails below wet copper, and not above it, beside it or below dry copper" {
+  var relief = flat_wall()
+  fill(edit relief, (140, 160), (250, 260), :copper, 9)
+  fill(edit relief, (240, 260), (250, 260), :copper, 9)
+  var wall = Wall(relief)
+  pour(edit wall, 150, 240, 2000)
+  pour(edit wall, 200, 240, 2000)
+  expect total(wall.green, (130, 170), (260, 300)) > 0
+  expect total(wall.green, (120, 180), (250, grid.rows)) == wall.green.on_wall
+}
+
+test "a film that dries on a full crust drops its load in the street" {
+  var wall = Wall(flat_wall())
+  wall.landed += wall.soot.add(cell_at(200, 300), stain.most) + 500
+  wall.films.push(Film { x: 200, y: 300, water: 1, soot: 500 })
+  pour(edit wall, 0, 0, 0, count: 0)
+  expect wall.soot.street[200] == 500
+}
