@@ -1,0 +1,92 @@
+import ./dice { Dice }
+import ./film { Film }
+import ./piece { Kind }
+
+type Rise = Int where -60 <= it <= 60
+type Offset = Int where 0 <= it < 10
+
+fn wall_with(pieces: [Piece]) -> Relief {
+  var design = Design {}
+  for piece in pieces { design.add(piece) }
+  design.add(Piece { kind: :block, from: vec2(100, 200), to: vec2(300, 432) })
+  design.build()
+}
+
+// A ledge from column 150 to 250, with its middle at about row 300.
+fn ledge(kind: Kind, rise: Rise, offset: Offset, has_groove: Bool) -> Piece {
+  (middle, half) = (vec2(200, 300 + F32(offset) / 10), vec2(50, F32(rise) / 2))
+  Piece { kind, from: middle - half, to: middle + half, has_groove }
+}
+
+// Where a film is when it leaves the wall, or when it gets down to row 400.
+fn follow(relief: Relief, x: Column, y: Row, seed: u32) -> Film {
+  var film = Film { x, y, water: 100, heading: if seed % 2 == 0 { 1 } else { -1 } }
+  var dice = Dice(seed)
+  for _ in 0..2000 {
+    if film.stage != :on_wall or film.y == 400 { return film }
+    film.advance(relief, 0, edit dice)
+  }
+
+  panic("the film is trapped")
+}
+
+test "at any slope, a grooved ledge sheds the water on its face, and a plain one doesn't" (
+  is_cornice: Bool,
+  has_groove: Bool,
+  rise: Rise,
+  offset: Offset,
+) {
+  relief = wall_with([ledge(if is_cornice { :cornice } else { :sill }, rise, offset, has_groove)])
+  for x in 170..230 {
+    film = follow(relief, x, 302 + (x - 200) * rise / 100, u32(x))
+    expect (film.stage == :falling) == has_groove
+  }
+}
+
+test "at any slope, a gutter pours out at its lower end" (rise: Rise, offset: Offset, seed: u32) {
+  if rise.abs() < 2 { return }
+  film = follow(wall_with([ledge(:gutter, rise, offset, false)]), 200, 280, seed)
+  expect (film.x - (if rise > 0 { 253 } else { 146 })).abs() < 15
+}
+
+test "a gutter hands its water to a downpipe that it meets" {
+  relief = wall_with([
+    Piece { kind: :gutter, from: vec2(150, 250), to: vec2(250, 254) },
+    Piece { kind: :gutter, from: vec2(250, 254), to: vec2(230, 428) },
+  ])
+
+  for seed in u32(0)..10 {
+    expect relief.surface(follow(relief, 170, 230, seed).cell()) == :gutter
+  }
+}
+
+test "a window is set back, a plaque is copper, and a sill covers both" {
+  relief = wall_with([
+    Piece { kind: :sill, from: vec2(120, 300), to: vec2(280, 300) },
+    Piece { kind: :window, from: vec2(130, 250), to: vec2(170, 320) },
+    Piece { kind: :plaque, from: vec2(250, 320), to: vec2(200, 280) },
+  ])
+
+  expect relief.surface_at(150, 270) == :glass and relief.depth_at(150, 270) < wall_depth
+  expect relief.surface_at(220, 290) == :copper and relief.depth_at(220, 290) > wall_depth
+  expect relief.surface_at(150, 302) == :stone and relief.surface_at(220, 306) == :lip
+  expect relief.surface_at(99, 300) == :air and relief.depth_at(100, 300) == wall_depth
+}
+
+test "no piece reaches beyond its bounds, which would cut it off" {
+  for kind in Kind.all {
+    size = match kind {
+      :vine => vec2(12, 0)
+      :rosette | :medallion => vec2(90, 90)
+      else => vec2(90, 40)
+    }
+
+    piece = Piece { kind, from: vec2(200, 200), to: vec2(200, 200) + size }
+    for x in 150..350 {
+      for y in 150..350 {
+        at = vec2(F32(x), F32(y))
+        expect piece.inset(at) >= -kind.margin or shapes.profile(piece, at) is none
+      }
+    }
+  }
+}
