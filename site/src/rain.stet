@@ -1,0 +1,56 @@
+// Where slanting rain strikes the facade. Each drop is followed in from the front, so whatever
+// sticks out catches it, and shelters the wall below and downwind.
+import ./dice { Dice }
+import ./film { Wind }
+import ./grid { Column, Row, columns, rows }
+import ./relief { Relief }
+import ./wall { Wall }
+
+// Nothing stands out further than this.
+const front = 23
+
+// Drops start this far outside the grid too, so that its edges get their share.
+const overscan = 110
+
+// A drop crosses the front at (x, y). While it comes one cell nearer to the wall, it moves by
+// `across` and `down`, which are in hundredths of a cell.
+pub data Drop { x: Int, y: Int, across: Int, down: Int }
+
+// The first cell that a drop meets, or none if it misses the building.
+pub fn Drop.landing(self, relief: Relief) -> (Column, Row)? {
+  for travelled in 0..front * 2 {
+    x = @x + travelled * @across / 200
+    y = @y + travelled * @down / 200
+    if relief.depth_at(x, y) * 2 >= front * 2 - travelled {
+      return (try Column.of(x), try Row.of(y))
+    }
+  }
+
+  none
+}
+
+// Throws `count` drops at the building, and starts a film wherever one lands.
+pub fn shower(edit wall: Wall, count: Size, wind: Wind, edit dice: Dice) {
+  for _ in 0..count {
+    down = 180 + dice.below(300)
+    drop = Drop {
+      x: dice.below(columns + 2 * overscan) - overscan,
+      y: dice.below(rows + overscan) - overscan,
+      across: down * (wind + dice.within(22)) / 100,
+      down,
+    }
+
+    if not dice.percent(exposure(drop, wind)) { continue }
+    (x, y) = drop.landing(wall.relief) else continue
+    heading = if dice.within(130) < wind { 1 } else { -1 }
+    wall.wet(x, y, 200 + dice.below(45) * dice.below(45), heading)
+  }
+}
+
+// The percentage of drops that reach the wall. Wind sweeps over and around a building, which flings
+// most of its rain at the top and at the windward corner.
+fn exposure(drop: Drop, wind: Wind) -> Int {
+  height = (rows - drop.y) * 100 / rows
+  windward = (columns / 2 - drop.x) * wind / columns
+  12 + height * height / 150 + windward / 3
+}
