@@ -13,7 +13,9 @@ pub data Part { pieces: List<Piece> }
 
 pub data Design { parts: List<Part> = [] }
 
-pub fn Design.add(edit self, piece: Piece) { @parts.push(Part { pieces: [piece] }) }
+pub fn Design.of(pieces: [Piece]) -> Design {
+  Design { parts: pieces.map(piece => Part { pieces: [piece] }) }
+}
 
 // All the pieces, in the order that they're built in.
 pub fn Design.pieces(self) -> List<Piece> {

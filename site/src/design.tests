@@ -6,10 +6,7 @@ type Rise = Int where -60 <= it <= 60
 type Offset = Int where 0 <= it < 10
 
 fn wall_with(pieces: [Piece]) -> Relief {
-  var design = Design {}
-  for piece in pieces { design.add(piece) }
-  design.add(Piece { kind: :block, from: vec2(100, 200), to: vec2(300, 432) })
-  design.build()
+  Design.of(pieces + [Piece { kind: :block, from: vec2(100, 200), to: vec2(300, 432) }]).build()
 }
 
 // A ledge from column 150 to 250, with its middle at about row 300.

@@ -17,12 +17,13 @@ pub type Side = Int where it == -1 or it == 1
 pub type Stage = on_wall | falling | in_street
 
 // `heading` is the way that it turns at an obstacle. `sway` is how far it has leaned toward the
-// next column, in hundredths of a cell.
+// next column, in hundredths of a cell, and `tilt` is what it adds to that at each row.
 pub data Film {
   x: Column,
   y: Row,
   water: Water,
   heading: Side = 1,
+  tilt: Int = 0,
   sway: Int = 0,
   stage: Stage = :on_wall,
   soot: Load = 0,
@@ -87,7 +88,7 @@ fn Film.run_down(edit self, relief: Relief, wind: Wind, edit dice: Dice) {
   if relief.surface_at(@x, @y + 1) == :gutter { return @move(0, 1) }
   if @is_blocked(relief, 0, 1) { return @run_around(relief, edit dice) }
 
-  across = @lean(wind / 16 + grain(@x, @y) + dice.within(14))
+  across = @lean(wind / 20 + @tilt + grain(@x, @y) + dice.within(14))
   is_open = not @is_blocked(relief, across, 1) and relief.surface_at(@x + across, @y + 1) != :air
   @move(if is_open { across } else { 0 }, 1)
 }
@@ -131,7 +132,10 @@ fn spill_chance(x: Column, y: Row) -> Int {
 // The stone's faint unevenness pushes every film the same way at the same place, which gathers them
 // into streaks.
 fn grain(x: Column, y: Row) -> Int {
-  band = u32(x / 3)
+  slant_of_band(u32(x / 3), y) + slant_of_band(u32(x / 11 + 500), y / 3)
+}
+
+fn slant_of_band(band: u32, y: Row) -> Int {
   stretch = (u32(y) + dice.scramble(band) % 64) / 64
-  Int(dice.scramble(band * 16 + stretch) % 15) - 7
+  Int(dice.scramble(band *% 16 +% stretch) % 11) - 5
 }

@@ -43,7 +43,7 @@ pub fn shower(edit wall: Wall, count: Size, wind: Wind, edit dice: Dice) {
     if not dice.percent(exposure(drop, wind)) { continue }
     (x, y) = drop.landing(wall.relief) else continue
     heading = if dice.within(130) < wind { 1 } else { -1 }
-    wall.wet(x, y, 200 + dice.below(45) * dice.below(45), heading)
+    wall.wet(x, y, 250 + dice.below(70) * dice.below(70), heading, tilt: dice.within(3))
   }
 }
 
@@ -52,5 +52,5 @@ pub fn shower(edit wall: Wall, count: Size, wind: Wind, edit dice: Dice) {
 fn exposure(drop: Drop, wind: Wind) -> Int {
   height = (rows - drop.y) * 100 / rows
   windward = (columns / 2 - drop.x) * wind / columns
-  12 + height * height / 150 + windward / 3
+  30 + height * height / 200 + windward / 3
 }

@@ -30,6 +30,8 @@ test "the shelter is downwind of the ledge" {
 }
 
 test "the top of the wall gets more rain than its foot" {
-  wall = rained_on(flat_wall(), 0)
-  expect hits(wall, (100, 300), (210, 240)) > 2 * hits(wall, (100, 300), (400, 430))
+  var relief = flat_wall()
+  helpers.fill(edit relief, (100, 300), (0, 200), :stone, 8)
+  wall = rained_on(relief, 0)
+  expect hits(wall, (100, 300), (10, 40)) > 2 * hits(wall, (100, 300), (400, 430))
 }

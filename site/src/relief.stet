@@ -2,16 +2,16 @@
 import ./grid { Cell, Column, Row, cell_at, cell_count }
 
 // A `lip` is the underside of a plain ledge, and a `groove` is the underside of one that has a drip
-// groove. `thirst` is how much water a dry cell drinks from a film that crosses it, and `grip` is
+// groove. `thirst` is how readily a cell drinks from a film that crosses it, and `grip` is
 // how much soot settles on it at a time.
 pub table Surface | thirst: Size | grip: Size {
   air             | 0            | 0
-  stone           | 14           | 200
-  lip             | 14           | 300
-  groove          | 14           | 300
+  stone           | 4            | 240
+  lip             | 40           | 300
+  groove          | 4            | 300
   glass           | 1            | 60
-  copper          | 6            | 200
-  gutter          | 0            | 200
+  copper          | 4            | 240
+  gutter          | 0            | 240
 }
 
 // Depths are measured in cells, outward from the back of the deepest recess.

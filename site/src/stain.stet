@@ -2,11 +2,11 @@
 // column.
 import ./grid { Cell, Column, cell_count, columns }
 
-// The thickest crust that a cell can hold.
-pub const most = 65_535
+// The most that a cell can hold.
+pub const most = 250_000
 
 pub type Stain {
-  pub readonly cells: List<u16>,
+  pub readonly cells: List<u32>,
   pub readonly street: List<Size>,
   pub readonly on_wall: Size = 0,
   pub readonly in_street: Size = 0,
@@ -18,7 +18,7 @@ pub type Stain {
 pub fn Stain.new() -> Stain {
   claim result.total() == 0
 
-  Stain { cells: List.filled(cell_count, u16(0)), street: List.filled(columns, 0) }
+  Stain { cells: List.filled(cell_count, u32(0)), street: List.filled(columns, 0) }
 }
 
 pub fn Stain.at(self, cell: Cell) -> Int { Int(@cells[cell]) }
@@ -28,7 +28,7 @@ pub fn Stain.total(self) -> Int { @on_wall + @in_street }
 // Leaves as much on a cell as it has room for, and returns how much that was.
 pub fn Stain.add(edit self, cell: Cell, offered: Size) -> Size {
   added = min(offered, most - @at(cell))
-  @cells[cell] += u16(added)
+  @cells[cell] += u32(added)
   @on_wall += added
   added
 }
@@ -36,7 +36,7 @@ pub fn Stain.add(edit self, cell: Cell, offered: Size) -> Size {
 // Lifts as much from a cell as it has to give, and returns how much that was.
 pub fn Stain.lift(edit self, cell: Cell, wanted: Size) -> Size {
   lifted = min(wanted, @at(cell))
-  @cells[cell] -= u16(lifted)
+  @cells[cell] -= u32(lifted)
   @on_wall -= lifted
   lifted
 }
@@ -46,7 +46,7 @@ pub fn Stain.add_to_street(edit self, column: Column, amount: Size) {
   @in_street += amount
 }
 
-// Knocks some of a cell's crust down into the street.
+// Knocks some of what's on a cell down into the street.
 pub fn Stain.knock_off(edit self, cell: Cell, wanted: Size) {
   claim @total() == old @total()
   claim @at(cell) == max(old @at(cell) - wanted, 0)

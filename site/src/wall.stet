@@ -6,56 +6,79 @@ import ./grid { Cell, Column, Row, cell_count }
 import ./relief { Relief }
 import ./stain { Stain }
 
-// `damp` is how wet each cell still is from the films that have crossed it. `landed` is all the
-// soot that has ever settled, and `dissolved` is all the copper that water has ever taken up.
+// Soot lands as `dust`, which any water lifts. What a film leaves as it dries is `crust`, which
+// only clean water loosens. So water paints pale streaks at first, and dark ones further down.
 pub type Wall {
   pub readonly relief: Relief,
-  pub readonly soot: Stain,
+  pub readonly dust: Stain,
+  pub readonly crust: Stain,
   pub readonly green: Stain,
   pub readonly films: List<Film> = [],
-  pub readonly landed: Size = 0,
-  pub readonly dissolved: Size = 0,
-  damp: List<u8>,
+  pub readonly landed: Size = 0,  // All the soot that has ever settled.
+  pub readonly dissolved: Size = 0,  // All the copper that water has ever taken up.
+  damp: List<u8>,  // How wet each cell still is from the films that have crossed it.
 } where damp.size == cell_count
   // Soot that has landed is always on the wall, in the runoff or in the street.
-  claim @landed == @soot.on_wall + @films.sum(film => film.soot) + @soot.in_street
+  claim @landed == @dust.total() + @crust.total() + @films.sum(film => film.soot)
   // The same goes for copper, so there's no green that didn't come from it.
-  claim @dissolved == @green.on_wall + @films.sum(film => film.copper) + @green.in_street
+  claim @dissolved == @green.total() + @films.sum(film => film.copper)
+
+pub data Ledger { on_wall: Int, in_runoff: Int, in_street: Int }
 
 // Soot settles on one cell in this many at a time. It has no factor in common with the number of
 // rows, so those cells are spread evenly.
 pub const settling_turns = 31
 
 const soaked = 255
-const copper_per_cell = 160
+const copper_per_cell = 150
 
 pub fn Wall.new(take relief: Relief) -> Wall {
   claim result.landed == 0 and result.dissolved == 0
 
-  Wall { relief, soot: Stain(), green: Stain(), damp: List.filled(cell_count, u8(0)) }
+  Wall {
+    relief,
+    dust: Stain(),
+    crust: Stain(),
+    green: Stain(),
+    damp: List.filled(cell_count, u8(0)),
+  }
 }
 
-pub fn Wall.soot_in_runoff(self) -> Int {
-  claim @landed == @soot.on_wall + result + @soot.in_street
+// Where the soot is now.
+pub fn Wall.ledger(self) -> Ledger {
+  claim result.on_wall + result.in_runoff + result.in_street == @landed
 
-  @films.sum(film => film.soot)
+  Ledger {
+    on_wall: @dust.on_wall + @crust.on_wall,
+    in_runoff: @films.sum(film => film.soot),
+    in_street: @dust.in_street + @crust.in_street,
+  }
 }
 
-// Soot lands on the cells whose turn it is, and they dry a little.
+// Soot lands on the cells whose turn it is. They dry a little, and shed a little of their crust.
 pub fn Wall.settle(edit self, turn: Size) {
   claim identical(@green, old @green) and @dissolved == old @dissolved
 
   for cell in turn % settling_turns..cell_count by settling_turns {
-    @landed += @soot.add(cell, @relief.surface(cell).grip)
+    @landed += @dust.add(cell, @relief.surface(cell).grip)
+    @crust.knock_off(cell, @crust.at(cell) / 55)
     @damp[cell] -= @damp[cell] / 5
   }
 }
 
-// Rain is clean when it lands.
-pub fn Wall.wet(edit self, x: Column, y: Row, water: Water, heading: film.Side) {
+// A raindrop starts a film, which has no copper in it. The splash lifts dust from the cells around.
+pub fn Wall.wet(edit self, x: Column, y: Row, water: Water, heading: film.Side, tilt: Int = 0) {
   claim identical(@green, old @green) and @dissolved == old @dissolved
 
-  @films.push(Film { x, y, water, heading })
+  var soot = 0
+  for across in -1..=1 {
+    for down in -1..=1 {
+      cell = grid.cell_at(grid.nearest_column(x + across), grid.nearest_row(y + down))
+      soot += @dust.lift(cell, @dust.at(cell) / 14)
+    }
+  }
+
+  @films.push(Film { x, y, water, heading, tilt, soot })
 }
 
 // Each film works on the cell that it's on, and then moves to the next.
@@ -85,38 +108,47 @@ spec fn brings_copper(film: Film, relief: Relief, cell: Cell) -> Bool {
 
 fn Wall.soak(edit self) {
   for edit film in @films {
-    if film.stage != :on_wall { continue }
+    if film.stage != :on_wall or film.water == 0 { continue }
 
-    cell = film.cell()
-    surface = @relief.surface(cell)
+    surface = @relief.surface(film.cell())
     if surface == :copper {
       taken_up = min(copper_per_cell, most_load - film.copper)
       film.copper += taken_up
       @dissolved += taken_up
     }
 
-    lost = dampen(edit @damp[cell], surface.thirst, film.water)
-    trade(edit film, edit @soot, edit @green, lost)
+    scour(edit film, edit @dust, edit @crust)
+    lost = dampen(edit @damp[film.cell()], surface.thirst)
+    dry(edit film, min(lost, film.water), edit @crust, edit @green)
   }
 }
 
-// Wets a cell, and returns the water that the film loses there. Dry stone drinks much more than
-// damp stone, so each film gets further by following another.
-fn dampen(edit damp: u8, thirst: Size, water: Water) -> Water {
-  lost = min(1 + thirst * (soaked - Int(damp)) / soaked, water)
+// More water lifts more soot, up to a point.
+fn scour(edit film: Film, edit dust: Stain, edit crust: Stain) {
+  cell = film.cell()
+  strength = min(film.water, 1200)
+  clean_strength = (film.water - film.soot / 8).clamp(0, 1000)
+  film.soot += dust.lift(cell, min(dust.at(cell) * strength / 5000, most_load - film.soot))
+  film.soot += crust.lift(
+    cell,
+    min(crust.at(cell) * clean_strength / 20_000, most_load - film.soot),
+  )
+}
+
+// Wets a cell, and returns the water that a film loses there. Dry stone drinks more than damp
+// stone, so a film gets further by following another.
+fn dampen(edit damp: u8, thirst: Size) -> Size {
+  lost = 1 + thirst * (soaked * 3 / 2 - Int(damp)) / soaked
   damp = u8(min(Int(damp) + 12, soaked))
   lost
 }
 
-// A film lifts soot by its strength. The water that it loses leaves its share of the load behind.
-fn trade(edit film: Film, edit soot: Stain, edit green: Stain, lost: Water) {
-  if film.water == 0 { return }
-
+// The water that a film loses leaves its share of the load behind. Copper binds to the stone even
+// from water that isn't drying, so a green trail fades with distance.
+fn dry(edit film: Film, lost: Water, edit crust: Stain, edit green: Stain) {
   cell = film.cell()
-  scoured = soot.at(cell) * min(film.water, 2000) / 50_000
-  film.soot += soot.lift(cell, min(scoured, most_load - film.soot))
-  film.soot -= soot.add(cell, film.soot * lost / film.water)
-  film.copper -= green.add(cell, max(film.copper * lost / film.water, film.copper / 100))
+  film.soot -= crust.add(cell, film.soot * lost / film.water)
+  film.copper -= green.add(cell, max(film.copper * lost / film.water, film.copper / 50))
   film.water -= lost
 }
 
@@ -127,7 +159,7 @@ fn Wall.drain(edit self) {
   while next < @films.size {
     if @films[next].stage == :in_street or @films[next].water == 0 {
       spent = @films.swap_remove(next)
-      @soot.add_to_street(spent.x, spent.soot)
+      @dust.add_to_street(spent.x, spent.soot)
       @green.add_to_street(spent.x, spent.copper)
     } else {
       next += 1

@@ -29,34 +29,34 @@ fn total(stain: Stain, across: (Int, Int), down: (Int, Int)) -> Int {
 test "soot settles evenly on all of the stone, and not on the air" {
   wall = dirty(flat_wall(), rounds: 2)
   for cell in 0..cell_count {
-    expect wall.soot.at(cell) == (if wall.relief.surface(cell) == :air { 0 } else { 400 })
+    expect wall.dust.at(cell) == (if wall.relief.surface(cell) == :air { 0 } else { 480 })
   }
 
-  expect wall.landed == 200 * 232 * 400
+  expect wall.landed == 200 * 232 * 480
 }
 
 test "a strong film washes soot into the street below it" {
   var wall = dirty(flat_wall())
   pour(edit wall, 200, 380, 5000)
-  expect wall.soot.at(cell_at(200, 380)) < 1000
-  expect wall.soot.street[190..210].sum() == wall.soot.in_street > 0
+  expect wall.dust.at(cell_at(200, 380)) < 1000
+  expect wall.dust.street[190..210].sum() == wall.dust.in_street > 0
 }
 
 test "a weak film takes soot from where it starts, and leaves all of it where it dries" {
   var wall = dirty(flat_wall())
-  pour(edit wall, 200, 200, 400)
-  expect total(wall.soot, (190, 210), (200, 215)) < 20 * 15 * 2000
-  expect total(wall.soot, (170, 230), (240, 400)) > 60 * 160 * 2000
-  expect wall.soot.in_street == 0
+  pour(edit wall, 200, 200, 300)
+  expect total(wall.dust, (190, 210), (200, 215)) < 20 * 15 * 2400
+  expect total(wall.crust, (170, 230), (240, 400)) > wall.crust.on_wall / 2 > 0
+  expect wall.ledger() == Ledger { on_wall: wall.landed, in_runoff: 0, in_street: 0 }
 }
 
 test "the wall under a drip groove is untouched, and under a plain ledge it's streaked" {
   var grooved = dirty(wall_with_ledge(:groove)), plain = dirty(wall_with_ledge(:lip))
   pour(edit grooved, 200, 302, 2000)
   pour(edit plain, 200, 302, 2000)
-  expect every x in 100..300 { grooved.soot.at(cell_at(x, 315)) == 2000 }
-  expect any x in 100..300 { plain.soot.at(cell_at(x, 315)) < 1900 }
-  expect grooved.soot.in_street > 0
+  expect every x in 100..300 { grooved.dust.at(cell_at(x, 315)) == 2400 }
+  expect any x in 100..300 { plain.dust.at(cell_at(x, 315)) < 2000 }
+  expect grooved.dust.in_street > 0
 }
 
 test "green trails below wet copper, and not above it, beside it or below dry copper" {
@@ -72,8 +72,8 @@ test "green trails below wet copper, and not above it, beside it or below dry co
 
 test "a film that dries on a full crust drops its load in the street" {
   var wall = Wall(flat_wall())
-  wall.landed += wall.soot.add(cell_at(200, 300), stain.most) + 500
+  wall.landed += wall.crust.add(cell_at(200, 300), stain.most) + 500
   wall.films.push(Film { x: 200, y: 300, water: 1, soot: 500 })
   pour(edit wall, 0, 0, 0, count: 0)
-  expect wall.soot.street[200] == 500
+  expect wall.dust.street[200] == 500
 }

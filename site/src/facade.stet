@@ -1,0 +1,74 @@
+// Paints the building, with the stains that the weather has left on it.
+import gpu
+import graphics as g
+import shading {
+  Rgb, Rgba, Vec2, exp, gray, noise, rgb, rgba, saturate, smoothstep, sqrt, transparent, vec2,
+}
+import ./daylight { Daylight }
+import ./elevation { Elevation }
+import ./grid
+import ./wall { Wall }
+
+// This much of each is enough to hide most of the stone's color.
+const thick_soot: F32 = 9000
+const thick_green: F32 = 7000
+
+const pale_verdigris = rgb(0.25, 0.52, 0.38)
+const verdigris = rgb(0.04, 0.25, 0.19)
+
+// A picture with a pixel for each cell, whose red is the soot there and whose green is the copper.
+pub fn draw_stains(edit frame: g.Frame, wall: Wall) -> g.Texture {
+  (dust, crust) = (gpu.Buffer.of(wall.dust.cells), gpu.Buffer.of(wall.crust.cells))
+  green = gpu.Buffer.of(wall.green.cells)
+  frame.render_to_texture(grid.columns, grid.rows, transparent, (edit pass) => pass.fill(pixel => {
+    cell = grid.cell_at(grid.nearest_column(pixel.column()), grid.nearest_row(pixel.row()))
+    soot = F32(dust.items()[cell]) + F32(crust.items()[cell])
+    rgb(soot / thick_soot, F32(green.items()[cell]) / thick_green, 0)
+  }))
+}
+
+// The result is premultiplied.
+pub fn color_at(pixel: g.Fragment, building: Elevation, stains: g.Texture, day: Daylight) -> Rgba {
+  at = pixel.position_2d()
+  uv = at / elevation.size
+  (clean, form) = (pixel.sample(building.color, uv), pixel.sample(building.form, uv))
+  light = pixel.sample(building.light, uv)
+  if clean.a == 0 { return transparent }
+
+  (color, glass, copper) = (clean.rgb() / clean.a, form.g / clean.a, form.b / clean.a)
+  Vec2 { x: soot, y: green } = stains.sample(uv).rg() * texture_of_stone(at)
+  surface = weathered_stone(color, soot, green).mix(weathered_copper(color, soot, green), copper)
+  lit = surface * (day.skylight() * light.r + day.sunlight() * light.g)
+  gleam = surface * (light.b * copper * exp(-soot * 3 - green) * 1.5)
+  (lit + gleam).mix(pane(at, color, form.a, soot, light, day), glass).opaque() * clean.a
+}
+
+// Stone takes a stain unevenly, in pores and threads that are finer than a cell.
+fn texture_of_stone(at: Vec2) -> F32 {
+  0.72 + noise(at * vec2(1.3, 0.05)) * 0.14 + noise(at * 1.7) * 0.18 + noise(at * 0.07) * 0.24
+}
+
+// Thin soot is brown, and thick soot is nearly black.
+fn sooted(color: Rgb, soot: F32) -> Rgb {
+  shining_through = (rgb(1, 1.04, 1.06) * -soot * sqrt(soot)).map(exp)
+  color * shining_through + rgb(0.026, 0.025, 0.028) * (1 - shining_through.g)
+}
+
+fn weathered_stone(color: Rgb, soot: F32, green: F32) -> Rgb {
+  stain = pale_verdigris.mix(verdigris, green / (green + 3))
+  sooted(color, soot).mix(sooted(stain, soot * 0.5), green * green / (green * green + 0.6))
+}
+
+// Copper soon dulls to brown, and turns green where water lies on it.
+fn weathered_copper(color: Rgb, soot: F32, green: F32) -> Rgb {
+  dulled = color.mix(rgb(0.16, 0.07, 0.04), saturate(soot * 2 + green * 3))
+  sooted(dulled.mix(verdigris * 0.8, green / (green + 0.7)), soot * 0.4)
+}
+
+// A pane shows a little of the room behind it and a little of the sky. Lamps are lit when it rains.
+fn pane(at: Vec2, room: Rgb, lamp: F32, soot: F32, light: Rgba, day: Daylight) -> Rgb {
+  sheen = 0.05 + smoothstep(0.3, 0.8, noise(vec2((at.x + at.y) * 0.03, 0))) * 0.14
+  reflection = rgb(0.3, 0.38, 0.48).mix(rgb(0.4, 0.62, 0.95), day.sun) * (sheen * light.r)
+  glow = rgb(1, 0.5, 0.14) * (lamp * (1 - day.sun))
+  (reflection + room * (light.r * 0.5 + light.g * day.sun) + glow).mix(gray(0.06), 1 - exp(-soot))
+}
