@@ -4,7 +4,7 @@ import gpu
 import graphics
 import ./buildings
 import ./elevation { Elevation }
-import ./scene
+import ./scene { Scene }
 import ./world { World }
 
 const step_seconds = 1.0 / 60.0
@@ -29,8 +29,7 @@ task play {
   run while @has_gpu == true and @screen is some(canvas)
 
   design = buildings.town_hall()
-  building = Elevation(design.pieces(), 2)
-  var world = World(design)
+  var world = World(design), scene = Scene(Elevation(design.pieces(), 2))
   var last_frame = await Window.next_frame(), unspent = step_seconds / 4.0
   loop {
     now = await Window.next_frame()
@@ -44,7 +43,7 @@ task play {
     }
 
     graphics.resize_to_display(canvas)
-    scene.draw(canvas, world, building, 35)
+    scene.draw(canvas, world, 35)
   }
 }
 

@@ -1,13 +1,23 @@
-import test_tabs { css, open_blank_tab, wait }
+import test_tabs
+import ./viewer { color, contrast, open, row, watch }
 
-test "a pale building stands under a blue sky" with test_tabs {
+with test_tabs
+
+test "a pale building stands under a blue sky" {
   set_time_limit(2m)
-  tab = open_blank_tab()
-  tab.add_gpu()
-  tab.resize(340, 260)
-  tab.visit("/")
-  wait(50ms)
-  (stone, sky) = (tab.color_at(css("canvas"), 170.0, 145.0), tab.color_at(css("canvas"), 5.0, 5.0))
+  tab = open()
+  watch(tab, 0s)
+  (stone, sky) = (color(tab, 320, 250), color(tab, 0, -20))
   expect stone.r > 200 and stone.r > stone.b
   expect sky.b > sky.r
+}
+
+test "a shower darkens the sky, and drips fall in front of the door" {
+  set_time_limit(2m)
+  tab = open()
+  watch(tab, 4s)
+  expect color(tab, 0, -20).g < 130
+
+  // Drips are sparse, so it takes a few rows to be sure of crossing one.
+  expect [370, 390, 410].any(y => contrast(row(tab, 300, 340, y)) > 80)
 }

@@ -108,7 +108,7 @@ fn openness(form: g.Texture, at: Vec2) -> F32 {
     hidden += saturate(above / (reach + 1.5))
   }
 
-  1 - hidden / F32(sky_samples) * 0.75
+  1 - hidden / F32(sky_samples) * 0.95
 }
 
 // Walks toward the sun, to see whether anything is in the way.

@@ -3,6 +3,7 @@ import gpu
 import graphics as g
 import shading {
   Rgb, Rgba, Vec2, exp, gray, noise, rgb, rgba, saturate, smoothstep, sqrt, transparent, vec2,
+  white,
 }
 import ./daylight { Daylight }
 import ./elevation { Elevation }
@@ -27,20 +28,24 @@ pub fn draw_stains(edit frame: g.Frame, wall: Wall) -> g.Texture {
   }))
 }
 
-// The result is premultiplied.
-pub fn color_at(pixel: g.Fragment, building: Elevation, stains: g.Texture, day: Daylight) -> Rgba {
-  at = pixel.position_2d()
+pub data Facade { building: Elevation, stains: g.Texture, wetness: g.Texture }
+
+// The result is premultiplied, and is clear where there's no building.
+pub fn Facade.color_at(self, pixel: g.Fragment, at: Vec2, day: Daylight) -> Rgba {
   uv = at / elevation.size
-  (clean, form) = (pixel.sample(building.color, uv), pixel.sample(building.form, uv))
-  light = pixel.sample(building.light, uv)
+  (clean, form) = (pixel.sample(@building.color, uv), pixel.sample(@building.form, uv))
+  light = pixel.sample(@building.light, uv)
   if clean.a == 0 { return transparent }
 
   (color, glass, copper) = (clean.rgb() / clean.a, form.g / clean.a, form.b / clean.a)
-  Vec2 { x: soot, y: green } = stains.sample(uv).rg() * texture_of_stone(at)
-  surface = weathered_stone(color, soot, green).mix(weathered_copper(color, soot, green), copper)
+  Vec2 { x: soot, y: green } = @stains.sample(uv).rg() * texture_of_stone(at)
+  Vec2 { x: running, y: damp } = @wetness.sample(uv).rg()
+  dry = weathered_stone(color, soot, green).mix(weathered_copper(color, soot, green), copper)
+  surface = dry * white.mix(rgb(0.86, 0.83, 0.78), damp)
   lit = surface * (day.skylight() * light.r + day.sunlight() * light.g)
-  gleam = surface * (light.b * copper * exp(-soot * 3 - green) * 1.5)
-  (lit + gleam).mix(pane(at, color, form.a, soot, light, day), glass).opaque() * clean.a
+  gleam = surface * (light.b * copper * exp(-soot * 3 - green) * 2)
+  glint = rgb(0.7, 0.82, 1) * (running * (0.16 + light.b * 0.4))
+  ((lit + gleam).mix(pane(at, color, form.a, soot, light, day), glass) + glint).opaque() * clean.a
 }
 
 // Stone takes a stain unevenly, in pores and threads that are finer than a cell.

@@ -1,0 +1,38 @@
+// Opens the page in a tab that has a GPU, and looks at places on the building.
+import test_tabs { BrowserTab, TestColor, css, open_blank_tab, wait }
+
+pub fn open() -> BrowserTab {
+  tab = open_blank_tab()
+  tab.add_gpu()
+  tab.resize(680, 520)
+  tab.visit("/")
+  tab.set_gpu_drawing(false)
+  wait(100ms)
+  tab
+}
+
+// Lets time pass without drawing, which is slow in a test, and then draws a few frames.
+pub fn watch(tab: BrowserTab, time: Duration) {
+  tab.set_frame_rate(15)
+  wait(time)
+  tab.set_frame_rate(60)
+  tab.set_gpu_drawing(true)
+  wait(100ms)
+  tab.set_gpu_drawing(false)
+}
+
+// Where a cell is on the canvas, which shows one cell in each pixel.
+fn pixel_of(x: Int, y: Int) -> (F64, F64) { (F64(x + 20), F64(y + 35)) }
+
+pub fn color(tab: BrowserTab, x: Int, y: Int) -> TestColor {
+  (across, down) = pixel_of(x, y)
+  tab.color_at(css("canvas"), across, down)
+}
+
+// The brightness of each cell along a row.
+pub fn row(tab: BrowserTab, left: Int, right: Int, y: Int) -> List<Int> {
+  List.filled_by(right - left, k => color(tab, left + k, y).g)
+}
+
+// The difference between the brightest and the darkest.
+pub fn contrast(row: [Int]) -> Int { (row.max() else 0) - (row.min() else 0) }
