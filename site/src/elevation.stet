@@ -15,8 +15,12 @@ pub const camera = Camera2d { top_left: vec2(0, 0), size }
 // The sun is above the viewer's left shoulder, where architects have always drawn it.
 const toward_sun: Vec3 = vec3(-0.48, -0.6, 0.64)
 
+// The number of pixels across each cell.
+pub type Detail = i32 where 1 <= it <= 4
+
 // Each picture is clear where there's no building.
 pub data Elevation {
+  detail: Detail,
   color: g.Texture,
   // Red is the height, green is glass, blue is copper and alpha is lamplight.
   form: g.Texture,
@@ -25,12 +29,9 @@ pub data Elevation {
   light: g.Texture,
 }
 
-// `detail` is the number of pixels across each cell.
-pub fn Elevation.new(pieces: [Piece], detail: Int) -> Elevation {
-  require 1 <= detail <= 4
-
+pub fn Elevation.new(pieces: [Piece], detail: Detail) -> Elevation {
   items = gpu.Buffer.of(pieces)
-  (width, height) = (grid.columns * detail, grid.rows * detail)
+  (width, height) = (grid.columns * Int(detail), grid.rows * Int(detail))
   sampler = g.Sampler { repeats: false, most_mipmaps: 2 }
   color = g.create_texture_by_drawing(
     width,
@@ -73,7 +74,7 @@ pub fn Elevation.new(pieces: [Piece], detail: Int) -> Elevation {
     },
   )
 
-  Elevation { color, form, light }
+  Elevation { detail, color, form, light }
 }
 
 fn height_at(form: g.Texture, at: Vec2) -> F32 { form.sample(at / size).r }

@@ -2,7 +2,7 @@
 import gpu
 import graphics as g
 import shading {
-  Rgb, Rgba, Vec2, exp, gray, noise, rgb, rgba, saturate, smoothstep, sqrt, transparent, vec2,
+  Rgb, Rgba, Vec2, exp, gray, log2, noise, rgb, rgba, saturate, smoothstep, sqrt, transparent, vec2,
   white,
 }
 import ./daylight { Daylight }
@@ -31,10 +31,12 @@ pub fn draw_stains(edit frame: g.Frame, wall: Wall) -> g.Texture {
 pub data Facade { building: Elevation, stains: g.Texture, wetness: g.Texture }
 
 // The result is premultiplied, and is clear where there's no building.
-pub fn Facade.color_at(self, pixel: g.Fragment, at: Vec2, day: Daylight) -> Rgba {
+pub fn Facade.color_at(self, at: Vec2, day: Daylight) -> Rgba {
   uv = at / elevation.size
-  (clean, form) = (pixel.sample(@building.color, uv), pixel.sample(@building.form, uv))
-  light = pixel.sample(@building.light, uv)
+  mipmap = max(log2(day.pixel * F32(@building.detail)) - 0.3, 0)
+  (clean, form) =
+    (@building.color.sample(uv, mip_level: mipmap), @building.form.sample(uv, mip_level: mipmap))
+  light = @building.light.sample(uv, mip_level: mipmap)
   if clean.a == 0 { return transparent }
 
   (color, glass, copper) = (clean.rgb() / clean.a, form.g / clean.a, form.b / clean.a)

@@ -7,6 +7,8 @@ import ./daylight { Daylight }
 import ./elevation { Elevation }
 import ./facade { Facade }
 import ./film { Wind }
+import ./street
+import ./town
 import ./water
 import ./world { World }
 
@@ -31,14 +33,20 @@ pub fn Scene.draw(edit self, canvas: HTMLCanvasElement, world: World, wind: Wind
     wetness: water.draw_wetness(edit frame, world.wall.films, ticks),
   }
 
+  street_stains = street.draw_stains(edit frame, world.wall)
   frame.render_to_screen(black, (edit pass) => {
     pass.camera = camera
-    pass.fill(pixel => day.sky(pixel.position_2d(), drift))
+    pass.fill(pixel => if pixel.position_2d().y < daylight.ground {
+      town.backdrop(pixel.position_2d(), day, drift)
+    } else {
+      street.color_at(pixel.position_2d(), street_stains, front, day)
+    })
+
     pass.draw_quads(
       gpu.Buffer.of([Quad.rectangle(elevation.size / 2, elevation.size, 0)]),
       :premultiplied,
       quad => quad,
-      (pixel, _) => front.color_at(pixel, pixel.position_2d(), day),
+      (pixel, _) => front.color_at(pixel.position_2d(), day),
     )
     water.draw_drips(edit pass, world.wall.films, day)
     water.draw_rain(edit pass, day)
