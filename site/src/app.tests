@@ -12,11 +12,14 @@ test "a pale building stands under a blue sky" {
   expect sky.b > sky.r
 }
 
-test "a shower darkens the sky, and drips fall in front of the door" {
+test "a shower darkens the sky, umbrellas go up, and drips fall in front of the door" {
   set_time_limit(2m)
   tab = open()
   watch(tab, 4s)
   expect color(tab, 0, -20).g < 130
+
+  // An umbrella.
+  expect [180, 185, 190].map(x => color(tab, x, 389)).any(seen => seen.r > seen.g + 90)
 
   // Drips are sparse, so it takes a few rows to be sure of crossing one.
   expect [370, 390, 410].any(y => contrast(row(tab, 300, 340, y)) > 80)

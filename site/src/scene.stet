@@ -7,6 +7,7 @@ import ./daylight { Daylight }
 import ./elevation { Elevation }
 import ./facade { Facade }
 import ./film { Wind }
+import ./people
 import ./street
 import ./town
 import ./water
@@ -49,6 +50,7 @@ pub fn Scene.draw(edit self, canvas: HTMLCanvasElement, world: World, wind: Wind
       (pixel, _) => front.color_at(pixel.position_2d(), day),
     )
     water.draw_drips(edit pass, world.wall.films, day)
+    people.draw(edit pass, day)
     water.draw_rain(edit pass, day)
   })
 }
