@@ -76,6 +76,6 @@ fn weathered_copper(color: Rgb, soot: F32, green: F32) -> Rgb {
 fn pane(at: Vec2, room: Rgb, lamp: F32, soot: F32, light: Rgba, day: Daylight) -> Rgb {
   sheen = 0.05 + smoothstep(0.3, 0.8, noise(vec2((at.x + at.y) * 0.03, 0))) * 0.14
   reflection = rgb(0.3, 0.38, 0.48).mix(rgb(0.4, 0.62, 0.95), day.sun) * (sheen * light.r)
-  glow = rgb(1, 0.5, 0.14) * (lamp * (1 - day.sun))
+  glow = rgb(1.15, 0.5, 0.09) * (lamp * (1 - day.sun))
   (reflection + room * (light.r * 0.5 + light.g * day.sun) + glow).mix(gray(0.06), 1 - exp(-soot))
 }

@@ -63,7 +63,7 @@ fn window(piece: Piece, point: Vec2) -> Finish {
   // Some rooms have a lamp, and each blind has been left at a different height.
   room = random_at(piece.center() / 3)
   blind = step(uv.y, fract(room * 7) * 0.5)
-  lamp = step(0.25, room) * (0.35 + smoothstep(0.8, 0, (uv - vec2(room, 0.6)).length()) * 0.65)
+  lamp = step(0.25, room) * (0.2 + smoothstep(0.8, 0, (uv - vec2(room, 0.6)).length()) * 0.9)
   color = rgb(0.01, 0.014, 0.02).mix(rgb(0.3, 0.27, 0.2), blind)
   Finish { color, height: -5, glass: 1, lamp: lamp * (0.8 - blind * 0.35) }
 }

@@ -12,8 +12,8 @@ const pavement_depth: F32 = 26
 const curb_height: F32 = 5
 
 // This much below one column makes a stain that reaches well across the pavement.
-const thick_soot: F32 = 9_000_000
-const thick_green: F32 = 150_000
+const thick_soot: F32 = 4_000_000
+const thick_green: F32 = 60_000
 
 // A picture with a pixel for each column, whose red is the soot below it and whose green is the
 // copper. It's blurred a little, since water spreads where it lands.

@@ -10,14 +10,14 @@ const chimneys: [Vec2; 4] = [vec2(-2, 96), vec2(646, 150), vec2(-130, 170), vec2
 pub fn backdrop(at: Vec2, day: Daylight, drift: F32) -> Rgb {
   var color = day.sky(at, drift)
   for mouth in chimneys {
-    color = color.mix(day.haze() * 0.3, smoke(at - mouth, day))
-    color = color.mix(day.haze() * rgb(0.52, 0.5, 0.52), day.coverage(inside_chimney(at - mouth)))
+    color = color.mix(day.haze() * 0.14, smoke(at - mouth, day))
+    color = color.mix(day.haze() * rgb(0.36, 0.33, 0.35), day.coverage(inside_chimney(at - mouth)))
   }
 
-  distant = day.haze() * rgb(0.6, 0.63, 0.7)
-  color
-    .mix(distant, day.coverage(at.y - roofline(at.x + 500, 46, 236)))
-    .mix(terrace(at, day), day.coverage(at.y - roofline(at.x + 18, 84, 290)))
+  distant = day.haze() * rgb(0.46, 0.5, 0.57)
+  color = color.mix(distant, day.coverage(at.y - roofline(at.x + 500, 46, 236)))
+  below_roof = at.y - roofline(at.x + 18, 84, 290)
+  color.mix(terrace(at, below_roof, day), day.coverage(below_roof))
 }
 
 fn inside_chimney(offset: Vec2) -> F32 {
@@ -47,14 +47,18 @@ fn roofline(x: F32, house_width: F32, eaves: F32) -> F32 {
   if abs(along - 0.24) < 0.05 { top - house_width * 0.34 } else { gable }
 }
 
-// The brick houses next door, some of whose windows are lit when it rains.
-fn terrace(at: Vec2, day: Daylight) -> Rgb {
+// The brick houses of the next street, some of whose windows are lit when it rains.
+fn terrace(at: Vec2, below_roof: F32, day: Daylight) -> Rgb {
   house = random_at(vec2((at.x + 18) / 84, 7))
-  brick =
-    rgb(0.13, 0.07, 0.055).mix(rgb(0.1, 0.09, 0.085), house) * (day.skylight() + day.sunlight())
+  grime = 0.55 + noise(at * vec2(0.25, 0.015)) * 0.4 + random_at(at * vec2(0.3, 0.7)) * 0.25
+  eaves = 0.4 + smoothstep(2, 9, below_roof) * 0.6
+  brick = rgb(0.16, 0.065, 0.042).mix(rgb(0.11, 0.085, 0.07), house) * (grime * eaves)
+
   place = vec2((at.x + 18) / 28, (ground - at.y) / 46)
-  from_edge = vec2(6, 11) - (place.map(fract) - 0.5).abs() * vec2(28, 46)
-  window = day.coverage(min(from_edge.x, from_edge.y)) * step(floor(place.y), 2)
-  lamp = rgb(0.8, 0.4, 0.12) * (step(0.6, random_at(place)) * (1 - day.sun))
-  brick.mix(lamp, window * 0.7).mix(day.haze(), 0.2)
+  offset = (place.map(fract) - 0.5).abs() * vec2(28, 46)
+  inside = min(min(6.5 - offset.x, 11.5 - offset.y), (2.5 - floor(place.y)) * 20)
+  pane = day.coverage(min(inside - 1, min(offset.x, offset.y) - 0.4))
+  lamp = rgb(0.7, 0.3, 0.07) * (step(0.62, random_at(place)) * (1 - day.sun))
+  lit = brick.mix(rgb(0.2, 0.19, 0.17), day.coverage(inside)) * (day.skylight() + day.sunlight() * 0.5)
+  lit.mix(lamp, pane * 0.92).mix(day.haze(), 0.11)
 }
