@@ -2,21 +2,23 @@
 import browser
 import gpu
 import graphics
-import ./buildings
-import ./elevation { Elevation }
-import ./scene { Scene }
+import widgets/tooltips { Tooltips }
+import ./panel { Panel }
+import ./scene { Scene, Settings }
+import ./studio
+import ./weather
 import ./world { World }
-
-const step_seconds = 1.0 / 60.0
 
 var screen: HTMLCanvasElement? = none
 var has_gpu: Bool? = none
+var gpus_found = 0
 
 // A browser may take its GPU away, as after a long sleep, and then have none for a while.
 task find_gpu {
   loop {
     @has_gpu = await gpu.start()
     if @has_gpu == true {
+      @gpus_found += 1
       await gpu.lost()
       @has_gpu = none
     }
@@ -25,35 +27,46 @@ task find_gpu {
   }
 }
 
-task play {
-  run while @has_gpu == true and @screen is some(canvas)
+// A hidden tab gets no frames, and a slow device gets few, so there's a limit to catching up.
+const most_ticks_per_frame = 6.25
 
-  design = buildings.town_hall()
-  var world = World(design), scene = Scene(Elevation(design.pieces(), 2))
-  var last_frame = await Window.next_frame(), unspent = step_seconds / 4.0
+task play {
+  run while @screen is some(canvas)
+  restart on studio.starts
+
+  // The world is all on the CPU, so it outlasts a GPU. The scene's pictures don't.
+  var world = World(studio.design), scene = Scene(), gpu_number = @gpus_found
+  var last_frame = await Window.next_frame(), ticks_due = 0.25
   loop {
     now = await Window.next_frame()
+    seconds = (now - replace(edit last_frame, now)) / 1000.0
+    if @has_gpu != true { continue }
+    if replace(edit gpu_number, @gpus_found) != @gpus_found { scene = Scene() }
 
-    // Steps are all the same length. A hidden tab gets no frames, so the gap is limited.
-    unspent = min(unspent + (now - last_frame) / 1000.0, 4.25 * step_seconds)
-    last_frame = now
-    while unspent >= step_seconds {
-      world.step(35)
-      unspent -= step_seconds
+    ticks_due += seconds * weather.ticks_per_second * studio.pace.speed
+    ticks_due = min(ticks_due, most_ticks_per_frame)
+    while ticks_due >= 1.0 {
+      world.step(studio.wind)
+      ticks_due -= 1.0
     }
 
+    studio.report(world)
     graphics.resize_to_display(canvas)
-    scene.draw(canvas, world, 35)
+    scene.draw(canvas, world, Settings { pieces: studio.design.pieces(), wind: studio.wind })
   }
 }
 
 view Page() {
-  <main>
-    <canvas
-      role="img"
-      aria-label="A pale stone building in the rain"
-      on.mount={@screen = element}
-    ></canvas>
-    if @has_gpu == false { <p>"This page needs WebGPU."</p> }
+  <main class="light">
+    <div class="picture">
+      <canvas
+        role="img"
+        aria-label="A pale stone building, which soot and rain are slowly streaking."
+        on.mount={@screen = element}
+      ></canvas>
+      if @has_gpu == false { <p class="alert">"This page needs WebGPU."</p> }
+    </div>
+    <Panel/>
+    <Tooltips/>
   </main>
 }

@@ -59,6 +59,7 @@ fn terrace(at: Vec2, below_roof: F32, day: Daylight) -> Rgb {
   inside = min(min(6.5 - offset.x, 11.5 - offset.y), (2.5 - floor(place.y)) * 20)
   pane = day.coverage(min(inside - 1, min(offset.x, offset.y) - 0.4))
   lamp = rgb(0.7, 0.3, 0.07) * (step(0.62, random_at(place)) * (1 - day.sun))
-  lit = brick.mix(rgb(0.2, 0.19, 0.17), day.coverage(inside)) * (day.skylight() + day.sunlight() * 0.5)
+  lit = brick.mix(rgb(0.2, 0.19, 0.17), day.coverage(inside))
+    * (day.skylight() + day.sunlight() * 0.5)
   lit.mix(lamp, pane * 0.92).mix(day.haze(), 0.11)
 }

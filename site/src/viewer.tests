@@ -4,7 +4,7 @@ import test_tabs { BrowserTab, TestColor, css, open_blank_tab, wait }
 pub fn open() -> BrowserTab {
   tab = open_blank_tab()
   tab.add_gpu()
-  tab.resize(680, 520)
+  tab.resize(980, 520)  // The panel takes 300 of these.
   tab.visit("/")
   tab.set_gpu_drawing(false)
   wait(100ms)

@@ -23,7 +23,7 @@ pub type Wall {
   // The same goes for copper, so there's no green that didn't come from it.
   claim @dissolved == @green.total() + @films.sum(film => film.copper)
 
-pub data Ledger { on_wall: Int, in_runoff: Int, in_street: Int }
+pub data Ledger { on_wall: Size, in_runoff: Size, in_street: Size }
 
 // Soot settles on one cell in this many at a time. It has no factor in common with the number of
 // rows, so those cells are spread evenly.

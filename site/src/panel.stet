@@ -1,0 +1,96 @@
+// The controls and readings beside the picture.
+import icons { Icon }
+import math { pi }
+import ./film { Wind }
+import ./shares
+import ./studio { Pace }
+
+pub view Panel() {
+  <aside>
+    <hgroup>
+      <h1>"Rain on a Facade"</h1>
+      <p>"Fifty years of soot and rain in a minute."</p>
+    </hgroup>
+    <Years/>
+    <WindSlider/>
+    <SootLedger/>
+  </aside>
+}
+
+fn icon_of(pace: Pace) -> icons.Drawing {
+  match pace {
+    :paused => icons.pause
+    :playing => icons.play
+    :hurrying => icons.fast_forward
+  }
+}
+
+view Years() {
+  <section class="years" aria-label="Time">
+    <p role="timer">"Year {studio.year}"</p>
+    <div class="segmented">
+      for pace in Pace.all {
+        <button
+          class="icon"
+          aria-label={pace.label}
+          data-tip={pace.label}
+          aria-pressed={studio.pace == pace}
+          on.click={studio.set_pace(pace)}
+        >
+          <Icon name={icon_of(pace)}/>
+        </button>
+      }
+    </div>
+    <button
+      class="icon"
+      aria-label="Start clean"
+      data-tip="Start clean"
+      on.click={studio.start_clean()}
+    >
+      <Icon name={icons.rotate_ccw}/>
+    </button>
+  </section>
+}
+
+fn describe(wind: Wind) -> Text {
+  degrees = ((F64(wind.abs()) / 100.0).atan() * 180.0 / pi).to_fixed(0)
+  if wind == 0 {
+    "head-on"
+  } else if wind > 0 {
+    "{degrees}° from the left"
+  } else {
+    "{degrees}° from the right"
+  }
+}
+
+view WindSlider() {
+  <section>
+    <h2>"Wet wind" <small id="wind">{describe(studio.wind)}</small></h2>
+    <input
+      type="range"
+      aria-label="Wet wind"
+      aria-valuetext={describe(studio.wind)}
+      min="-100"
+      max="100"
+      step="5"
+      value={studio.wind}
+      on.input={studio.set_wind(value)}
+    />
+  </section>
+}
+
+view SootLedger() {
+  <section class="ledger">
+    <h2>"Where the soot is"</h2>
+    <div class="bar" aria-hidden="true">
+      <span class="wall" style.flex-grow={studio.soot.on_wall}></span>
+      <span class="runoff" style.flex-grow={studio.soot.in_runoff}></span>
+      <span class="street" style.flex-grow={studio.soot.in_street}></span>
+    </div>
+    <dl>
+      <div><dt class="wall">"Wall"</dt><dd>{shares.percentage(studio.soot.on_wall)}</dd></div>
+      <div><dt class="runoff">"Runoff"</dt><dd>{shares.percentage(studio.soot.in_runoff)}</dd></div>
+      <div><dt class="street">"Street"</dt><dd>{shares.percentage(studio.soot.in_street)}</dd></div>
+    </dl>
+  </section>
+}

@@ -1,0 +1,47 @@
+import test_tabs { css, open_tab, role, wait }
+import ./viewer
+
+with test_tabs
+
+fn tenths(percentage: Str) -> Int {
+  percentage.replace(".", "").replace("%", "").to_int() else panic("not a percentage")
+}
+
+test "the years pass at the chosen pace, and the soot is all accounted for" {
+  set_time_limit(3m)
+  tab = viewer.open()
+  tab.set_frame_rate(30)
+  expect tab.texts(css("dd")) == ["100.0%", "0.0%", "0.0%"]
+
+  wait(6s)
+  tab.click("Pause")
+  expect tab.texts(role(:timer)) == ["Year 5"]
+  shares = tab.texts(css("dd")).map(text => tenths(text))
+  expect shares.sum() == 1000 and shares[0] > shares[2] > shares[1] > 0
+
+  wait(3s)
+  expect tab.texts(role(:timer)) == ["Year 5"]
+  tab.click("Faster")
+  wait(1s)
+  expect tab.texts(role(:timer)) == ["Year 7"]
+
+  tab.click("Start clean")
+  wait(200ms)
+  expect tab.texts(role(:timer)) == ["Year 0"]
+  expect tab.texts(css("dd")) == ["100.0%", "0.0%", "0.0%"]
+}
+
+test "the wind is named by where it comes from" {
+  tab = open_tab("/")
+  expect tab.texts(css("#wind")) == ["19° from the left"]
+  tab.type("Wet wind", "-100")
+  expect tab.texts(css("#wind")) == ["45° from the right"]
+  tab.type("Wet wind", "0")
+  expect tab.texts(css("#wind")) == ["head-on"]
+}
+
+test "a browser with no GPU is told so" {
+  tab = open_tab("/")
+  wait(100ms)
+  expect tab.is_visible("This page needs WebGPU.")
+}
