@@ -32,6 +32,10 @@ pub fn Relief.surface(self, cell: Cell) -> Surface { @surfaces[cell] }
 
 pub fn Relief.depth(self, cell: Cell) -> Int { Int(@depths[cell]) }
 
+pub fn Relief.is_same_at(self, other: Relief, cell: Cell) -> Bool {
+  @surface(cell) == other.surface(cell) and @depth(cell) == other.depth(cell)
+}
+
 // Everything beyond the grid is air.
 pub fn Relief.surface_at(self, x: Int, y: Int) -> Surface {
   column = Column.of(x) else return :air

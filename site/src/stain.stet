@@ -5,8 +5,10 @@ import ./grid { Cell, Column, cell_count, columns }
 // The most that a cell can hold.
 pub const most = 250_000
 
+pub type Amount = u32 where it <= most
+
 pub type Stain {
-  pub readonly cells: List<u32>,
+  pub readonly cells: List<Amount>,
   pub readonly street: List<Size>,
   pub readonly on_wall: Size = 0,
   pub readonly in_street: Size = 0,
@@ -18,7 +20,7 @@ pub type Stain {
 pub fn Stain.new() -> Stain {
   claim result.total() == 0
 
-  Stain { cells: List.filled(cell_count, u32(0)), street: List.filled(columns, 0) }
+  Stain { cells: List.filled(cell_count, Amount(0)), street: List.filled(columns, 0) }
 }
 
 pub fn Stain.at(self, cell: Cell) -> Int { Int(@cells[cell]) }

@@ -22,6 +22,10 @@ pub type Wall {
   claim @landed == @dust.total() + @crust.total() + @films.sum(film => film.soot)
   // The same goes for copper, so there's no green that didn't come from it.
   claim @dissolved == @green.total() + @films.sum(film => film.copper)
+  // Nothing that's counted as on the wall is really hanging in the air.
+  claim every cell: Cell {
+    @relief.surface(cell) != :air or @dust.at(cell) + @crust.at(cell) + @green.at(cell) == 0
+  }
 
 pub data Ledger { on_wall: Size, in_runoff: Size, in_street: Size }
 
@@ -66,6 +70,40 @@ pub fn Wall.settle(edit self, turn: Size) {
   }
 }
 
+// Washes a percentage of what's on a cell down into the street.
+pub fn Wall.wash(edit self, cell: Cell, percent: u8) {
+  claim every other: Cell { @green.at(other) <= old @green.at(other) }
+  claim @landed == old @landed and @dissolved == old @dissolved
+
+  @dust.knock_off(cell, @dust.at(cell) * percent / 100)
+  @crust.knock_off(cell, @crust.at(cell) * percent / 100)
+  @green.knock_off(cell, @green.at(cell) * percent / 100)
+}
+
+// Rebuilds the facade. New work is clean, and whatever was on the old falls in the street.
+pub fn Wall.remodel(edit self, relief: Relief) {
+  claim every cell: Cell { @relief.is_same_at(relief, cell) }
+  claim every cell: Cell {
+    @stains_at(cell)
+      == (if (old @relief).is_same_at(relief, cell) { old @stains_at(cell) } else { (0, 0, 0) })
+  }
+
+  claim @landed == old @landed and @dissolved == old @dissolved
+
+  for cell in 0..cell_count {
+    if @relief.is_same_at(relief, cell) { continue }
+    @dust.knock_off(cell, stain.most)
+    @crust.knock_off(cell, stain.most)
+    @green.knock_off(cell, stain.most)
+  }
+
+  @relief = relief
+}
+
+spec fn Wall.stains_at(self, cell: Cell) -> (Int, Int, Int) {
+  (@dust.at(cell), @crust.at(cell), @green.at(cell))
+}
+
 // A raindrop starts a film, which has no copper in it. The splash lifts dust from the cells around.
 pub fn Wall.wet(edit self, x: Column, y: Row, water: Water, heading: film.Side, tilt: Int = 0) {
   claim identical(@green, old @green) and @dissolved == old @dissolved
@@ -108,9 +146,9 @@ spec fn brings_copper(film: Film, relief: Relief, cell: Cell) -> Bool {
 
 fn Wall.soak(edit self) {
   for edit film in @films {
-    if film.stage != :on_wall or film.water == 0 { continue }
-
     surface = @relief.surface(film.cell())
+    if film.stage != :on_wall or surface == :air or film.water == 0 { continue }
+
     if surface == :copper {
       taken_up = min(copper_per_cell, most_load - film.copper)
       film.copper += taken_up

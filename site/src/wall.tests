@@ -77,3 +77,26 @@ test "a film that dries on a full crust drops its load in the street" {
   pour(edit wall, 0, 0, 0, count: 0)
   expect wall.dust.street[200] == 500
 }
+
+test "water that runs off the end of a ledge leaves nothing in the air" {
+  var relief = flat_wall()
+  fill(edit relief, (280, 310), (300, 306), :copper, 14)
+  fill(edit relief, (280, 310), (290, 300), :air, 0)
+  var wall = dirty(relief)
+  pour(edit wall, 305, 302, 2000)
+  expect total(wall.green, (300, 320), (306, grid.rows)) == 0
+  expect wall.green.in_street > 0
+}
+
+test "a new ledge is clean, and the soot that it replaces is in the street" {
+  var wall = dirty(flat_wall())
+  wall.remodel(wall_with_ledge(:lip))
+  expect wall.dust.at(cell_at(200, 303)) == 0 and wall.dust.at(cell_at(200, 299)) == 2400
+  expect wall.ledger().in_street == 100 * 8 * 2400
+}
+
+test "washing moves soot to the street below" {
+  var wall = dirty(flat_wall())
+  wall.wash(cell_at(120, 300), 25)
+  expect wall.dust.at(cell_at(120, 300)) == 1800 and wall.dust.street[120] == 600
+}
