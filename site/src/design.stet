@@ -1,7 +1,7 @@
 // A drawing of a facade, and the relief that's built from it.
 import shading { Vec2, vec2 }
 import ./grid { Column, Row }
-import ./piece { Piece }
+import ./piece { Kind, Piece }
 import ./relief { Relief }
 import ./shapes
 
@@ -20,6 +20,33 @@ pub fn Design.of(pieces: [Piece]) -> Design {
 // All the pieces, in the order that they're built in.
 pub fn Design.pieces(self) -> List<Piece> {
   @parts.flat_map(part => part.pieces).sorted_by(piece => piece.kind.layer)
+}
+
+// The position of the frontmost part that covers a point, among those whose kind is wanted.
+pub fn Design.part_at(self, point: Vec2, is_wanted: fn(Kind) -> Bool) -> Int? {
+  var found: Int? = none, front_layer = 0
+  for index, part in @parts {
+    for piece in part.pieces {
+      if piece.kind.layer >= front_layer and is_wanted(piece.kind) and covers(piece, point) {
+        (found, front_layer) = (index, piece.kind.layer)
+      }
+    }
+  }
+
+  found
+}
+
+// The same, but it also looks a little above and below, since a sill is thinner than a finger.
+pub fn Design.part_near(self, point: Vec2, is_wanted: fn(Kind) -> Bool) -> Int? {
+  for miss in [0, -4, 4] {
+    if @part_at(point + vec2(0, F32(miss)), is_wanted) is some(index) { return index }
+  }
+
+  none
+}
+
+fn covers(piece: Piece, point: Vec2) -> Bool {
+  piece.inset(point) >= -piece.kind.margin and shapes.profile(piece, point) is not none
 }
 
 pub fn Design.build(self) -> Relief {

@@ -1,0 +1,90 @@
+fn wall() -> Design {
+  Design.of([Piece { kind: :block, from: vec2(100, 100), to: vec2(500, 432) }])
+}
+
+fn drag(edit design: Design, tool: Tool, from: Vec2, to: Vec2) {
+  var stroke = Stroke(tool, from)
+  stroke.extend(to)
+  stroke.apply(edit design)
+}
+
+fn tap(edit design: Design, tool: Tool, at: Vec2) { drag(edit design, tool, at, at) }
+
+fn drawn(tool: Tool, from: Vec2, to: Vec2) -> List<Piece> {
+  var design = wall()
+  drag(edit design, tool, from, to)
+  design.pieces().filter(piece => piece.kind != :block)
+}
+
+test "a sill that's nearly level is made level, and a steep one is limited" {
+  start = vec2(200, 200)
+  expect drawn(:sill, start, vec2(300, 203))
+    == [Piece { kind: :sill, from: start, to: vec2(300, 200) }]
+  expect drawn(:sill, start, vec2(300, 230))
+    == [Piece { kind: :sill, from: start, to: vec2(300, 230) }]
+  expect drawn(:sill, start, vec2(150, 400))[0].to.y.round() == 230
+}
+
+test "a rosette grows from its center" {
+  expect drawn(:rosette, vec2(200, 200), vec2(212, 216))
+    == [Piece { kind: :rosette, from: vec2(180, 180), to: vec2(220, 220) }]
+}
+
+test "a vine follows the pointer, and is removed as a whole" {
+  var design = wall(), stroke = Stroke(:vine, vec2(200, 200))
+  stroke.extend(vec2(256, 200))
+  stroke.extend(vec2(255, 256))
+  stroke.apply(edit design)
+  expect design.pieces().size == 11
+  expect design.build().depth_at(255, 240) > design.build().depth_at(230, 230)
+
+  tap(edit design, :remove, vec2(230, 200))
+  expect design == wall()
+}
+
+test "nothing is built in the sky or the street, but a cornice may start in the sky" {
+  expect drawn(:rosette, vec2(200, 460), vec2(200, 460)).is_empty()
+  expect drawn(:cornice, vec2(20, 50), vec2(300, 50)).is_empty()
+  expect drawn(:cornice, vec2(80, 150), vec2(520, 150)).size == 1
+}
+
+test "a tap cuts a groove in the ledge under it, and another fills it" {
+  var design = wall()
+  tap(edit design, :sill, vec2(200, 200))
+  tap(edit design, :sill, vec2(300, 200))
+  plain = design
+  tap(edit design, :groove, vec2(200, 198))
+  expect design.build().surface_at(200, 206) == :groove
+  expect design.build().surface_at(300, 206) == :lip
+
+  tap(edit design, :groove, vec2(200, 203))
+  expect design == plain
+}
+
+test "a tap removes only what's in front, and a drag removes all but the wall" {
+  var design = wall()
+  for tool in [Tool.sill, Tool.plaque] { tap(edit design, tool, vec2(200, 200)) }
+  tap(edit design, :rosette, vec2(300, 200))
+  tap(edit design, :remove, vec2(200, 203))
+  expect design.pieces().map(piece => piece.kind) == [:block, :plaque, :rosette]
+
+  drag(edit design, :remove, vec2(110, 200), vec2(400, 200))
+  expect design == wall()
+}
+
+test "any stroke from the wall builds something, which can be taken off again" (
+  tool: Tool,
+  x: i16,
+  y: i16,
+) {
+  if tool.kind is none { return }
+  var design = wall()
+  drag(edit design, tool, vec2(300, 250), vec2(300 + F32(x), 250 + F32(y)))
+  (before, after) = (wall().build(), design.build())
+  changed =
+    List.filled_by(grid.cell_count, cell => cell).filter(cell => not after.is_same_at(before, cell))
+  cell = changed.get(changed.size / 2) else panic("nothing was built")
+
+  tap(edit design, :remove, vec2(F32(cell / grid.rows) + 0.5, F32(cell % grid.rows) + 0.5))
+  expect design == wall()
+}
