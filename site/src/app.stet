@@ -2,14 +2,16 @@
 import browser
 import gpu
 import graphics
+import widgets/shortcuts
 import widgets/tooltips { Tooltips }
+import ./keys
 import ./panel { Panel }
+import ./picture { Picture }
 import ./scene { Scene, Settings }
 import ./studio
 import ./weather
 import ./world { World }
 
-var screen: HTMLCanvasElement? = none
 var has_gpu: Bool? = none
 var gpus_found = 0
 
@@ -31,7 +33,7 @@ task find_gpu {
 const most_ticks_per_frame = 6.25
 
 task play {
-  run while @screen is some(canvas)
+  run while picture.screen is some(canvas)
   restart on studio.starts
 
   // The world is all on the CPU, so it outlasts a GPU. The scene's pictures don't.
@@ -43,6 +45,9 @@ task play {
     if @has_gpu != true { continue }
     if replace(edit gpu_number, @gpus_found) != @gpus_found { scene = Scene() }
 
+    world.follow(studio.design)
+    for at in studio.take_scrubbed() { world.scrub(at) }
+
     ticks_due += seconds * weather.ticks_per_second * studio.pace.speed
     ticks_due = min(ticks_due, most_ticks_per_frame)
     while ticks_due >= 1.0 {
@@ -52,20 +57,24 @@ task play {
 
     studio.report(world)
     graphics.resize_to_display(canvas)
-    scene.draw(canvas, world, Settings { pieces: studio.design.pieces(), wind: studio.wind })
+    scene.draw(canvas, world, Settings {
+      pieces: studio.pieces,
+      preview: studio.preview,
+      wind: studio.wind,
+    })
   }
 }
 
 view Page() {
-  <main class="light">
-    <div class="picture">
-      <canvas
-        role="img"
-        aria-label="A pale stone building, which soot and rain are slowly streaking."
-        on.mount={@screen = element}
-      ></canvas>
+  var listener = shortcuts.Listener()
+
+  <main
+    class="light"
+    on.keydown={if @listener.press(event, keys.commands()) is some(command) { keys.run(command) }}
+  >
+    <Picture>
       if @has_gpu == false { <p class="alert">"This page needs WebGPU."</p> }
-    </div>
+    </Picture>
     <Panel/>
     <Tooltips/>
   </main>

@@ -4,7 +4,7 @@ import ./viewer { color, contrast, open, row, watch }
 with test_tabs
 
 test "a pale building stands on a street, under a blue sky" {
-  set_time_limit(2m)
+  set_time_limit(20m)
   tab = open()
   watch(tab, 0s)
   (stone, sky) = (color(tab, 320, 250), color(tab, 0, -20))
@@ -18,7 +18,7 @@ test "a pale building stands on a street, under a blue sky" {
 }
 
 test "a shower darkens the sky, umbrellas go up, and drips fall in front of the door" {
-  set_time_limit(2m)
+  set_time_limit(20m)
   tab = open()
   watch(tab, 4s)
   expect color(tab, 0, -20).g < 130

@@ -33,6 +33,8 @@ pub data Facade { building: Elevation, stains: g.Texture, wetness: g.Texture }
 // The result is premultiplied, and is clear where there's no building.
 pub fn Facade.color_at(self, at: Vec2, day: Daylight) -> Rgba {
   uv = at / elevation.size
+  if (uv - 0.5).max_abs_component() > 0.5 { return transparent }
+
   mipmap = max(log2(day.pixel * F32(@building.detail)) - 0.3, 0)
   (clean, form) =
     (@building.color.sample(uv, mip_level: mipmap), @building.form.sample(uv, mip_level: mipmap))

@@ -4,6 +4,7 @@ import math { pi }
 import ./film { Wind }
 import ./shares
 import ./studio { Pace }
+import ./toolbox { Toolbox }
 
 pub view Panel() {
   <aside>
@@ -12,6 +13,7 @@ pub view Panel() {
       <p>"Fifty years of soot and rain in a minute."</p>
     </hgroup>
     <Years/>
+    <Toolbox/>
     <WindSlider/>
     <SootLedger/>
   </aside>

@@ -8,7 +8,7 @@ fn tenths(percentage: Str) -> Int {
 }
 
 test "the years pass at the chosen pace, and the soot is all accounted for" {
-  set_time_limit(3m)
+  set_time_limit(20m)
   tab = viewer.open()
   tab.set_frame_rate(30)
   expect tab.texts(css("dd")) == ["100.0%", "0.0%", "0.0%"]

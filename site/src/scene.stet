@@ -1,12 +1,13 @@
 // Draws the world, from far to near.
 import browser
-import gpu
 import graphics as g
-import shading { Camera2d, Quad, black, vec2 }
+import shading { Rgb, Vec2, black, vec2 }
+import ./blueprint
 import ./daylight { Daylight, ground }
 import ./elevation { Detail, Elevation }
 import ./facade { Facade }
 import ./film { Wind }
+import ./framing
 import ./people
 import ./piece { Piece }
 import ./street
@@ -14,7 +15,7 @@ import ./town
 import ./water
 import ./world { World }
 
-pub data Settings { pieces: List<Piece>, wind: Wind }
+pub data Settings { pieces: List<Piece>, preview: List<Piece>, wind: Wind }
 
 // What's kept from one frame to the next. `pieces` are those that `building` shows, and `drift` is
 // how far the wind has carried the clouds.
@@ -32,9 +33,7 @@ const drying_ticks = 1000
 
 pub fn Scene.draw(edit self, canvas: HTMLCanvasElement, world: World, settings: Settings) {
   var frame = g.Frame.new(canvas)
-  scale = max(680 / F32(frame.width), 520 / F32(frame.height))
-  size = vec2(F32(frame.width), F32(frame.height)) * scale
-  camera = Camera2d { top_left: vec2(320, 225) - size / 2, size }
+  camera = framing.camera(vec2(F32(frame.width), F32(frame.height)))
   day = Daylight(world.tick, settings.wind, camera.size.y / F32(frame.height))
   ticks = F32(world.tick - (replace(edit @tick, world.tick) else world.tick - drying_ticks))
   @drift += ticks * day.wind * 1.2
@@ -45,14 +44,20 @@ pub fn Scene.draw(edit self, canvas: HTMLCanvasElement, world: World, settings: 
     wetness: water.draw_wetness(edit frame, world.wall.films, ticks),
   }
 
+  drift = @drift
   street_stains = street.draw_stains(edit frame, world.wall)
   frame.render_to_screen(black, (edit pass) => {
     pass.camera = camera
-    draw_surroundings(edit pass, front, street_stains, day, @drift)
-    draw_building(edit pass, front, day)
+    pass.fill(pixel => if pixel.position_2d().y < ground {
+      in_front_of_town(front, pixel.position_2d(), day, drift)
+    } else {
+      street.color_at(pixel.position_2d(), street_stains, front, day)
+    })
+
     water.draw_drips(edit pass, world.wall.films, day)
     people.draw(edit pass, day)
     water.draw_rain(edit pass, day)
+    blueprint.draw(edit pass, settings.preview)
   })
 }
 
@@ -66,28 +71,9 @@ fn Scene.elevation_of(edit self, pieces: [Piece], pixel: F32) -> Elevation {
   drawn
 }
 
-fn draw_surroundings(
-  edit pass: g.RenderPass,
-  front: Facade,
-  stains: g.Texture,
-  day: Daylight,
-  drift: F32,
-) {
-  pass.fill(pixel => {
-    at = pixel.position_2d()
-    if at.y < ground {
-      town.backdrop(at, day, drift)
-    } else {
-      street.color_at(at, stains, front, day)
-    }
-  })
-}
-
-fn draw_building(edit pass: g.RenderPass, front: Facade, day: Daylight) {
-  pass.draw_quads(
-    gpu.Buffer.of([Quad.rectangle(elevation.size / 2, elevation.size, 0)]),
-    :premultiplied,
-    quad => quad,
-    (pixel, _) => front.color_at(pixel.position_2d(), day),
-  )
+// The town is only painted where the building doesn't hide it.
+fn in_front_of_town(front: Facade, at: Vec2, day: Daylight, drift: F32) -> Rgb {
+  building = front.color_at(at, day)
+  if building.a > 0.999 { return building.rgb() }
+  building.rgb() + town.backdrop(at, day, drift) * (1 - building.a)
 }

@@ -1,8 +1,13 @@
 // What the person has chosen, and what the page tells them. The world follows these on each frame.
+import shading { Vec2 }
+import extra/undo { History }
 import ./buildings
 import ./design { Design }
 import ./film { Wind }
+import ./piece { Piece }
 import ./shares { Shares }
+import ./stroke { Stroke }
+import ./tool { Tool }
 import ./world { World }
 
 pub table Pace | label: Str | speed: F64 {
@@ -12,6 +17,8 @@ pub table Pace | label: Str | speed: F64 {
 }
 
 pub var design: Design = buildings.town_hall()
+pub var history = History<Design>.new(max_steps: 200)
+pub var tool = Tool.sill
 pub var wind: Wind = 35
 pub var pace = Pace.playing
 
@@ -20,6 +27,54 @@ pub var starts = 0
 
 pub var year = 0
 pub var soot = Shares {}
+
+// The drag that's under way, and where the pointer is.
+var stroke: Stroke? = none
+var pointer: Vec2? = none
+
+// The places that have been scrubbed since the last frame.
+var scrubbed: List<Vec2> = []
+
+pub live pieces = @design.pieces()
+pub live preview = preview_of(@design, @stroke, @tool, @pointer)
+
+// The tools that change a piece show which one before they're pressed.
+fn preview_of(shown: Design, drag: Stroke?, held: Tool, hovered: Vec2?) -> List<Piece> {
+  if drag is some(started) { return started.preview(shown) }
+  if hovered is some(at) and held.kind is none { return Stroke(held, at).preview(shown) }
+  []
+}
+
+pub fn begin_stroke(at: Vec2) {
+  @stroke = Stroke(@tool, at)
+  if @tool == :wash { @scrubbed.push(at) }
+}
+
+pub fn point_at(at: Vec2) {
+  @pointer = at
+  if edit @stroke is some(drag) {
+    done = drag.path.size
+    drag.extend(at)
+    if drag.tool == :wash { @scrubbed.extend(drag.path[done..]) }
+  }
+}
+
+pub fn point_away() { @pointer = none }
+
+pub fn finish_stroke() {
+  drag = @stroke.take() else return
+  @history.change(edit @design, changed => drag.apply(edit changed))
+}
+
+pub fn drop_stroke() { @stroke = none }
+
+pub fn take_scrubbed() -> List<Vec2> { replace(edit @scrubbed, []) }
+
+pub fn undo() { @history.undo(edit @design) }
+
+pub fn redo() { @history.redo(edit @design) }
+
+pub fn pick(chosen: Tool) { @tool = chosen }
 
 pub fn set_wind(chosen: Wind) { @wind = chosen }
 

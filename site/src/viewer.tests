@@ -5,8 +5,7 @@ pub fn open() -> BrowserTab {
   tab = open_blank_tab()
   tab.add_gpu()
   tab.resize(980, 520)  // The panel takes 300 of these.
-  tab.visit("/")
-  tab.set_gpu_drawing(false)
+  rebuild(tab, () => tab.visit("/"))
   wait(100ms)
   tab
 }
@@ -17,7 +16,7 @@ pub fn watch(tab: BrowserTab, time: Duration) {
   wait(time)
   tab.set_frame_rate(60)
   tab.set_gpu_drawing(true)
-  wait(100ms)
+  wait(50ms)
   tab.set_gpu_drawing(false)
 }
 
@@ -36,3 +35,27 @@ pub fn row(tab: BrowserTab, left: Int, right: Int, y: Int) -> List<Int> {
 
 // The difference between the brightest and the darkest.
 pub fn contrast(row: [Int]) -> Int { (row.max() else 0) - (row.min() else 0) }
+
+pub fn point(tab: BrowserTab, x: Int, y: Int) {
+  (across, down) = pixel_of(x, y)
+  tab.point_at(css("canvas"), across, down)
+}
+
+// Picks a tool, and drags it from one cell to another.
+pub fn drag(tab: BrowserTab, tool: Str, from: (Int, Int), to: (Int, Int)) {
+  tab.click(tool)
+  point(tab, from.0, from.1)
+  tab.pointer_down()
+  point(tab, to.0, to.1)
+  rebuild(tab, () => tab.pointer_up())
+}
+
+// The clean building is only drawn when its design changes, so drawing has to be on just then.
+pub fn rebuild(tab: BrowserTab, change: fn()) {
+  tab.set_gpu_drawing(true)
+  change()
+  wait(20ms)
+  tab.set_gpu_drawing(false)
+}
+
+pub fn is_copper(seen: TestColor) -> Bool { seen.r > seen.g + 50 and seen.g > seen.b }

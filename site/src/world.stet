@@ -1,7 +1,9 @@
 // A building that's standing out in the weather.
+import shading { Vec2, smoothstep, vec2 }
 import ./design { Design }
 import ./dice { Dice }
 import ./film { Wind }
+import ./grid { Column, Row }
 import ./rain
 import ./wall { Wall }
 import ./weather
@@ -9,9 +11,13 @@ import ./weather
 const drops_per_tick: F32 = 600
 const flows_per_tick = 3
 
-pub type World { pub readonly wall: Wall, pub readonly tick: Size = 0, dice: Dice }
+const brush_radius = 12
 
-pub fn World.new(design: Design) -> World { World { wall: Wall(design.build()), dice: Dice(1) } }
+pub type World { pub readonly wall: Wall, pub readonly tick: Size = 0, design: Design, dice: Dice }
+
+pub fn World.new(design: Design) -> World {
+  World { wall: Wall(design.build()), design, dice: Dice(1) }
+}
 
 pub fn World.year(self) -> Int { @tick / weather.ticks_per_year }
 
@@ -21,4 +27,24 @@ pub fn World.step(edit self, wind: Wind) {
   rain.shower(edit @wall, drops, wind, edit @dice)
   for _ in 0..flows_per_tick { @wall.flow(wind, edit @dice) }
   @tick += 1
+}
+
+// Makes the building match a design, if it doesn't already.
+pub fn World.follow(edit self, design: Design) {
+  if design == @design { return }
+  @wall.remodel(design.build())
+  @design = design
+}
+
+// One touch of a round brush, which is gentler toward its edge.
+pub fn World.scrub(edit self, at: Vec2) {
+  (center_x, center_y) = (at.x.to_int_clamped(-999, 999), at.y.to_int_clamped(-999, 999))
+  for across in -brush_radius..=brush_radius {
+    x = Column.of(center_x + across) else continue
+    for down in -brush_radius..=brush_radius {
+      y = Row.of(center_y + down) else continue
+      strength = smoothstep(brush_radius, brush_radius / 2, vec2(F32(across), F32(down)).length())
+      @wall.wash(grid.cell_at(x, y), u8((strength * 60).to_int_clamped(0, 100)))
+    }
+  }
 }
