@@ -61,6 +61,7 @@ task play {
       pieces: studio.pieces,
       preview: studio.preview,
       wind: studio.wind,
+      zoomed: picture.zoomed,
     })
   }
 }

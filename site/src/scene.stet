@@ -1,5 +1,6 @@
 // Draws the world, from far to near.
 import browser
+import extra/zoomable/zoom { Zoom }
 import graphics as g
 import shading { Rgb, Vec2, black, vec2 }
 import ./blueprint
@@ -15,7 +16,7 @@ import ./town
 import ./water
 import ./world { World }
 
-pub data Settings { pieces: List<Piece>, preview: List<Piece>, wind: Wind }
+pub data Settings { pieces: List<Piece>, preview: List<Piece>, wind: Wind, zoomed: Zoom }
 
 // What's kept from one frame to the next. `pieces` are those that `building` shows, and `drift` is
 // how far the wind has carried the clouds.
@@ -33,7 +34,7 @@ const drying_ticks = 1000
 
 pub fn Scene.draw(edit self, canvas: HTMLCanvasElement, world: World, settings: Settings) {
   var frame = g.Frame.new(canvas)
-  camera = framing.camera(vec2(F32(frame.width), F32(frame.height)))
+  camera = framing.camera(vec2(F32(frame.width), F32(frame.height)), settings.zoomed)
   day = Daylight(world.tick, settings.wind, camera.size.y / F32(frame.height))
   ticks = F32(world.tick - (replace(edit @tick, world.tick) else world.tick - drying_ticks))
   @drift += ticks * day.wind * 1.2

@@ -35,6 +35,7 @@ var pointer: Vec2? = none
 // The places that have been scrubbed since the last frame.
 var scrubbed: List<Vec2> = []
 
+pub live is_drawing = @stroke is not none
 pub live pieces = @design.pieces()
 pub live preview = preview_of(@design, @stroke, @tool, @pointer)
 

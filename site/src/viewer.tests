@@ -58,4 +58,5 @@ pub fn rebuild(tab: BrowserTab, change: fn()) {
   tab.set_gpu_drawing(false)
 }
 
-pub fn is_copper(seen: TestColor) -> Bool { seen.r > seen.g + 50 and seen.g > seen.b }
+// This goes by hue, since a carving has its own shadows.
+pub fn is_copper(seen: TestColor) -> Bool { seen.r * 10 > seen.g * 14 and seen.g > seen.b }
