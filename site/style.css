@@ -22,12 +22,17 @@ aside .years { grid-template-columns: 1fr auto auto; align-items: center; gap: 6
 [role=timer] { font: 24px/1 var(--font-heading); font-variant-numeric: lining-nums tabular-nums; white-space: nowrap; }
 
 .tools { display: grid; grid-template-columns: repeat(3, 1fr); gap: 5px; }
-.tools button { background: #fffdf8; box-shadow: 0 0 0 1px #ddd4c1; display: grid; justify-items: center; gap: 2px; height: auto; padding: 6px 0 4px; font-size: 12px; font-weight: 400; }
+.tools button, .buildings button { font-size: 12px; font-weight: 400; background: #fffdf8; box-shadow: 0 0 0 1px #ddd4c1; }
+.tools button:hover, .buildings button:hover { box-shadow: 0 0 0 1px var(--primary); }
+.tools button { display: grid; justify-items: center; gap: 2px; height: auto; padding: 6px 0 4px; }
 .tools button[aria-pressed=true] { background: var(--primary); color: var(--primary-foreground); }
 .tools svg { width: 36px; height: 24px; fill: none; stroke: currentColor; stroke-width: 1.4; stroke-linecap: round; stroke-linejoin: round; }
 .toolbox header { display: flex; align-items: center; }
 .toolbox header h2 { flex: 1; margin: 0; }
 .hint { min-height: 3em; font-size: 13px; }
+
+.buildings { display: grid; grid-template-columns: repeat(4, 1fr); gap: 5px; }
+.buildings button { padding-inline: 0; }
 
 .ledger { margin-top: auto; }
 .ledger .wall { --swatch: #2b2926; }

@@ -1,6 +1,6 @@
 // Which part of the world the canvas shows.
-import extra/zoomable/zoom { Zoom }
 import shading { Camera2d, Vec2, vec2 }
+import extra/zoomable/zoom { Zoom }
 
 // The building, with some sky above it and some street below. Zoomed out, this much is in view.
 const whole = Camera2d { top_left: vec2(-20, -35), size: vec2(680, 520) }

@@ -1,6 +1,7 @@
 // The controls and readings beside the picture.
 import icons { Icon }
 import math { pi }
+import ./buildings { Building }
 import ./film { Wind }
 import ./shares
 import ./studio { Pace }
@@ -15,6 +16,7 @@ pub view Panel() {
     <Years/>
     <Toolbox/>
     <WindSlider/>
+    <Buildings/>
     <SootLedger/>
   </aside>
 }
@@ -78,6 +80,17 @@ view WindSlider() {
       value={studio.wind}
       on.input={studio.set_wind(value)}
     />
+  </section>
+}
+
+view Buildings() {
+  <section>
+    <h2>"Start from"</h2>
+    <div class="buildings">
+      for building in Building.all {
+        <button on.click={studio.start_from(building)}>{building.label}</button>
+      }
+    </div>
   </section>
 }
 

@@ -1,8 +1,8 @@
 // Draws the world, from far to near.
 import browser
-import extra/zoomable/zoom { Zoom }
 import graphics as g
 import shading { Rgb, Vec2, black, vec2 }
+import extra/zoomable/zoom { Zoom }
 import ./blueprint
 import ./daylight { Daylight, ground }
 import ./elevation { Detail, Elevation }

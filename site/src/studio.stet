@@ -1,7 +1,7 @@
 // What the person has chosen, and what the page tells them. The world follows these on each frame.
 import shading { Vec2 }
 import extra/undo { History }
-import ./buildings
+import ./buildings { Building }
 import ./design { Design }
 import ./film { Wind }
 import ./piece { Piece }
@@ -16,7 +16,7 @@ pub table Pace | label: Str | speed: F64 {
   hurrying     | "Faster"   | 3.0
 }
 
-pub var design: Design = buildings.town_hall()
+pub var design: Design = Building.town_hall.design()
 pub var history = History<Design>.new(max_steps: 200)
 pub var tool = Tool.sill
 pub var wind: Wind = 35
@@ -82,6 +82,12 @@ pub fn set_wind(chosen: Wind) { @wind = chosen }
 pub fn set_pace(chosen: Pace) { @pace = chosen }
 
 pub fn start_clean() { @starts += 1 }
+
+// This is a step to undo, so that a slip of the hand doesn't lose a drawing.
+pub fn start_from(building: Building) {
+  @history.change(edit @design, changed => changed = building.design())
+  start_clean()
+}
 
 pub fn report(world: World) {
   @year = world.year()

@@ -34,7 +34,9 @@ pub data Ledger { on_wall: Size, in_runoff: Size, in_street: Size }
 pub const settling_turns = 31
 
 const soaked = 255
-const copper_per_cell = 150
+
+// Water takes up copper quickly until it nears this much, so even a small plaque leaves a trail.
+const saturating_copper = 6500
 
 pub fn Wall.new(take relief: Relief) -> Wall {
   claim result.landed == 0 and result.dissolved == 0
@@ -150,7 +152,7 @@ fn Wall.soak(edit self) {
     if film.stage != :on_wall or surface == :air or film.water == 0 { continue }
 
     if surface == :copper {
-      taken_up = min(copper_per_cell, most_load - film.copper)
+      taken_up = max(saturating_copper - film.copper, 0) / 14
       film.copper += taken_up
       @dissolved += taken_up
     }

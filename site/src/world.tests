@@ -1,0 +1,73 @@
+import ./buildings { Building }
+import ./grid { cell_at }
+
+fn aged(design: Design, years: Int, wind: Wind = 35) -> World {
+  var world = World(design)
+  while world.year() < years { world.step(wind) }
+  world
+}
+
+fn mean_soot(world: World, across: (Int, Int), down: (Int, Int)) -> Int {
+  var sum = 0
+  for x in across.0..across.1 {
+    for y in down.0..down.1 {
+      sum += world.wall.dust.at(cell_at(x, y)) + world.wall.crust.at(cell_at(x, y))
+    }
+  }
+
+  sum / ((across.1 - across.0) * (down.1 - down.0))
+}
+
+test "fifty years leave washed shoulders, black shadows and green trails beneath the copper" {
+  set_time_limit(10m)
+  world = aged(Building.town_hall.design(), 50)
+  expect world.tick == 60 * weather.ticks_per_second
+
+  (shoulder, shadow) =
+    (mean_soot(world, (440, 600), (58, 61)), mean_soot(world, (440, 600), (110, 118)))
+  expect shoulder < 2000 and shadow > 25_000
+
+  // The plain cornice's water has washed fingers through the same place on the other wing.
+  expect mean_soot(world, (40, 200), (110, 118)) < shadow / 2
+
+  // The medallion's top is at row 62, and all the copper is between the pilasters.
+  expect (world.wall.green.cells[cell_at(300, 0)..cell_at(340, 0)].count(amount => amount > 7000))
+    > 2000
+  for cell, amount in world.wall.green.cells {
+    expect amount == 0 or (cell % grid.rows >= 62 and 230 < grid.column_of(cell) < 410)
+  }
+}
+
+test "a wall with no copper never turns green" {
+  set_time_limit(10m)
+  world = aged(Building.blank.design(), 10)
+  expect world.wall.green.total() == 0 and world.wall.crust.on_wall > 0
+}
+
+test "the windward side is washed cleaner" {
+  set_time_limit(10m)
+  wind = each(-100, 100)
+  world = aged(Building.blank.design(), 16, wind: wind)
+  (left, right) =
+    (mean_soot(world, (60, 160), (100, 400)), mean_soot(world, (480, 580), (100, 400)))
+  expect if wind > 0 { left < right } else { right < left }
+}
+
+test "on every building, the water is gone soon after a shower" {
+  set_time_limit(10m)
+  var world = World(Building.all[each(0..Building.all.size)].design())
+  for _ in 0..300 { world.step(35) }
+  expect world.wall.films.size > 1000
+
+  for _ in 0..370 { world.step(35) }
+  expect world.wall.films.size < 10
+}
+
+test "the brush cleans a round patch, even at the edge of the grid" {
+  var world = aged(Building.blank.design(), 1)
+  before = mean_soot(world, (200, 201), (300, 301))
+  for _ in 0..8 { world.scrub(vec2(200, 300)) }
+  world.scrub(vec2(-3, 440))
+  expect mean_soot(world, (197, 203), (297, 303)) < before / 50
+  expect mean_soot(world, (211, 212), (311, 312)) >= 480
+}
