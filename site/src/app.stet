@@ -62,6 +62,7 @@ task play {
       preview: studio.preview,
       wind: studio.wind,
       zoomed: picture.zoomed,
+      shown_new: F32(studio.shown_new) / 100,
     })
   }
 }

@@ -2,7 +2,7 @@
 import gpu
 import graphics as g
 import shading {
-  Rgb, Rgba, Vec2, exp, gray, log2, noise, rgb, rgba, saturate, smoothstep, sqrt, transparent, vec2,
+  Rgb, Rgba, Vec2, exp, gray, log2, noise, rgb, rgba, saturate, smoothstep, sqrt, step, transparent, vec2,
   white,
 }
 import ./daylight { Daylight }
@@ -28,7 +28,8 @@ pub fn draw_stains(edit frame: g.Frame, wall: Wall) -> g.Texture {
   }))
 }
 
-pub data Facade { building: Elevation, stains: g.Texture, wetness: g.Texture }
+// To the left of `new_until`, the stains are hidden.
+pub data Facade { building: Elevation, stains: g.Texture, wetness: g.Texture, new_until: F32 }
 
 // The result is premultiplied, and is clear where there's no building.
 pub fn Facade.color_at(self, at: Vec2, day: Daylight) -> Rgba {
@@ -42,7 +43,7 @@ pub fn Facade.color_at(self, at: Vec2, day: Daylight) -> Rgba {
   if clean.a == 0 { return transparent }
 
   (color, glass, copper) = (clean.rgb() / clean.a, form.g / clean.a, form.b / clean.a)
-  Vec2 { x: soot, y: green } = @stains.sample(uv).rg() * texture_of_stone(at)
+  Vec2 { x: soot, y: green } = @stains.sample(uv).rg() * (texture_of_stone(at) * step(@new_until, at.x))
   Vec2 { x: running, y: damp } = @wetness.sample(uv).rg()
   dry = weathered_stone(color, soot, green).mix(weathered_copper(color, soot, green), copper)
   surface = dry * white.mix(rgb(0.86, 0.83, 0.78), damp)

@@ -16,6 +16,7 @@ pub view Panel() {
     <Years/>
     <Toolbox/>
     <WindSlider/>
+    <Comparison/>
     <Buildings/>
     <SootLedger/>
   </aside>
@@ -80,6 +81,13 @@ view WindSlider() {
       value={studio.wind}
       on.input={studio.set_wind(value)}
     />
+  </section>
+}
+
+view Comparison() {
+  <section>
+    <h2>"Then and now" <small>"slide to see it new"</small></h2>
+    <input type="range" aria-label="Then and now" min="0" max="100" value={studio.shown_new} on.input={studio.show_new(value)}/>
   </section>
 }
 

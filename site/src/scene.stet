@@ -16,7 +16,8 @@ import ./town
 import ./water
 import ./world { World }
 
-pub data Settings { pieces: List<Piece>, preview: List<Piece>, wind: Wind, zoomed: Zoom }
+// `preview` is drawn in blue, and `shown_new` is the share of the wall whose stains are hidden.
+pub data Settings { pieces: List<Piece>, preview: List<Piece>, wind: Wind, zoomed: Zoom, shown_new: F32 }
 
 // What's kept from one frame to the next. `pieces` are those that `building` shows, and `drift` is
 // how far the wind has carried the clouds.
@@ -43,6 +44,7 @@ pub fn Scene.draw(edit self, canvas: HTMLCanvasElement, world: World, settings: 
     building: @elevation_of(settings.pieces, day.pixel),
     stains: facade.draw_stains(edit frame, world.wall),
     wetness: water.draw_wetness(edit frame, world.wall.films, ticks),
+    new_until: settings.shown_new * elevation.size.x,
   }
 
   drift = @drift

@@ -16,11 +16,16 @@ pub table Pace | label: Str | speed: F64 {
   hurrying     | "Faster"   | 3.0
 }
 
+pub type Percent = Int where 0 <= it <= 100
+
 pub var design: Design = Building.town_hall.design()
 pub var history = History<Design>.new(max_steps: 200)
 pub var tool = Tool.sill
 pub var wind: Wind = 35
 pub var pace = Pace.playing
+
+// How much of the building, from the left, is shown as it was when it was new.
+pub var shown_new: Percent = 0
 
 // This counts the fresh starts, so that the world can tell when there's been another.
 pub var starts = 0
@@ -78,6 +83,8 @@ pub fn redo() { @history.redo(edit @design) }
 pub fn pick(chosen: Tool) { @tool = chosen }
 
 pub fn set_wind(chosen: Wind) { @wind = chosen }
+
+pub fn show_new(part: Percent) { @shown_new = part }
 
 pub fn set_pace(chosen: Pace) { @pace = chosen }
 
