@@ -4,31 +4,31 @@
 :root { --radius: 6px; --font-size: 14px; --font-heading: "Iowan Old Style", Palatino, Georgia, serif; }
 html, body { height: 100%; margin: 0; }
 
-main { display: grid; grid-template: 100dvh / minmax(0, 1fr) 300px; background: #f3eee3; }
+main { display: grid; grid-template: 100dvh / minmax(0, 1fr) 320px; background: #f3eee3; }
 
 .picture { position: relative; background: #59626e; }
 .picture canvas { position: absolute; inset: 0; width: 100%; height: 100%; touch-action: none; cursor: crosshair; }
 .picture .alert { position: absolute; inset: 1rem 1rem auto; }
 
-aside { display: flex; flex-direction: column; gap: 18px; padding: 20px; overflow-y: auto; }
-aside section { display: grid; gap: 8px; }
+aside { display: flex; flex-direction: column; gap: clamp(10px, 4dvh - 16px, 26px); padding: 16px; overflow-y: auto; }
+aside section { display: grid; gap: 6px; }
 aside p { margin: 0; }
 aside input[type=range] { width: 100%; }
 h1 { font-size: 26px; font-weight: 500; }
-h2 { display: flex; justify-content: space-between; font: 600 13px/1.4 var(--font-sans); }
+h2 { margin: 0; display: flex; justify-content: space-between; font: 600 13px/1.4 var(--font-sans); }
 h2 small { font: inherit; font-weight: 400; color: var(--muted-foreground); }
 
 aside .years { grid-template-columns: 1fr auto auto; align-items: center; gap: 6px; }
 [role=timer] { font: 24px/1 var(--font-heading); font-variant-numeric: lining-nums tabular-nums; white-space: nowrap; }
 
-.tools { display: grid; grid-template-columns: repeat(3, 1fr); gap: 5px; }
-.tools button, .buildings button { font-size: 12px; font-weight: 400; background: #fffdf8; box-shadow: 0 0 0 1px #ddd4c1; }
+.tools { display: grid; grid-template-columns: repeat(4, 1fr); gap: 5px; }
+.tools button, .buildings button { font-size: 11.5px; letter-spacing: -0.01em; font-weight: 400; background: #fffdf8; box-shadow: 0 0 0 1px #ddd4c1; }
 .tools button:hover, .buildings button:hover { box-shadow: 0 0 0 1px var(--primary); }
 .tools button { display: grid; justify-items: center; gap: 2px; height: auto; padding: 6px 0 4px; }
 .tools button[aria-pressed=true] { background: var(--primary); color: var(--primary-foreground); }
 .tools svg { width: 36px; height: 24px; fill: none; stroke: currentColor; stroke-width: 1.4; stroke-linecap: round; stroke-linejoin: round; }
 .toolbox header { display: flex; align-items: center; }
-.toolbox header h2 { flex: 1; margin: 0; }
+.toolbox header h2 { flex: 1; }
 .hint { min-height: 3em; font-size: 13px; }
 
 .buildings { display: grid; grid-template-columns: repeat(4, 1fr); gap: 5px; }

@@ -2,8 +2,8 @@
 import gpu
 import graphics as g
 import shading {
-  Rgb, Rgba, Vec2, exp, gray, log2, noise, rgb, rgba, saturate, smoothstep, sqrt, step, transparent, vec2,
-  white,
+  Rgb, Rgba, Vec2, exp, gray, log2, noise, rgb, rgba, saturate, smoothstep, sqrt, step, transparent,
+  vec2, white,
 }
 import ./daylight { Daylight }
 import ./elevation { Elevation }
@@ -37,15 +37,17 @@ pub fn Facade.color_at(self, at: Vec2, day: Daylight) -> Rgba {
   if (uv - 0.5).max_abs_component() > 0.5 { return transparent }
 
   mipmap = max(log2(day.pixel * F32(@building.detail)) - 0.3, 0)
-  (clean, form) =
-    (@building.color.sample(uv, mip_level: mipmap), @building.form.sample(uv, mip_level: mipmap))
-  light = @building.light.sample(uv, mip_level: mipmap)
+  clean = @building.color.sample(uv, mip_level: mipmap)
   if clean.a == 0 { return transparent }
 
+  form = @building.form.sample(uv, mip_level: mipmap)
+  light = @building.light.sample(uv, mip_level: mipmap)
   (color, glass, copper) = (clean.rgb() / clean.a, form.g / clean.a, form.b / clean.a)
-  Vec2 { x: soot, y: green } = @stains.sample(uv).rg() * (texture_of_stone(at) * step(@new_until, at.x))
+  Vec2 { x: soot, y: green } = @stains_at(at)
   Vec2 { x: running, y: damp } = @wetness.sample(uv).rg()
-  dry = weathered_stone(color, soot, green).mix(weathered_copper(color, soot, green), copper)
+
+  dry = weathered_stone(color, soot, green)
+    .mix(weathered_copper(color, soot, green, form.r), copper)
   surface = dry * white.mix(rgb(0.86, 0.83, 0.78), damp)
   lit = surface * (day.skylight() * light.r + day.sunlight() * light.g)
   gleam = surface * (light.b * copper * exp(-soot * 3 - green) * 2)
@@ -54,14 +56,18 @@ pub fn Facade.color_at(self, at: Vec2, day: Daylight) -> Rgba {
 }
 
 // Stone takes a stain unevenly, in pores and threads that are finer than a cell.
-fn texture_of_stone(at: Vec2) -> F32 {
-  0.72 + noise(at * vec2(1.3, 0.05)) * 0.14 + noise(at * 1.7) * 0.18 + noise(at * 0.07) * 0.24
+fn Facade.stains_at(self, at: Vec2) -> Vec2 {
+  uptake =
+    0.72 + noise(at * vec2(1.3, 0.05)) * 0.14 + noise(at * 1.7) * 0.18 + noise(at * 0.07) * 0.24
+  @stains.sample(at / elevation.size).rg() * (uptake * step(@new_until, at.x))
 }
 
-// Thin soot is brown, and thick soot is nearly black.
+// Thin soot is brown, and thick soot is nearly black. The last of the stone's color goes slowly, so
+// that an old shadow keeps some texture.
 fn sooted(color: Rgb, soot: F32) -> Rgb {
-  shining_through = (rgb(1, 1.04, 1.06) * -soot * sqrt(soot)).map(exp)
-  color * shining_through + rgb(0.026, 0.025, 0.028) * (1 - shining_through.g)
+  shining_through =
+    (rgb(1, 1.04, 1.06) * -soot * sqrt(soot)).map(exp).mix(gray(1 / (1 + soot)), 0.14)
+  color * shining_through + rgb(0.008, 0.008, 0.01) * (1 - shining_through.g)
 }
 
 fn weathered_stone(color: Rgb, soot: F32, green: F32) -> Rgb {
@@ -69,10 +75,11 @@ fn weathered_stone(color: Rgb, soot: F32, green: F32) -> Rgb {
   sooted(color, soot).mix(sooted(stain, soot * 0.5), green * green / (green * green + 0.6))
 }
 
-// Copper soon dulls to brown, and turns green where water lies on it.
-fn weathered_copper(color: Rgb, soot: F32, green: F32) -> Rgb {
-  dulled = color.mix(rgb(0.16, 0.07, 0.04), saturate(soot * 2 + green * 3))
-  sooted(dulled.mix(verdigris * 0.8, green / (green + 0.7)), soot * 0.4)
+// Copper soon dulls to brown, and turns green where water lies on it. Its high points stay browner.
+fn weathered_copper(color: Rgb, soot: F32, green: F32, height: F32) -> Rgb {
+  dulled = color.mix(rgb(0.12, 0.055, 0.032), saturate(soot * 2 + green * 3))
+  patina = green / (green + 0.9) * (1 - smoothstep(2.4, 3.2, height) * 0.45)
+  sooted(dulled.mix(verdigris * 0.65, patina), soot * 0.4)
 }
 
 // A pane shows a little of the room behind it and a little of the sky. Lamps are lit when it rains.

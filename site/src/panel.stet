@@ -87,7 +87,14 @@ view WindSlider() {
 view Comparison() {
   <section>
     <h2>"Then and now" <small>"slide to see it new"</small></h2>
-    <input type="range" aria-label="Then and now" min="0" max="100" value={studio.shown_new} on.input={studio.show_new(value)}/>
+    <input
+      type="range"
+      aria-label="Then and now"
+      min="0"
+      max="100"
+      value={studio.shown_new}
+      on.input={studio.show_new(value)}
+    />
   </section>
 }
 

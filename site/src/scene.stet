@@ -17,7 +17,13 @@ import ./water
 import ./world { World }
 
 // `preview` is drawn in blue, and `shown_new` is the share of the wall whose stains are hidden.
-pub data Settings { pieces: List<Piece>, preview: List<Piece>, wind: Wind, zoomed: Zoom, shown_new: F32 }
+pub data Settings {
+  pieces: List<Piece>,
+  preview: List<Piece>,
+  wind: Wind,
+  zoomed: Zoom,
+  shown_new: F32,
+}
 
 // What's kept from one frame to the next. `pieces` are those that `building` shows, and `drift` is
 // how far the wind has carried the clouds.

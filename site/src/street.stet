@@ -70,8 +70,8 @@ fn stained(color: Rgb, plan: Vec2, stains: g.Texture) -> Rgb {
   x = plan.x + (noise(plan * vec2(0.05, 0.2)) - 0.5) * plan.y * 0.4
   within = smoothstep(330, 316, abs(x - 320))
   amounts = stains.sample(vec2(x / F32(grid.columns), 0.5)).rg() * (within * exp(-plan.y * 0.07))
-  sooty = color * (0.1 + exp(-amounts.x * 1.6) * 0.9)
-  sooty.mix(rgb(0.05, 0.22, 0.16), amounts.y / (amounts.y + 1))
+  sooty = color * (0.08 + 0.92 / (1 + amounts.x * amounts.x * 0.9))
+  sooty.mix(rgb(0.05, 0.22, 0.16), amounts.y / (amounts.y + 2.5) * 0.85)
 }
 
 // Wet stone mirrors what stands above it, broken up by ripples.

@@ -28,7 +28,7 @@ test "a plaque is shown in blue while it's dragged out, is built in copper, and 
 
 test "a key picks a tool, and a stroke that changes nothing isn't a step to undo" {
   tab = test_tabs.open_tab("/")
-  tab.resize(980, 520)
+  tab.resize(1000, 520)
   tab.press("x")
   expect tab.attribute("Remove", "aria-pressed") == "true"
   expect tab.has_text(css(".hint"), "chisel it off")

@@ -4,7 +4,7 @@ import test_tabs { BrowserTab, TestColor, css, open_blank_tab, wait }
 pub fn open() -> BrowserTab {
   tab = open_blank_tab()
   tab.add_gpu()
-  tab.resize(980, 520)  // The panel takes 300 of these.
+  tab.resize(1000, 520)  // The panel takes 320 of these.
   rebuild(tab, () => tab.visit("/"))
   wait(100ms)
   tab

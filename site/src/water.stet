@@ -2,7 +2,7 @@
 import gpu
 import graphics as g
 import shading {
-  Camera2d, Quad, Rgba, Vec2, abs, fract, random, rgb, rgba, saturate, smoothstep, vec2,
+  Camera2d, Quad, Rgba, Vec2, abs, clamp, fract, random, rgb, rgba, saturate, smoothstep, vec2,
 }
 import ./daylight { Daylight, ground }
 import ./elevation
@@ -32,13 +32,16 @@ fn beads(films: [Film], stage: Stage) -> gpu.Buffer<Bead> {
 pub fn draw_wetness(edit frame: g.Frame, films: [Film], ticks: F32) -> g.Texture {
   running = beads(films, :on_wall)
   fade = rgb(0.8, 0.985, 0).map(share => share.pow(ticks))
+
+  // A trail reaches back to about where its film was in the last frame, so that it has no gaps.
+  trail = 3 + clamp(ticks, 1, 3) * 3
   frame.render_to_persistent_texture(0, grid.columns * 2, grid.rows * 2, (edit pass, before) => {
     pass.camera = elevation.camera
     pass.fill(pixel => pixel.sample(before, pixel.uv).rgb() * fade)
     pass.draw_quads(
       running,
       :max,
-      bead => Quad.rectangle(bead.at - vec2(0, 1.5), vec2(3.5, 6), 0),
+      bead => Quad.rectangle(bead.at - vec2(0, trail / 2 - 1.5), vec2(3.5, trail), 0),
       (pixel, bead) => {
         off_center = abs(pixel.uv.x - 0.5) * 2
         core = smoothstep(0.45, 0, off_center) * bead.fullness * (0.7 + pixel.uv.y * 0.3)
