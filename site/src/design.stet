@@ -49,18 +49,53 @@ fn covers(piece: Piece, point: Vec2) -> Bool {
   piece.inset(point) >= -piece.kind.margin and shapes.profile(piece, point) is not none
 }
 
-pub fn Design.build(self) -> Relief {
-  var relief = Relief()
-  for piece in @pieces() { build_piece(edit relief, piece) }
+pub fn Design.build(self) -> Relief { @rebuild(Design {}, Relief()) }
+
+// Builds this design from the relief of an `earlier` one. Only the area that differs is worked out
+// again, since the whole facade takes long enough to make the page stutter.
+pub fn Design.rebuild(self, earlier: Design, take built: Relief) -> Relief {
+  var relief = built
+  area = area_around(differing_pieces(self, earlier))
+  for x in area.left..=area.right {
+    for y in area.top..=area.bottom { relief.set(grid.cell_at(x, y), :air, 0) }
+  }
+
+  for piece in @pieces() { build_piece(edit relief, piece, area) }
   relief
 }
 
-fn build_piece(edit relief: Relief, piece: Piece) {
-  bounds = piece.bounds()
-  (left, top) = nearest_cell(bounds.center - bounds.across - bounds.down)
-  (right, bottom) = nearest_cell(bounds.center + bounds.across + bounds.down)
-  for x in left..=right {
-    for y in top..=bottom {
+// The pieces of both designs, apart from those of the parts that they both begin or end with.
+fn differing_pieces(one: Design, other: Design) -> List<Piece> {
+  var ours = one.parts[..], theirs = other.parts[..]
+  while not ours.is_empty() and ours.first() == theirs.first() {
+    (ours, theirs) = (ours[1..], theirs[1..])
+  }
+
+  while not ours.is_empty() and ours.last() == theirs.last() {
+    (ours, theirs) = (ours[..ours.size - 1], theirs[..theirs.size - 1])
+  }
+
+  (ours + theirs).flat_map(part => part.pieces)
+}
+
+// A rectangle of cells, including its edges. It's empty if `right` is less than `left`.
+data Area { left: Column, top: Row, right: Column, bottom: Row }
+
+fn area_around(pieces: [Piece]) -> Area {
+  var least = vec2(F32(grid.columns), F32(grid.rows)), greatest = vec2(0, 0)
+  for piece in pieces {
+    least = least.min(piece.top_left() - piece.kind.margin)
+    greatest = greatest.max(piece.bottom_right() + piece.kind.margin)
+  }
+
+  ((left, top), (right, bottom)) = (nearest_cell(least), nearest_cell(greatest))
+  Area { left, top, right, bottom }
+}
+
+fn build_piece(edit relief: Relief, piece: Piece, within: Area) {
+  own = area_around([piece])
+  for x in max(own.left, within.left)..=min(own.right, within.right) {
+    for y in max(own.top, within.top)..=min(own.bottom, within.bottom) {
       profile = shapes.profile(piece, vec2(F32(x) + 0.5, F32(y) + 0.5)) else continue
       depth = (profile.height + wall_depth).round().to_int_clamped(0, 255)
       relief.set(grid.cell_at(x, y), profile.surface, u8(depth))
@@ -69,6 +104,6 @@ fn build_piece(edit relief: Relief, piece: Piece) {
 }
 
 // The column and the row that a point is in, or the nearest ones if it's beyond the grid.
-pub fn nearest_cell(at: Vec2) -> (Column, Row) {
+fn nearest_cell(at: Vec2) -> (Column, Row) {
   (at.x.to_int_clamped(0, grid.columns - 1), at.y.to_int_clamped(0, grid.rows - 1))
 }

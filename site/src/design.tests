@@ -87,3 +87,25 @@ test "no piece reaches beyond its bounds, which would cut it off" {
     }
   }
 }
+
+// Few choices, so that two designs often share parts, and their parts often overlap.
+data Choice { kind: Kind, place: Offset, has_groove: Bool }
+
+fn design_of(choices: [Choice]) -> Design {
+  Design.of(choices.map(choice => {
+    from = vec2(100 + F32(choice.place) * 15, 100 + F32(choice.place) * 7)
+    size = if choice.kind == :vine { vec2(11, 0) } else { vec2(40, 20) }
+    Piece { kind: choice.kind, from, to: from + size, has_groove: choice.has_groove }
+  }))
+}
+
+test "rebuilding part of a relief gives the same as building it all" (
+  first: List<Choice>,
+  removed: List<Choice>,
+  added: List<Choice>,
+  last: List<Choice>,
+) {
+  set_time_limit(5m)
+  (earlier, later) = (design_of(first + removed + last), design_of(first + added + last))
+  expect later.rebuild(earlier, earlier.build()) == later.build()
+}

@@ -32,7 +32,7 @@ pub fn World.step(edit self, wind: Wind) {
 // Makes the building match a design, if it doesn't already.
 pub fn World.follow(edit self, design: Design) {
   if design == @design { return }
-  @wall.remodel(design.build())
+  @wall.remodel(design.rebuild(@design, @wall.relief))
   @design = design
 }
 
