@@ -14,6 +14,9 @@ pub table Surface | thirst: Size | grip: Size {
   gutter          | 0            | 240
 }
 
+// Soot settles on everything that's built.
+claim every surface: Surface { (surface.grip > 0) == (surface != :air) }
+
 // Depths are measured in cells, outward from the back of the deepest recess.
 pub type Relief { surfaces: List<Surface>, depths: List<u8> }
   where surfaces.size == cell_count and depths.size == cell_count

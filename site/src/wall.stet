@@ -63,13 +63,31 @@ pub fn Wall.ledger(self) -> Ledger {
 
 // Soot lands on the cells whose turn it is. They dry a little, and shed a little of their crust.
 pub fn Wall.settle(edit self, turn: Size) {
+  claim every cell: Cell { @dust.at(cell) == (old self).dust_after(turn, cell) }
   claim identical(@green, old @green) and @dissolved == old @dissolved
 
   for cell in turn % settling_turns..cell_count by settling_turns {
+    invariant identical(@relief, old @relief) and cell % settling_turns == turn % settling_turns
+    invariant every other: Cell {
+      @dust.at(other)
+        == (if other < cell { (old self).dust_after(turn, other) } else { old @dust.at(other) })
+    }
+
+    prove every other: Cell {
+      if cell <= other < cell + settling_turns {
+        (other % settling_turns == turn % settling_turns) == (other == cell)
+      }
+    }
+
     @landed += @dust.add(cell, @relief.surface(cell).grip)
     @crust.knock_off(cell, @crust.at(cell) / 55)
     @damp[cell] -= @damp[cell] / 5
   }
+}
+
+spec fn Wall.dust_after(self, turn: Size, cell: Cell) -> Int {
+  if cell % settling_turns != turn % settling_turns { return @dust.at(cell) }
+  min(@dust.at(cell) + @relief.surface(cell).grip, stain.most)
 }
 
 // Washes a percentage of what's on a cell down into the street.
@@ -129,7 +147,12 @@ pub fn Wall.flow(edit self, wind: Wind, edit dice: Dice) {
       or any film in old @films { brings_copper(film, old @relief, cell) }
   }
 
-  // Water only takes up copper while it's on some.
+  // Water that has left the wall doesn't mark it.
+  claim every cell: Cell {
+    @stains_at(cell) == old @stains_at(cell) or any film in old @films { is_on(film, cell) }
+  }
+
+  // No copper dissolves unless there's water on some.
   claim @dissolved == old @dissolved or any film in old @films { is_on_copper(film, old @relief) }
   claim @landed == old @landed
 
@@ -138,15 +161,23 @@ pub fn Wall.flow(edit self, wind: Wind, edit dice: Dice) {
   @drain()
 }
 
+spec fn is_on(film: Film, cell: Cell) -> Bool { film.stage == :on_wall and film.cell() == cell }
+
 spec fn is_on_copper(film: Film, relief: Relief) -> Bool {
   film.stage == :on_wall and relief.surface(film.cell()) == :copper
 }
 
 spec fn brings_copper(film: Film, relief: Relief, cell: Cell) -> Bool {
-  film.stage == :on_wall and film.cell() == cell and (film.copper > 0 or is_on_copper(film, relief))
+  is_on(film, cell) and (film.copper > 0 or is_on_copper(film, relief))
 }
 
 fn Wall.soak(edit self) {
+  // A film only gains copper while it's on some itself.
+  claim @films.size == old @films.size
+  claim every k, before in old @films {
+    @films[k].copper <= before.copper or is_on_copper(before, @relief)
+  }
+
   for edit film in @films {
     surface = @relief.surface(film.cell())
     if film.stage != :on_wall or surface == :air or film.water == 0 { continue }
@@ -186,9 +217,17 @@ fn dampen(edit damp: u8, thirst: Size) -> Size {
 // The water that a film loses leaves its share of the load behind. Copper binds to the stone even
 // from water that isn't drying, so a green trail fades with distance.
 fn dry(edit film: Film, lost: Water, edit crust: Stain, edit green: Stain) {
+  proved require 0 < film.water and lost <= film.water
+
+  // A film that dries up leaves all its soot where it is, unless that cell can hold no more.
+  claim film.water > 0 or film.soot == 0 or crust.at(film.cell()) == stain.most
+
   cell = film.cell()
   film.soot -= crust.add(cell, film.soot * lost / film.water)
-  film.copper -= green.add(cell, max(film.copper * lost / film.water, film.copper / 50))
+  if film.copper > 0 {
+    film.copper -= green.add(cell, max(film.copper * lost / film.water, film.copper / 50))
+  }
+
   film.water -= lost
 }
 
