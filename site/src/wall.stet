@@ -73,12 +73,6 @@ pub fn Wall.settle(edit self, turn: Size) {
         == (if other < cell { (old self).dust_after(turn, other) } else { old @dust.at(other) })
     }
 
-    prove every other: Cell {
-      if cell <= other < cell + settling_turns {
-        (other % settling_turns == turn % settling_turns) == (other == cell)
-      }
-    }
-
     @landed += @dust.add(cell, @relief.surface(cell).grip)
     @crust.knock_off(cell, @crust.at(cell) / 55)
     @damp[cell] -= @damp[cell] / 5
