@@ -1,7 +1,8 @@
 // The wall, the water on it and the street below. Other modules can only change a Wall through
 // these methods, so its rules hold whatever the weather and the architect do.
+import ./contact { dampen, dry, scour }
 import ./dice { Dice }
-import ./film { Film, Water, Wind, most_load }
+import ./film { Film, Water, Wind }
 import ./grid { Cell, Column, Row, cell_count }
 import ./relief { Relief }
 import ./stain { Stain }
@@ -32,8 +33,6 @@ pub data Ledger { on_wall: Size, in_runoff: Size, in_street: Size }
 // Soot settles on one cell in this many at a time. It has no factor in common with the number of
 // rows, so those cells are spread evenly.
 pub const settling_turns = 31
-
-const soaked = 255
 
 // Water takes up copper quickly until it nears this much, so even a small plaque leaves a trail.
 const saturating_copper = 6500
@@ -186,43 +185,6 @@ fn Wall.soak(edit self) {
     lost = dampen(edit @damp[film.cell()], surface.thirst)
     dry(edit film, min(lost, film.water), edit @crust, edit @green)
   }
-}
-
-// More water lifts more soot, up to a point.
-fn scour(edit film: Film, edit dust: Stain, edit crust: Stain) {
-  cell = film.cell()
-  strength = min(film.water, 1200)
-  clean_strength = (film.water - film.soot / 8).clamp(0, 1000)
-  film.soot += dust.lift(cell, min(dust.at(cell) * strength / 5000, most_load - film.soot))
-  film.soot += crust.lift(
-    cell,
-    min(crust.at(cell) * clean_strength / 20_000, most_load - film.soot),
-  )
-}
-
-// Wets a cell, and returns the water that a film loses there. Dry stone drinks more than damp
-// stone, so a film gets further by following another.
-fn dampen(edit damp: u8, thirst: Size) -> Size {
-  lost = 1 + thirst * (soaked * 3 / 2 - Int(damp)) / soaked
-  damp = u8(min(Int(damp) + 12, soaked))
-  lost
-}
-
-// The water that a film loses leaves its share of the load behind. Copper binds to the stone even
-// from water that isn't drying, so a green trail fades with distance.
-fn dry(edit film: Film, lost: Water, edit crust: Stain, edit green: Stain) {
-  proved require 0 < film.water and lost <= film.water
-
-  // A film that dries up leaves all its soot where it is, unless that cell can hold no more.
-  claim film.water > 0 or film.soot == 0 or crust.at(film.cell()) == stain.most
-
-  cell = film.cell()
-  film.soot -= crust.add(cell, film.soot * lost / film.water)
-  if film.copper > 0 {
-    film.copper -= green.add(cell, max(film.copper * lost / film.water, film.copper / 50))
-  }
-
-  film.water -= lost
 }
 
 // Takes away the films that have reached the street or dried up. If a crust was too thick to take
