@@ -23,7 +23,11 @@ test "a pale building stands on a street, under a blue sky" {
   expect color(tab, -2, 140).g < color(tab, -14, 140).g - 30  // A chimney.
 }
 
-test "a shower darkens the sky, umbrellas go up, and drips fall in front of the door" {
+fn has_glint(cells: [Int]) -> Bool {
+  any k in 1..cells.size { cells[k] > cells[k - 1] + 8 }
+}
+
+test "a shower wets the wall and the street, drips from the canopy, and brings out umbrellas" {
   set_time_limit(20m)
   tab = open()
   watch(tab, 4s)
@@ -32,8 +36,19 @@ test "a shower darkens the sky, umbrellas go up, and drips fall in front of the 
   // An umbrella.
   expect [180, 185, 190].map(x => color(tab, x, 389)).any(seen => seen.r > seen.g + 90)
 
+  expect color(tab, 566, 214).r > color(tab, 566, 214).b + 80  // A lamp.
+  expect color(tab, 312, 468).g < color(tab, 260, 468).g - 15  // The door's reflection.
+  expect [-25, -10].any(y => has_glint(row(tab, 60, 140, y)))  // Rain in the air.
+
   // Drips are sparse, so it takes a few rows to be sure of crossing one.
   expect [370, 390, 410].any(y => contrast(row(tab, 300, 340, y)) > 80)
+
+  // With the stains hidden, only the films can darken the stone in stripes.
+  tab.type("Then and now", "100")
+  watch(tab, 0s)
+  stripes = row(tab, 260, 380, 145)
+  expect List.filled_by(stripes.size - 2, k => stripes[k] - stripes[k + 2]).count(drop => drop > 4)
+    > 8
 }
 
 fn is_green(seen: TestColor) -> Bool { seen.g > seen.r + 20 and seen.g > seen.b }
@@ -42,16 +57,21 @@ test "the years leave stains, which can be hidden or washed off, and which outla
   set_time_limit(20m)
   tab = open()
   watch(tab, 0s)
-  clean_pavement = row(tab, 616, 626, 436).sum()
+  clean_pavement = row(tab, 80, 110, 436).sum()
+  tab.type("Wet wind", "-100")
 
   watch(tab, 39.6s)
   tab.click("Pause")
   expect tab.texts(role(:timer)) == ["Year 33"]
   expect color(tab, 500, 114).g < 90 and color(tab, 500, 60).g > 200
   expect contrast(row(tab, 100, 140, 116)) > 90
-  expect [290, 300, 310, 320, 330, 340, 350].count(x => is_green(color(tab, x, 220))) >= 3
+  expect List.filled_by(35, k => color(tab, 284 + k * 2, 220)).count(is_green) >= 15
   expect [60, 130, 220, 420, 510].all(x => not is_green(color(tab, x, 220)))
-  expect row(tab, 616, 626, 436).sum() < clean_pavement * 9 / 10
+  expect row(tab, 80, 110, 436).sum() < clean_pavement * 9 / 10
+
+  // The wind is from the right, so a sill's shelter leans to the left, and so does the smoke.
+  expect row(tab, 438, 444, 260).sum() < row(tab, 481, 487, 260).sum() * 2 / 3
+  expect color(tab, -12, 84).g < color(tab, 8, 84).g - 15
 
   tab.type("Then and now", "80")
   watch(tab, 0s)
@@ -65,4 +85,15 @@ test "the years leave stains, which can be hidden or washed off, and which outla
   watch(tab, 0s)
   expect color(tab, 570, 118).g > 140 and color(tab, 500, 118).g < 100
   expect tab.texts(role(:timer)) == ["Year 33"]
+}
+
+test "the chapel has its gable, medallion, vines and downpipe" {
+  set_time_limit(20m)
+  tab = open()
+  rebuild(tab, () => tab.click("Chapel"))
+  watch(tab, 0s)
+  expect color(tab, 320, 50).r > 200 and color(tab, 100, 120).b > color(tab, 100, 120).r
+  expect is_copper(color(tab, 320, 100))
+  expect contrast(row(tab, 324, 344, 240)) > 50 and contrast(row(tab, 360, 380, 240)) < 30
+  expect color(tab, 40, 340).r < 150 and color(tab, 60, 340).r > 200
 }
