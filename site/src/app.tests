@@ -69,6 +69,9 @@ test "the years leave stains, which can be hidden or washed off, and which outla
   expect [60, 130, 220, 420, 510].all(x => not is_green(color(tab, x, 220)))
   expect row(tab, 80, 110, 436).sum() < clean_pavement * 9 / 10
 
+  // Low on the open wall there's little dust, and the dark streaks are what the films have left.
+  expect row(tab, 216, 270, 405).sum() / 54 < 180
+
   // The wind is from the right, so a sill's shelter leans to the left, and so does the smoke.
   expect row(tab, 438, 444, 260).sum() < row(tab, 481, 487, 260).sum() * 2 / 3
   expect color(tab, -12, 84).g < color(tab, 8, 84).g - 15
