@@ -40,6 +40,13 @@ test "at any slope, a grooved ledge sheds the water on its face, and a plain one
   }
 }
 
+test "a steep sill's rounded edge doesn't lead water off its end" {
+  relief = wall_with([ledge(:sill, 59, 7, true)])
+  for x in 170..230 {
+    expect follow(relief, x, 302 + (x - 200) * 59 / 100, u32(x)).stage == :falling
+  }
+}
+
 test "at any slope, a gutter pours out at its lower end" (rise: Rise, offset: Offset, seed: u32) {
   if rise.abs() < 2 { return }
   film = follow(wall_with([ledge(:gutter, rise, offset, false)]), 200, 280, seed)

@@ -74,11 +74,12 @@ fn underside(piece: Piece, height: F32) -> Profile {
   Profile { height, surface: if piece.has_groove { :groove } else { :lip } }
 }
 
+// Its top edge is only slightly rounded, or water would take that for an obstacle.
 fn sill(piece: Piece, at: Vec2) -> Profile? {
   Vec2 { x: from_end, y: down } = on_ledge(piece, at)
   if from_end < 0 or not (0 <= down < 7) { return none }
   if down < 5 {
-    return Profile { height: 6 + smoothstep(0, 1.5, down) * 1.5 }
+    return Profile { height: 6.6 + smoothstep(0, 1.5, down) * 0.9 }
   }
 
   underside(piece, 7.5 - (down - 5).powi(2) * 0.6)
