@@ -16,12 +16,12 @@ const overscan = 110
 // `across` and `down`, which are in hundredths of a cell.
 pub data Drop { x: Int, y: Int, across: Int, down: Int }
 
-// The first cell that a drop meets, or none if it misses the building.
+// The first cell that a drop meets, or none if it misses the building. It's followed a row at a
+// time, so that it can't skip the top of a ledge.
 pub fn Drop.landing(self, relief: Relief) -> (Column, Row)? {
-  for travelled in 0..front * 2 {
-    x = @x + travelled * @across / 200
-    y = @y + travelled * @down / 200
-    if relief.depth_at(x, y) * 2 >= front * 2 - travelled {
+  for fallen in 0..front * @down / 100 {
+    (x, y) = (@x + fallen * @across / @down, @y + fallen)
+    if (front - relief.depth_at(x, y)) * @down <= fallen * 100 {
       return (try Column.of(x), try Row.of(y))
     }
   }

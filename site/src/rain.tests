@@ -22,6 +22,11 @@ test "a ledge catches the rain, and shelters the wall below it" {
   expect hits(wall, (160, 240), (300, 302)) > 4 * hits(wall, (160, 240), (290, 292)) > 0
 }
 
+test "the rain that a ledge catches lands on its top row" {
+  wall = rained_on(wall_with_ledge(:lip), 0)
+  expect hits(wall, (160, 240), (300, 301)) > 8 * hits(wall, (160, 240), (301, 302))
+}
+
 test "the shelter is downwind of the ledge" {
   wind = each(-100, 100)
   wall = rained_on(wall_with_ledge(:lip), wind)

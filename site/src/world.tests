@@ -25,7 +25,10 @@ test "fifty years leave washed shoulders, black shadows and green trails beneath
 
   (shoulder, shadow) =
     (mean_soot(world, (440, 600), (58, 61)), mean_soot(world, (440, 600), (110, 118)))
-  expect shoulder < 2000 and shadow > 25_000
+
+  // Year fifty ends in a dry spell, so even the shoulder has the dust of the last few years.
+  expect shoulder < shadow / 10 and shadow > 25_000
+  expect shoulder < mean_soot(world, (440, 600), (270, 290)) / 4
 
   // The plain cornice's water has washed fingers through the same place on the other wing.
   expect mean_soot(world, (40, 200), (110, 118)) < shadow / 2
