@@ -31,6 +31,7 @@ pub fn dry(edit film: Film, lost: Water, edit crust: Stain, edit green: Stain) {
 
   // A film that dries up leaves all its soot where it is, unless that cell can hold no more.
   claim film.water > 0 or film.soot == 0 or crust.at(film.cell()) == stain.most
+  claim crust.at(film.cell()) + film.soot == old crust.at(film.cell()) + old film.soot
 
   cell = film.cell()
   film.soot -= crust.add(cell, film.soot * lost / film.water)

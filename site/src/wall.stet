@@ -52,6 +52,8 @@ pub fn Wall.new(take relief: Relief) -> Wall {
 // Where the soot is now.
 pub fn Wall.ledger(self) -> Ledger {
   claim result.on_wall + result.in_runoff + result.in_street == @landed
+  claim result.on_wall == @dust.cells.sum(n => Int(n)) + @crust.cells.sum(n => Int(n))
+  claim result.in_street == @dust.street.sum() + @crust.street.sum()
 
   Ledger {
     on_wall: @dust.on_wall + @crust.on_wall,
@@ -169,6 +171,11 @@ fn Wall.soak(edit self) {
   claim @films.size == old @films.size
   claim every k, before in old @films {
     @films[k].copper <= before.copper or is_on_copper(before, @relief)
+  }
+
+  // Only `advance` moves a film, or takes it off the wall.
+  claim every k, before in old @films {
+    @films[k].cell() == before.cell() and @films[k].stage == before.stage
   }
 
   for edit film in @films {
