@@ -8,6 +8,7 @@ A pale stone building stands in a mill town, and fifty years pass in a minute. S
 ## What you can do
 - **Draw on the wall** while it ages: sills, cornices, gutters and pipes, copper plaques and medallions, garlands, rosettes, windows and freehand vines. Drag to size one, or tap for the usual size. Each tool has a key, and Ctrl+Z undoes.
 - **Cut a drip groove** under any ledge. The town hall's left wing has plain ledges and its right wing has grooves, so you can compare them.
+- **Lead the water away** in gutters. One pours from its lower end, and brims over where two meet in a dip.
 - **Turn the wet wind,** and see the shadows lean and the windward corner wash clean.
 - **Chisel a piece off,** which leaves a clean ghost, or **scrub** the wall into the street.
 - **Pause, hurry or start clean,** slide between the new wall and the old, and start from a town hall, a chapel, a gallery or a blank wall.

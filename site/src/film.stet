@@ -1,6 +1,6 @@
 // A film of rainwater, and the way that it finds down the facade, one cell at a time.
 import ./dice { Dice }
-import ./grid { Cell, Column, Row, rows }
+import ./grid { Cell, Column, Row, columns, rows }
 import ./relief { Relief }
 
 // The direction that the wet wind blows in, as the percentage of a cell that it carries the rain to
@@ -18,6 +18,7 @@ pub type Stage = on_wall | falling | in_street
 
 // `heading` is the way that it turns at an obstacle. `sway` is how far it has leaned toward the
 // next column, in hundredths of a cell, and `tilt` is what it adds to that at each row.
+// `has_turned` says that a gutter has already sent it back along this row.
 pub data Film {
   x: Column,
   y: Row,
@@ -25,6 +26,7 @@ pub data Film {
   heading: Side = 1,
   tilt: Int = 0,
   sway: Int = 0,
+  has_turned: Bool = false,
   stage: Stage = :on_wall,
   soot: Load = 0,
   copper: Load = 0,
@@ -51,6 +53,9 @@ pub fn Film.advance(edit self, relief: Relief, wind: Wind, edit dice: Dice) {
   claim if @stage == :on_wall { (@x - was.x).abs() <= 1 and was.y <= @y <= was.y + 1 }
   claim if was.stage == :on_wall and @stage == :in_street { was.y == rows - 1 }
 
+  // No gutter holds it still, or sends it to and fro forever.
+  claim if @stage == :on_wall and under == :gutter { 0 <= way_left(self) < way_left(was) }
+
   // Moving doesn't change what it carries.
   claim @water == was.water and @soot == was.soot and @copper == was.copper
 
@@ -64,7 +69,14 @@ pub fn Film.advance(edit self, relief: Relief, wind: Wind, edit dice: Dice) {
   }
 }
 
+// The furthest that gutters could still take a film, which is along each row and back.
+spec fn way_left(film: Film) -> Int {
+  ahead = if film.heading == 1 { columns - 1 - film.x } else { film.x }
+  (rows - 1 - film.y) * 2 * columns + (if film.has_turned { 0 } else { columns }) + ahead
+}
+
 fn Film.move(edit self, across: Int, down: Int) {
+  if down > 0 { @has_turned = false }
   @x = grid.nearest_column(@x + across)
   if @y + down >= rows { @stage = :in_street }
   @y = grid.nearest_row(@y + down)
@@ -111,7 +123,8 @@ fn Film.cling(edit self, relief: Relief, edit dice: Dice) {
   }
 }
 
-// Water keeps to the lowest part of a gutter or a pipe, and pours out where that ends.
+// Water keeps to the lowest part of a gutter or a pipe, and pours out where that ends. If it meets
+// a rise both ways, it's in a dip, and there it brims over.
 fn Film.follow_gutter(edit self, relief: Relief) {
   if relief.surface_at(@x, @y + 1) == :gutter { return @move(0, 1) }
   if relief.surface_at(@x + @heading, @y + 1) == :gutter { return @move(@heading, 1) }
@@ -119,7 +132,13 @@ fn Film.follow_gutter(edit self, relief: Relief) {
   slopes_back = relief.surface_at(@x - @heading, @y + 1) == :gutter
   rises_ahead = relief.surface_at(@x + @heading, @y) != :gutter
     and relief.surface_at(@x + @heading, @y - 1) == :gutter
-  if slopes_back or rises_ahead { @heading = -@heading } else { @move(@heading, 0) }
+  if slopes_back or rises_ahead {
+    if @has_turned { @move(0, 1) } else { (@heading, @has_turned) = (-@heading, true) }
+  } else if 0 <= @x + @heading < columns {
+    @move(@heading, 0)
+  } else {
+    @move(0, 1)  // The edge of the grid has cut this gutter short.
+  }
 }
 
 // No edge is quite true. Most of it holds water back, and a few chipped places let it over, which

@@ -70,3 +70,29 @@ test "water that runs off the end of the building falls" {
   fill(edit relief, (250, 310), (300, 306), :gutter, 14)
   expect route(relief, 280, 290, 0).all(film => film.y <= 305 or film.stage != :on_wall)
 }
+
+test "a gutter pours out where the edge of the grid cuts it short" {
+  var relief = Relief()
+  fill(edit relief, (0, columns), (300, 306), :gutter, 14)
+  ends = List.filled_by(2, seed => {
+    (route(relief, 320, 300, u32(seed)).first_where(film => film.y == 306) else panic("stuck")).x
+  })
+
+  expect ends == [columns - 1, 0]
+}
+
+test "a gutter with a dip brims over at its lowest part" {
+  var relief = flat_wall()
+  for x in 150..250 {
+    rise = (x - 200).abs() / 5
+    fill(edit relief, (x, x + 1), (290 - rise, 296 - rise), :gutter, 14)
+  }
+
+  for seed in u32(0)..2 {
+    for x in 155..245 {
+      places = route(relief, x, 290 - (x - 200).abs() / 5, seed)
+      out = places.first_where(film => relief.surface(film.cell()) != :gutter) else panic("stuck")
+      expect out.y == 296 and 196 <= out.x <= 204 and out.stage == :on_wall
+    }
+  }
+}

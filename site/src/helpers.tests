@@ -1,6 +1,10 @@
-// Hand-built walls for the tests of the rules.
+// Hand-built and drawn walls for the tests of the rules.
+import shading { Vec2 }
+import ./design { Design }
 import ./grid { cell_at }
 import ./relief { Relief, Surface }
+import ./stroke { Stroke }
+import ./tool { Tool }
 
 // Sets the cells from `left` up to `right`, and from `top` down to `bottom`.
 pub fn fill(
@@ -29,3 +33,11 @@ pub fn wall_with_ledge(underside: Surface) -> Relief {
   fill(edit relief, (150, 250), (306, 308), underside, 14)
   relief
 }
+
+pub fn drag(edit design: Design, tool: Tool, from: Vec2, to: Vec2) {
+  var stroke = Stroke(tool, from)
+  stroke.extend(to)
+  stroke.apply(edit design)
+}
+
+pub fn tap(edit design: Design, tool: Tool, at: Vec2) { drag(edit design, tool, at, at) }

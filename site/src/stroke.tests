@@ -1,14 +1,8 @@
+import ./helpers { drag, tap }
+
 fn wall() -> Design {
   Design.of([Piece { kind: :block, from: vec2(100, 100), to: vec2(500, 432) }])
 }
-
-fn drag(edit design: Design, tool: Tool, from: Vec2, to: Vec2) {
-  var stroke = Stroke(tool, from)
-  stroke.extend(to)
-  stroke.apply(edit design)
-}
-
-fn tap(edit design: Design, tool: Tool, at: Vec2) { drag(edit design, tool, at, at) }
 
 fn drawn(tool: Tool, from: Vec2, to: Vec2) -> List<Piece> {
   var design = wall()

@@ -1,5 +1,6 @@
 import ./buildings { Building }
 import ./grid { cell_at }
+import ./helpers { drag, tap }
 
 fn aged(design: Design, years: Int, wind: Wind = 35) -> World {
   var world = World(design)
@@ -56,14 +57,37 @@ test "the windward side is washed cleaner" {
   expect if wind > 0 { left < right } else { right < left }
 }
 
-test "on every building, the water is gone soon after a shower" {
-  set_time_limit(10m)
-  var world = World(Building.all[each(0..Building.all.size)].design())
+// The films that are left from the first shower, just before the second begins.
+fn films_left_over(design: Design) -> List<film.Film> {
+  var world = World(design)
   for _ in 0..300 { world.step(35) }
   expect world.wall.films.size > 1000
 
   for _ in 0..370 { world.step(35) }
-  expect world.wall.films.size < 10
+  world.wall.films
+}
+
+test "on every building, the water is gone soon after a shower" {
+  set_time_limit(10m)
+  expect films_left_over(Building.all[each(0..Building.all.size)].design()).size < 10
+}
+
+test "a gutter that reaches either edge of the grid is empty soon after a shower" {
+  set_time_limit(10m)
+  var design = Building.blank.design()
+  tap(edit design, :gutter, vec2(each(31, 609), 100))
+  expect films_left_over(design).is_empty()
+}
+
+test "two gutters that meet in a dip are empty soon after a shower" {
+  set_time_limit(10m)
+  var design = Building.blank.design()
+  drag(edit design, :gutter, vec2(60, 90), vec2(320, 110))
+  drag(edit design, :gutter, vec2(320, 110), vec2(580, 90))
+
+  // The last few have had a long way to go, and are nearly at the street.
+  left_over = films_left_over(design)
+  expect left_over.size < 10 and left_over.all(film => film.y > 350)
 }
 
 test "the brush cleans a round patch, even at the edge of the grid" {
