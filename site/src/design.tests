@@ -1,5 +1,7 @@
+import ./buildings { Building }
 import ./dice { Dice }
 import ./film { Film }
+import ./helpers { Scribble, Scribbles, Spots, scribble }
 import ./piece { Kind }
 
 type Rise = Int where -60 <= it <= 60
@@ -61,6 +63,32 @@ test "a gutter hands its water to a downpipe that it meets" {
 
   for seed in u32(0)..10 {
     expect relief.surface(follow(relief, 170, 230, seed).cell()) == :gutter
+  }
+}
+
+// These films never dry, so one that's caught anywhere stays there.
+test "whatever is drawn, water finds its way to the street from all over the wall" (
+  building: Building,
+  scribbles: Scribbles,
+  gutters: Spots,
+  wind: film.Wind,
+) {
+  set_time_limit(5m)
+  var design = building.design(), dice = Dice(1)
+  for drawn in scribbles + [Scribble { tool: :gutter, spots: gutters }] {
+    scribble(edit design, drawn)
+  }
+
+  relief = design.build()
+  for cell in 0..grid.cell_count by 211 {
+    (x, y) = (cell / grid.rows, cell % grid.rows)
+    var film = Film { x, y, water: 100, heading: if cell % 2 == 0 { 1 } else { -1 } }
+    for _ in 0..5000 {
+      if film.stage == :in_street { break }
+      film.advance(relief, wind, edit dice)
+    }
+
+    expect film.stage == :in_street
   }
 }
 

@@ -1,5 +1,5 @@
 // Hand-built and drawn walls for the tests of the rules.
-import shading { Vec2 }
+import shading { Vec2, vec2 }
 import ./design { Design }
 import ./grid { cell_at }
 import ./relief { Relief, Surface }
@@ -41,3 +41,26 @@ pub fn drag(edit design: Design, tool: Tool, from: Vec2, to: Vec2) {
 }
 
 pub fn tap(edit design: Design, tool: Tool, at: Vec2) { drag(edit design, tool, at, at) }
+
+type Across = Int where 0 <= it <= 16
+type Down = Int where 0 <= it <= 11
+type Nudge = Int where -9 <= it <= 9
+
+// The spots are near a coarse lattice that covers the grid, so strokes often meet or reach an edge.
+pub data Spot { across: Across, down: Down, nudge: (Nudge, Nudge) }
+
+pub fn Spot.place(self) -> Vec2 {
+  vec2(F32(@across * 40 + @nudge.0), F32(@down * 40 + @nudge.1))
+}
+
+// Strokes of one tool, each of which begins where the last one ended.
+pub data Scribble { tool: Tool, spots: Spots }
+
+pub type Spots = List<Spot> where 2 <= it.size <= 4
+pub type Scribbles = List<Scribble> where it.size <= 6
+
+pub fn scribble(edit design: Design, drawn: Scribble) {
+  for k in 1..drawn.spots.size {
+    drag(edit design, drawn.tool, drawn.spots[k - 1].place(), drawn.spots[k].place())
+  }
+}
