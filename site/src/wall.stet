@@ -27,6 +27,8 @@ pub type Wall {
   claim every cell: Cell {
     @relief.surface(cell) != :air or @dust.at(cell) + @crust.at(cell) + @green.at(cell) == 0
   }
+  // Only rain and its running change the water, whatever methods are added later.
+  claim every pub method except [wet, flow] { @films == old @films }
 
 pub data Ledger { on_wall: Size, in_runoff: Size, in_street: Size }
 
@@ -122,6 +124,8 @@ spec fn Wall.stains_at(self, cell: Cell) -> (Int, Int, Int) {
 // A raindrop starts a film, which has no copper in it. The splash lifts dust from the cells around.
 pub fn Wall.wet(edit self, x: Column, y: Row, water: Water, heading: film.Side, tilt: Int = 0) {
   claim identical(@green, old @green) and @dissolved == old @dissolved
+  claim @films.size == old @films.size + 1 and @films[..old @films.size] == old @films
+  claim @films.last() is some(new) and new == Film { x, y, water, heading, tilt, soot: new.soot }
 
   var soot = 0
   for across in -1..=1 {
@@ -134,8 +138,23 @@ pub fn Wall.wet(edit self, x: Column, y: Row, water: Water, heading: film.Side, 
   @films.push(Film { x, y, water, heading, tilt, soot })
 }
 
-// Each film works on the cell that it's on, and then moves to the next.
-pub fn Wall.flow(edit self, wind: Wind, edit dice: Dice) {
+// Each film works on the cell that it's on, and then moves to the next. The result is only for
+// proofs. It has what became of each film, in their old order, including those that are now gone.
+pub fn Wall.flow(edit self, wind: Wind, edit dice: Dice) -> ignorable ProofOnly<List<Film>> {
+  // Every film takes one lawful step.
+  claim result.size == old @films.size
+  claim every k, was in old @films { film.is_step(was, result[k], @relief) }
+  claim every k, was in old @films { is_soaked(was, result[k], @relief) }
+
+  // None is added, and only those that have reached the street or dried up are taken away.
+  claim is_permutation(@films, result.filter(film => not is_spent(film)))
+
+  // So no water vanishes from under a plain ledge. With more than a cell can drink, it's still on
+  // the wall, right by where it was.
+  claim every was in old @films {
+    not can_cling(was, @relief) or any now in @films { is_on_wall_by(now, was) }
+  }
+
   // A cell only turns greener under water that has copper in it, or is taking some up.
   claim every cell: Cell {
     @green.at(cell) <= old @green.at(cell)
@@ -149,11 +168,39 @@ pub fn Wall.flow(edit self, wind: Wind, edit dice: Dice) {
 
   // No copper dissolves unless there's water on some.
   claim @dissolved == old @dissolved or any film in old @films { is_on_copper(film, old @relief) }
-  claim @landed == old @landed
+  claim @landed == old @landed and identical(@relief, old @relief)
 
   @soak()
   for edit film in @films { film.advance(@relief, wind, edit dice) }
+  spec moved = @films
   @drain()
+  proof_only(moved)
+}
+
+spec fn is_spent(film: Film) -> Bool { film.stage == :in_street or film.water == 0 }
+
+// Whether a film that `was` on some cell may carry what it does `now`.
+spec fn is_soaked(was: Film, now: Film, relief: Relief) -> Bool {
+  under = relief.surface(was.cell())
+  if was.stage != :on_wall or under == :air or was.water == 0 {
+    return (now.water, now.soot, now.copper) == (was.water, was.soot, was.copper)
+  }
+
+  // It always loses some water, but no more than the cell can drink. It only gains copper while
+  // it's on some itself.
+  1 <= was.water - now.water <= 1 + under.thirst * 3 / 2
+    and (now.copper <= was.copper or under == :copper)
+}
+
+spec fn can_cling(film: Film, relief: Relief) -> Bool {
+  film.stage == :on_wall
+    and relief.surface(film.cell()) == :lip
+    and film.water > 61
+    and film.y < grid.rows - 1
+}
+
+spec fn is_on_wall_by(film: Film, other: Film) -> Bool {
+  film.stage == :on_wall and (film.x - other.x).abs() <= 1 and 0 <= film.y - other.y <= 1
 }
 
 spec fn is_on(film: Film, cell: Cell) -> Bool { film.stage == :on_wall and film.cell() == cell }
@@ -167,15 +214,13 @@ spec fn brings_copper(film: Film, relief: Relief, cell: Cell) -> Bool {
 }
 
 fn Wall.soak(edit self) {
-  // A film only gains copper while it's on some itself.
   claim @films.size == old @films.size
-  claim every k, before in old @films {
-    @films[k].copper <= before.copper or is_on_copper(before, @relief)
-  }
+  claim every k, was in old @films { is_soaked(was, @films[k], @relief) }
 
   // Only `advance` moves a film, or takes it off the wall.
-  claim every k, before in old @films {
-    @films[k].cell() == before.cell() and @films[k].stage == before.stage
+  claim every k, was in old @films {
+    @films[k]
+      == Film { ..was, water: @films[k].water, soot: @films[k].soot, copper: @films[k].copper }
   }
 
   for edit film in @films {
@@ -197,8 +242,16 @@ fn Wall.soak(edit self) {
 // Takes away the films that have reached the street or dried up. If a crust was too thick to take
 // what a film left, that flakes off into the street.
 fn Wall.drain(edit self) {
+  claim is_permutation(@films, (old @films).filter(film => not is_spent(film)))
+
   var next = 0
   while next < @films.size {
+    invariant every k in 0..next { not is_spent(@films[k]) }
+    invariant is_permutation(
+      @films.filter(film => not is_spent(film)),
+      (old @films).filter(film => not is_spent(film)),
+    )
+
     if @films[next].stage == :in_street or @films[next].water == 0 {
       spent = @films.swap_remove(next)
       @dust.add_to_street(spent.x, spent.soot)

@@ -100,3 +100,11 @@ test "washing moves soot to the street below" {
   wall.wash(cell_at(120, 300), 25)
   expect wall.dust.at(cell_at(120, 300)) == 1800 and wall.dust.street[120] == 600
 }
+
+test "even a thin film clings under a plain ledge until it has dried there" {
+  water = each(1, 30, 61, 62, 99)
+  var wall = dirty(wall_with_ledge(:lip))
+  pour(edit wall, 200, 306, water)
+  expect wall.ledger() == Ledger { on_wall: wall.landed, in_runoff: 0, in_street: 0 }
+  expect wall.crust.on_wall > 0
+}
