@@ -69,6 +69,11 @@ test "the years leave stains, which can be hidden or washed off, and which outla
   expect [60, 130, 220, 420, 510].all(x => not is_green(color(tab, x, 220)))
   expect row(tab, 80, 110, 436).sum() < clean_pavement * 9 / 10
 
+  // The pavement has a fainter green, beneath the copper and nowhere else.
+  tinted =
+    List.filled_by(64, k => k * 10).filter(x => color(tab, x, 435).g > color(tab, x, 435).r + 10)
+  expect not tinted.is_empty() and tinted.all(x => 240 <= x <= 340)
+
   // Low on the open wall there's little dust, and the dark streaks are what the films have left.
   expect row(tab, 216, 270, 405).sum() / 54 < 180
 

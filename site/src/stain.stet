@@ -1,6 +1,6 @@
 // Where one substance has come to rest: on each cell of the wall, and on the street below each
 // column.
-import ./grid { Cell, Column, cell_count, columns }
+import ./grid { Cell, Column, cell_count, columns, rows }
 
 // The most that a cell can hold.
 pub const most = 250_000
@@ -27,6 +27,11 @@ pub fn Stain.at(self, cell: Cell) -> Int { Int(@cells[cell]) }
 
 pub fn Stain.total(self) -> Int { @on_wall + @in_street }
 
+// All that's on a column's cells, and on the street right below them.
+pub spec fn Stain.in_column(self, x: Column) -> Int {
+  @cells[x * rows..x * rows + rows].sum(amount => Int(amount)) + @street[x]
+}
+
 // Leaves as much on a cell as it has room for, and returns how much that was.
 pub fn Stain.add(edit self, cell: Cell, offered: Size) -> Size {
   added = min(offered, most - @at(cell))
@@ -48,9 +53,10 @@ pub fn Stain.add_to_street(edit self, column: Column, amount: Size) {
   @in_street += amount
 }
 
-// Knocks some of what's on a cell down into the street.
+// Knocks some of what's on a cell straight down into the street.
 pub fn Stain.knock_off(edit self, cell: Cell, wanted: Size) {
   claim @total() == old @total()
+  claim every x: Column { @in_column(x) == (old self).in_column(x) }
   claim @at(cell) == max(old @at(cell) - wanted, 0)
   claim every other: Cell { other == cell or @at(other) == old @at(other) }
 

@@ -29,6 +29,15 @@ pub type Wall {
   }
   // Only rain and its running change the water, whatever methods are added later.
   claim every pub method except [wet, flow] { @films == old @films }
+  // Only running water dissolves copper or spreads it. Anything else can just knock green straight
+  // down into the street.
+  claim every pub method except [flow] {
+    @dissolved == old @dissolved
+      and (every cell: Cell { @green.at(cell) <= old @green.at(cell) })
+      and (every x: Column { @green.in_column(x) == (old @green).in_column(x) })
+  }
+  // No soot appears unless it settles, and none is written off.
+  claim every pub method except [settle] { @landed == old @landed }
 
 pub data Ledger { on_wall: Size, in_runoff: Size, in_street: Size }
 
@@ -67,7 +76,8 @@ pub fn Wall.ledger(self) -> Ledger {
 // Soot lands on the cells whose turn it is. They dry a little, and shed a little of their crust.
 pub fn Wall.settle(edit self, turn: Size) {
   claim every cell: Cell { @dust.at(cell) == (old self).dust_after(turn, cell) }
-  claim identical(@green, old @green) and @dissolved == old @dissolved
+  claim identical(@green, old @green)
+  claim every x: Column { @crust.in_column(x) == (old @crust).in_column(x) }
 
   for cell in turn % settling_turns..cell_count by settling_turns {
     invariant identical(@relief, old @relief) and cell % settling_turns == turn % settling_turns
@@ -89,8 +99,8 @@ spec fn Wall.dust_after(self, turn: Size, cell: Cell) -> Int {
 
 // Washes a percentage of what's on a cell down into the street.
 pub fn Wall.wash(edit self, cell: Cell, percent: u8) {
-  claim every other: Cell { @green.at(other) <= old @green.at(other) }
-  claim @landed == old @landed and @dissolved == old @dissolved
+  claim every other: Cell { other == cell or @stains_at(other) == old @stains_at(other) }
+  claim every x: Column { @soot_in_column(x) == (old self).soot_in_column(x) }
 
   @dust.knock_off(cell, @dust.at(cell) * percent / 100)
   @crust.knock_off(cell, @crust.at(cell) * percent / 100)
@@ -105,7 +115,7 @@ pub fn Wall.remodel(edit self, relief: Relief) {
       == (if (old @relief).is_same_at(relief, cell) { old @stains_at(cell) } else { (0, 0, 0) })
   }
 
-  claim @landed == old @landed and @dissolved == old @dissolved
+  claim every x: Column { @soot_in_column(x) == (old self).soot_in_column(x) }
 
   for cell in 0..cell_count {
     if @relief.is_same_at(relief, cell) { continue }
@@ -121,9 +131,11 @@ spec fn Wall.stains_at(self, cell: Cell) -> (Int, Int, Int) {
   (@dust.at(cell), @crust.at(cell), @green.at(cell))
 }
 
+spec fn Wall.soot_in_column(self, x: Column) -> Int { @dust.in_column(x) + @crust.in_column(x) }
+
 // A raindrop starts a film, which has no copper in it. The splash lifts dust from the cells around.
 pub fn Wall.wet(edit self, x: Column, y: Row, water: Water, heading: film.Side, tilt: Int = 0) {
-  claim identical(@green, old @green) and @dissolved == old @dissolved
+  claim identical(@green, old @green)
   claim @films.size == old @films.size + 1 and @films[..old @films.size] == old @films
   claim @films.last() is some(new) and new == Film { x, y, water, heading, tilt, soot: new.soot }
 
@@ -149,6 +161,12 @@ pub fn Wall.flow(edit self, wind: Wind, edit dice: Dice) -> ignorable ProofOnly<
   // None is added, and only those that have reached the street or dried up are taken away.
   claim is_permutation(@films, result.filter(film => not is_spent(film)))
 
+  // The street below each column gets just what's carried by the films that end in that column.
+  claim every x: Column {
+    @green.street[x] == old @green.street[x] + copper_ending_in(result, x)
+      and @soot_below(x) == (old self).soot_below(x) + soot_ending_in(result, x)
+  }
+
   // So no water vanishes from under a plain ledge. With more than a cell can drink, it's still on
   // the wall, right by where it was.
   claim every was in old @films {
@@ -161,6 +179,12 @@ pub fn Wall.flow(edit self, wind: Wind, edit dice: Dice) -> ignorable ProofOnly<
       or any film in old @films { brings_copper(film, old @relief, cell) }
   }
 
+  // The same goes for the pavement, where that water has to be overhead.
+  claim every x: Column {
+    @green.street[x] <= old @green.street[x]
+      or any film in old @films { (film.x - x).abs() <= 1 and has_copper(film, old @relief) }
+  }
+
   // Water that has left the wall doesn't mark it.
   claim every cell: Cell {
     @stains_at(cell) == old @stains_at(cell) or any film in old @films { is_on(film, cell) }
@@ -168,7 +192,7 @@ pub fn Wall.flow(edit self, wind: Wind, edit dice: Dice) -> ignorable ProofOnly<
 
   // No copper dissolves unless there's water on some.
   claim @dissolved == old @dissolved or any film in old @films { is_on_copper(film, old @relief) }
-  claim @landed == old @landed and identical(@relief, old @relief)
+  claim identical(@relief, old @relief)
 
   @soak()
   for edit film in @films { film.advance(@relief, wind, edit dice) }
@@ -178,6 +202,16 @@ pub fn Wall.flow(edit self, wind: Wind, edit dice: Dice) -> ignorable ProofOnly<
 }
 
 spec fn is_spent(film: Film) -> Bool { film.stage == :in_street or film.water == 0 }
+
+spec fn copper_ending_in(films: [Film], x: Column) -> Int {
+  films.sum(film => if is_spent(film) and film.x == x { film.copper } else { 0 })
+}
+
+spec fn soot_ending_in(films: [Film], x: Column) -> Int {
+  films.sum(film => if is_spent(film) and film.x == x { film.soot } else { 0 })
+}
+
+spec fn Wall.soot_below(self, x: Column) -> Int { @dust.street[x] + @crust.street[x] }
 
 // Whether a film that `was` on some cell may carry what it does `now`.
 spec fn is_soaked(was: Film, now: Film, relief: Relief) -> Bool {
@@ -209,13 +243,28 @@ spec fn is_on_copper(film: Film, relief: Relief) -> Bool {
   film.stage == :on_wall and relief.surface(film.cell()) == :copper
 }
 
+spec fn has_copper(film: Film, relief: Relief) -> Bool {
+  film.copper > 0 or is_on_copper(film, relief)
+}
+
 spec fn brings_copper(film: Film, relief: Relief, cell: Cell) -> Bool {
-  is_on(film, cell) and (film.copper > 0 or is_on_copper(film, relief))
+  is_on(film, cell) and has_copper(film, relief)
 }
 
 fn Wall.soak(edit self) {
   claim @films.size == old @films.size
   claim every k, was in old @films { is_soaked(was, @films[k], @relief) }
+
+  claim every cell: Cell {
+    @green.at(cell) <= old @green.at(cell)
+      or any film in old @films { brings_copper(film, @relief, cell) }
+  }
+
+  claim every cell: Cell {
+    @stains_at(cell) == old @stains_at(cell) or any film in old @films { is_on(film, cell) }
+  }
+
+  claim @dissolved == old @dissolved or any film in old @films { is_on_copper(film, @relief) }
 
   // Only `advance` moves a film, or takes it off the wall.
   claim every k, was in old @films {
@@ -243,6 +292,10 @@ fn Wall.soak(edit self) {
 // what a film left, that flakes off into the street.
 fn Wall.drain(edit self) {
   claim is_permutation(@films, (old @films).filter(film => not is_spent(film)))
+  claim every x: Column {
+    @green.street[x] == old @green.street[x] + copper_ending_in(old @films, x)
+      and @soot_below(x) == (old self).soot_below(x) + soot_ending_in(old @films, x)
+  }
 
   var next = 0
   while next < @films.size {
@@ -251,6 +304,12 @@ fn Wall.drain(edit self) {
       @films.filter(film => not is_spent(film)),
       (old @films).filter(film => not is_spent(film)),
     )
+    invariant every x: Column {
+      @green.street[x] + copper_ending_in(@films, x)
+          == old @green.street[x] + copper_ending_in(old @films, x)
+        and @soot_below(x) + soot_ending_in(@films, x)
+          == (old self).soot_below(x) + soot_ending_in(old @films, x)
+    }
 
     if @films[next].stage == :in_street or @films[next].water == 0 {
       spent = @films.swap_remove(next)

@@ -68,6 +68,7 @@ test "green trails below wet copper, and not above it, beside it or below dry co
   pour(edit wall, 200, 240, 2000)
   expect total(wall.green, (130, 170), (260, 300)) > 0
   expect total(wall.green, (120, 180), (250, grid.rows)) == wall.green.on_wall
+  expect wall.green.street[120..180].sum() == wall.green.in_street > 0
 }
 
 test "a film that dries on a full crust drops its load in the street" {
@@ -107,4 +108,16 @@ test "even a thin film clings under a plain ledge until it has dried there" {
   pour(edit wall, 200, 306, water)
   expect wall.ledger() == Ledger { on_wall: wall.landed, in_runoff: 0, in_street: 0 }
   expect wall.crust.on_wall > 0
+}
+
+test "a drip's copper and soot land where the wind has blown it" {
+  wind = each(-60, 0, 60)
+  var wall = Wall(wall_with_ledge(:groove)), dice = Dice(7)
+  (wall.landed, wall.dissolved) = (300, 500)
+  wall.films.push(Film { x: 200, y: 306, water: 1000, stage: :falling, soot: 300, copper: 500 })
+  while not wall.films.is_empty() { wall.flow(wind, edit dice) }
+
+  // It falls for 42 steps, and at each a wind of 60 carries it 0.3 of a column.
+  x = 200 + wind.clamp(-13, 13)
+  expect wall.green.street[x] == 500 and wall.dust.street[x] == 300
 }

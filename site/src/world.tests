@@ -40,6 +40,9 @@ test "fifty years leave washed shoulders, black shadows and green trails beneath
   for cell, amount in world.wall.green.cells {
     expect amount == 0 or (cell % grid.rows >= 62 and 230 < grid.column_of(cell) < 410)
   }
+
+  // Drips drift with the wind on their way to the pavement.
+  expect world.wall.green.street[250..390].sum() == world.wall.green.in_street > 0
 }
 
 test "a wall with no copper never turns green" {
