@@ -1,6 +1,7 @@
 // A film of rainwater, and the way that it finds down the facade, one cell at a time.
 import ./dice { Dice }
 import ./grid { Cell, Column, Row, columns, rows }
+import ./laws
 import ./relief { Relief }
 
 // The direction that the wet wind blows in, as the percentage of a cell that it carries the rain to
@@ -38,48 +39,8 @@ const rows_per_fall = 3
 
 pub fn Film.cell(self) -> Cell { grid.cell_at(@x, @y) }
 
-// Whether a film may get from where it `was` to where it is `now` in one step.
-pub spec fn is_step(was: Film, now: Film, relief: Relief) -> Bool {
-  if was.stage == :on_wall { is_run(was, now, relief) } else { is_fall(was, now) }
-}
-
-spec fn is_run(was: Film, now: Film, relief: Relief) -> Bool {
-  under = relief.surface(was.cell())
-
-  // Water leaves the wall at a drip groove, or where the building ends, and nowhere else. So it
-  // clings around a plain ledge.
-  if under is :groove | :air { return now.stage == :falling and now.cell() == was.cell() }
-  if now.stage == :falling { return false }
-
-  // It never jumps a cell or climbs, and only reaches the street from the last row.
-  if (now.x - was.x).abs() > 1 or not (was.y <= now.y <= was.y + 1) { return false }
-  if now.stage == :in_street { return was.y == rows - 1 }
-
-  match under {
-    // No gutter holds it still, or sends it to and fro forever.
-    :gutter => 0 <= way_left(now) < way_left(was)
-    // Under a plain ledge, it goes on down or creeps along the underside.
-    :lip => now.y > was.y or (now.x != was.x and relief.surface(now.cell()) == :lip)
-    // Elsewhere it runs down, unless what's below stands further out.
-    else => now.y > was.y or relief.depth_at(was.x, was.y + 1) > relief.depth(was.cell()) + 1
-  }
-}
-
-// Water that has left the wall never comes back. It drops steadily until it meets the street.
-spec fn is_fall(was: Film, now: Film) -> Bool {
-  (now.x - was.x).abs() <= 1
-    and now.y == min(was.y + 3, rows - 1)
-    and now.stage == (if was.y + 3 >= rows { :in_street } else { was.stage })
-}
-
-// The furthest that gutters could still take a film, which is along each row and back.
-spec fn way_left(film: Film) -> Int {
-  ahead = if film.heading == 1 { columns - 1 - film.x } else { film.x }
-  (rows - 1 - film.y) * 2 * columns + (if film.has_turned { 0 } else { columns }) + ahead
-}
-
 pub fn Film.advance(edit self, relief: Relief, wind: Wind, edit dice: Dice) {
-  claim is_step(old self, self, relief)
+  claim laws.is_step(old self, self, relief)
 
   // Moving doesn't change what it carries.
   claim @water == old @water and @soot == old @soot and @copper == old @copper

@@ -4,6 +4,10 @@ import ./contact { dampen, dry, scour }
 import ./dice { Dice }
 import ./film { Film, Water, Wind }
 import ./grid { Cell, Column, Row, cell_count }
+import ./laws {
+  brings_copper, can_cling, copper_ending_in, has_copper, is_on, is_on_copper, is_on_wall_by,
+  is_soaked, is_spent, is_step, soot_ending_in,
+}
 import ./relief { Relief }
 import ./stain { Stain }
 
@@ -155,7 +159,7 @@ pub fn Wall.wet(edit self, x: Column, y: Row, water: Water, heading: film.Side, 
 pub fn Wall.flow(edit self, wind: Wind, edit dice: Dice) -> ignorable ProofOnly<List<Film>> {
   // Every film takes one lawful step.
   claim result.size == old @films.size
-  claim every k, was in old @films { film.is_step(was, result[k], @relief) }
+  claim every k, was in old @films { is_step(was, result[k], @relief) }
   claim every k, was in old @films { is_soaked(was, result[k], @relief) }
 
   // None is added, and only those that have reached the street or dried up are taken away.
@@ -201,55 +205,7 @@ pub fn Wall.flow(edit self, wind: Wind, edit dice: Dice) -> ignorable ProofOnly<
   proof_only(moved)
 }
 
-spec fn is_spent(film: Film) -> Bool { film.stage == :in_street or film.water == 0 }
-
-spec fn copper_ending_in(films: [Film], x: Column) -> Int {
-  films.sum(film => if is_spent(film) and film.x == x { film.copper } else { 0 })
-}
-
-spec fn soot_ending_in(films: [Film], x: Column) -> Int {
-  films.sum(film => if is_spent(film) and film.x == x { film.soot } else { 0 })
-}
-
 spec fn Wall.soot_below(self, x: Column) -> Int { @dust.street[x] + @crust.street[x] }
-
-// Whether a film that `was` on some cell may carry what it does `now`.
-spec fn is_soaked(was: Film, now: Film, relief: Relief) -> Bool {
-  under = relief.surface(was.cell())
-  if was.stage != :on_wall or under == :air or was.water == 0 {
-    return (now.water, now.soot, now.copper) == (was.water, was.soot, was.copper)
-  }
-
-  // It always loses some water, but no more than the cell can drink. It only gains copper while
-  // it's on some itself.
-  1 <= was.water - now.water <= 1 + under.thirst * 3 / 2
-    and (now.copper <= was.copper or under == :copper)
-}
-
-spec fn can_cling(film: Film, relief: Relief) -> Bool {
-  film.stage == :on_wall
-    and relief.surface(film.cell()) == :lip
-    and film.water > 61
-    and film.y < grid.rows - 1
-}
-
-spec fn is_on_wall_by(film: Film, other: Film) -> Bool {
-  film.stage == :on_wall and (film.x - other.x).abs() <= 1 and 0 <= film.y - other.y <= 1
-}
-
-spec fn is_on(film: Film, cell: Cell) -> Bool { film.stage == :on_wall and film.cell() == cell }
-
-spec fn is_on_copper(film: Film, relief: Relief) -> Bool {
-  film.stage == :on_wall and relief.surface(film.cell()) == :copper
-}
-
-spec fn has_copper(film: Film, relief: Relief) -> Bool {
-  film.copper > 0 or is_on_copper(film, relief)
-}
-
-spec fn brings_copper(film: Film, relief: Relief, cell: Cell) -> Bool {
-  is_on(film, cell) and has_copper(film, relief)
-}
 
 fn Wall.soak(edit self) {
   claim @films.size == old @films.size

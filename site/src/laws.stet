@@ -1,0 +1,93 @@
+// What water may do, in the words that the claims of Film and Wall use. None of this runs.
+import ./film { Film }
+import ./grid { Cell, Column, columns, rows }
+import ./relief { Relief }
+
+// Whether a film may get from where it `was` to where it is `now` in one step.
+pub spec fn is_step(was: Film, now: Film, relief: Relief) -> Bool {
+  if was.stage == :on_wall { is_run(was, now, relief) } else { is_fall(was, now) }
+}
+
+spec fn is_run(was: Film, now: Film, relief: Relief) -> Bool {
+  under = relief.surface(was.cell())
+
+  // Water leaves the wall at a drip groove, or where the building ends, and nowhere else. So it
+  // clings around a plain ledge.
+  if under is :groove | :air { return now.stage == :falling and now.cell() == was.cell() }
+  if now.stage == :falling { return false }
+
+  // It never jumps a cell or climbs, and only reaches the street from the last row.
+  if (now.x - was.x).abs() > 1 or not (was.y <= now.y <= was.y + 1) { return false }
+  if now.stage == :in_street { return was.y == rows - 1 }
+
+  match under {
+    // No gutter holds it still, or sends it to and fro forever.
+    :gutter => 0 <= way_left(now) < way_left(was)
+    // Under a plain ledge, it goes on down or creeps along the underside.
+    :lip => now.y > was.y or (now.x != was.x and relief.surface(now.cell()) == :lip)
+    // Elsewhere it runs down, unless what's below stands further out.
+    else => now.y > was.y or relief.depth_at(was.x, was.y + 1) > relief.depth(was.cell()) + 1
+  }
+}
+
+// Water that has left the wall never comes back. It drops steadily until it meets the street.
+spec fn is_fall(was: Film, now: Film) -> Bool {
+  (now.x - was.x).abs() <= 1
+    and now.y == min(was.y + 3, rows - 1)
+    and now.stage == (if was.y + 3 >= rows { :in_street } else { was.stage })
+}
+
+// The furthest that gutters could still take a film, which is along each row and back.
+spec fn way_left(film: Film) -> Int {
+  ahead = if film.heading == 1 { columns - 1 - film.x } else { film.x }
+  (rows - 1 - film.y) * 2 * columns + (if film.has_turned { 0 } else { columns }) + ahead
+}
+
+// Whether a film that `was` on some cell may carry what it does `now`.
+pub spec fn is_soaked(was: Film, now: Film, relief: Relief) -> Bool {
+  under = relief.surface(was.cell())
+  if was.stage != :on_wall or under == :air or was.water == 0 {
+    return (now.water, now.soot, now.copper) == (was.water, was.soot, was.copper)
+  }
+
+  // It always loses some water, but no more than the cell can drink. It only gains copper while
+  // it's on some itself.
+  1 <= was.water - now.water <= 1 + under.thirst * 3 / 2
+    and (now.copper <= was.copper or under == :copper)
+}
+
+pub spec fn is_spent(film: Film) -> Bool { film.stage == :in_street or film.water == 0 }
+
+pub spec fn copper_ending_in(films: [Film], x: Column) -> Int {
+  films.sum(film => if is_spent(film) and film.x == x { film.copper } else { 0 })
+}
+
+pub spec fn soot_ending_in(films: [Film], x: Column) -> Int {
+  films.sum(film => if is_spent(film) and film.x == x { film.soot } else { 0 })
+}
+
+// It's under a plain ledge, above the last row, and has more water than that cell can drink.
+pub spec fn can_cling(film: Film, relief: Relief) -> Bool {
+  film.stage == :on_wall
+    and relief.surface(film.cell()) == :lip
+    and film.water > 61
+    and film.y < rows - 1
+}
+
+pub spec fn is_on_wall_by(film: Film, other: Film) -> Bool {
+  film.stage == :on_wall and (film.x - other.x).abs() <= 1 and 0 <= film.y - other.y <= 1
+}
+
+pub spec fn is_on(film: Film, cell: Cell) -> Bool { film.stage == :on_wall and film.cell() == cell }
+
+pub spec fn is_on_copper(film: Film, relief: Relief) -> Bool {
+  film.stage == :on_wall and relief.surface(film.cell()) == :copper
+}
+
+pub spec fn has_copper(film: Film, relief: Relief) -> Bool {
+  film.copper > 0 or is_on_copper(film, relief)
+}
+
+pub spec fn brings_copper(film: Film, relief: Relief, cell: Cell) -> Bool {
+  is_on(film, cell) and has_copper(film, relief)
+}
