@@ -56,6 +56,23 @@ pub spec fn is_soaked(was: Film, now: Film, relief: Relief) -> Bool {
     and (now.copper <= was.copper or under == :copper)
 }
 
+pub spec fn is_dried_with_soot(was: Film, now: Film) -> Bool {
+  was.water > 0 and now.water == 0 and now.soot > 0
+}
+
+// Whether any of the films after the one at `position` is on a cell.
+pub spec fn is_followed(films: [Film], position: Int, cell: Cell) -> Bool {
+  any later, film in films { later > position and is_on(film, cell) }
+}
+
+// The soot that's been gained by the films that were on a cell. It's negative if they've left some.
+pub spec fn soot_taken_from(cell: Cell, were: [Film], now: [Film]) -> Int {
+  require were.size == now.size
+
+  range_list(0, were.size)
+    .sum(k => if is_on(were[k], cell) { now[k].soot - were[k].soot } else { 0 })
+}
+
 pub spec fn is_spent(film: Film) -> Bool { film.stage == :in_street or film.water == 0 }
 
 pub spec fn copper_ending_in(films: [Film], x: Column) -> Int {

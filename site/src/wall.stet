@@ -5,8 +5,8 @@ import ./dice { Dice }
 import ./film { Film, Water, Wind }
 import ./grid { Cell, Column, Row, cell_count }
 import ./laws {
-  brings_copper, can_cling, copper_ending_in, has_copper, is_on, is_on_copper, is_on_wall_by,
-  is_soaked, is_spent, is_step, soot_ending_in,
+  brings_copper, can_cling, is_dried_with_soot, is_followed, soot_taken_from, copper_ending_in,
+  has_copper, is_on, is_on_copper, is_on_wall_by, is_soaked, is_spent, is_step, soot_ending_in,
 }
 import ./relief { Relief }
 import ./stain { Stain }
@@ -162,6 +162,19 @@ pub fn Wall.flow(edit self, wind: Wind, edit dice: Dice) -> ignorable ProofOnly<
   claim every k, was in old @films { is_step(was, result[k], @relief) }
   claim every k, was in old @films { is_soaked(was, result[k], @relief) }
 
+  // A film that dries up has left all its soot, unless its cell is full. If it shares the cell, a
+  // later film may have made room again.
+  claim every k, was in old @films {
+    not is_dried_with_soot(was, result[k])
+      or @crust.at(was.cell()) == stain.most
+      or is_followed(old @films, k, was.cell())
+  }
+
+  // Soot only passes between a cell and the films that are on it.
+  claim every cell: Cell {
+    @soot_at(cell) + soot_taken_from(cell, old @films, result) == (old self).soot_at(cell)
+  }
+
   // None is added, and only those that have reached the street or dried up are taken away.
   claim is_permutation(@films, result.filter(film => not is_spent(film)))
 
@@ -205,11 +218,22 @@ pub fn Wall.flow(edit self, wind: Wind, edit dice: Dice) -> ignorable ProofOnly<
   proof_only(moved)
 }
 
+spec fn Wall.soot_at(self, cell: Cell) -> Int { @dust.at(cell) + @crust.at(cell) }
+
 spec fn Wall.soot_below(self, x: Column) -> Int { @dust.street[x] + @crust.street[x] }
 
 fn Wall.soak(edit self) {
   claim @films.size == old @films.size
   claim every k, was in old @films { is_soaked(was, @films[k], @relief) }
+  claim every k, was in old @films {
+    not is_dried_with_soot(was, @films[k])
+      or @crust.at(was.cell()) == stain.most
+      or is_followed(old @films, k, was.cell())
+  }
+
+  claim every cell: Cell {
+    @soot_at(cell) + soot_taken_from(cell, old @films, @films) == (old self).soot_at(cell)
+  }
 
   claim every cell: Cell {
     @green.at(cell) <= old @green.at(cell)
