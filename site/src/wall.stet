@@ -42,6 +42,8 @@ pub type Wall {
   }
   // No soot appears unless it settles, and none is written off.
   claim every pub method except [settle] { @landed == old @landed }
+  // The weather doesn't change what's built.
+  claim every pub method except [remodel] { identical(@relief, old @relief) }
 
 pub data Ledger { on_wall: Size, in_runoff: Size, in_street: Size }
 
@@ -113,10 +115,10 @@ pub fn Wall.wash(edit self, cell: Cell, percent: u8) {
 
 // Rebuilds the facade. New work is clean, and whatever was on the old falls in the street.
 pub fn Wall.remodel(edit self, relief: Relief) {
-  claim every cell: Cell { @relief.is_same_at(relief, cell) }
+  claim identical(@relief, relief)
   claim every cell: Cell {
     @stains_at(cell)
-      == (if (old @relief).is_same_at(relief, cell) { old @stains_at(cell) } else { (0, 0, 0) })
+      == (if is_untouched(cell, old @relief, relief) { old @stains_at(cell) } else { (0, 0, 0) })
   }
 
   claim every x: Column { @soot_in_column(x) == (old self).soot_in_column(x) }
@@ -131,7 +133,11 @@ pub fn Wall.remodel(edit self, relief: Relief) {
   @relief = relief
 }
 
-spec fn Wall.stains_at(self, cell: Cell) -> (Int, Int, Int) {
+pub spec fn is_untouched(cell: Cell, was: Relief, now: Relief) -> Bool {
+  was.surface(cell) == now.surface(cell) and was.depth(cell) == now.depth(cell)
+}
+
+pub spec fn Wall.stains_at(self, cell: Cell) -> (Int, Int, Int) {
   (@dust.at(cell), @crust.at(cell), @green.at(cell))
 }
 
@@ -209,7 +215,6 @@ pub fn Wall.flow(edit self, wind: Wind, edit dice: Dice) -> ignorable ProofOnly<
 
   // No copper dissolves unless there's water on some.
   claim @dissolved == old @dissolved or any film in old @films { is_on_copper(film, old @relief) }
-  claim identical(@relief, old @relief)
 
   @soak()
   for edit film in @films { film.advance(@relief, wind, edit dice) }

@@ -3,9 +3,9 @@ import shading { Vec2, smoothstep, vec2 }
 import ./design { Design }
 import ./dice { Dice }
 import ./film { Wind }
-import ./grid { Column, Row }
+import ./grid { Cell, Column, Row }
 import ./rain
-import ./wall { Wall }
+import ./wall { Wall, is_untouched }
 import ./weather
 
 const drops_per_tick: F32 = 600
@@ -14,8 +14,17 @@ const flows_per_tick = 3
 const brush_radius = 12
 
 pub type World { pub readonly wall: Wall, pub readonly tick: Size = 0, design: Design, dice: Dice }
+  // Soot that has landed stays in the count, so no method can swap the wall for a clean one.
+  claim every method { @wall.landed >= old @wall.landed }
+  // A building with no copper on it makes no more green.
+  claim every method {
+    @wall.dissolved == old @wall.dissolved
+      or any cell: Cell { old @wall.relief.surface(cell) == :copper }
+  }
 
 pub fn World.new(design: Design) -> World {
+  claim result.wall.landed == 0 and result.wall.dissolved == 0
+
   World { wall: Wall(design.build()), design, dice: Dice(1) }
 }
 
@@ -31,6 +40,15 @@ pub fn World.step(edit self, wind: Wind) {
 
 // Makes the building match a design, if it doesn't already.
 pub fn World.follow(edit self, design: Design) {
+  claim every cell: Cell {
+    @wall.stains_at(cell)
+      == (if is_untouched(cell, old @wall.relief, @wall.relief) {
+        (old @wall).stains_at(cell)
+      } else {
+        (0, 0, 0)
+      })
+  }
+
   if design == @design { return }
   @wall.remodel(design.rebuild(@design, @wall.relief))
   @design = design

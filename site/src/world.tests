@@ -1,6 +1,6 @@
 import ./buildings { Building }
 import ./grid { cell_at }
-import ./helpers { drag, tap }
+import ./helpers { Scribbles, drag, scribble, tap }
 
 fn aged(design: Design, years: Int, wind: Wind = 35) -> World {
   var world = World(design)
@@ -100,4 +100,20 @@ test "the brush cleans a round patch, even at the edge of the grid" {
   world.scrub(vec2(-3, 440))
   expect mean_soot(world, (197, 203), (297, 303)) < before / 50
   expect mean_soot(world, (211, 212), (311, 312)) >= 480
+}
+
+test "the water meets just what's been drawn, through any strokes and their undoing" (
+  scribbles: Scribbles,
+) {
+  set_time_limit(5m)
+  first = Building.town_hall.design()
+  var design = copy first, world = World(first)
+  for drawn in scribbles {
+    scribble(edit design, drawn)
+    world.follow(design)
+  }
+
+  expect world.wall.relief == design.build()
+  world.follow(first)
+  expect world.wall.relief == first.build()
 }
