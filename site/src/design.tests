@@ -1,7 +1,7 @@
 import ./buildings { Building }
 import ./dice { Dice }
-import ./film { Film }
-import ./helpers { Scribble, Scribbles, Spots, scribble }
+import ./film { Film, Wind }
+import ./helpers { Scribble, Scribbles, Spots, drag, scribble }
 import ./piece { Kind }
 
 type Rise = Int where -60 <= it <= 60
@@ -18,26 +18,27 @@ fn ledge(kind: Kind, rise: Rise, offset: Offset, has_groove: Bool) -> Piece {
 }
 
 // Where a film is when it leaves the wall, or when it gets down to row 400.
-fn follow(relief: Relief, x: Column, y: Row, seed: u32) -> Film {
+fn follow(relief: Relief, x: Column, y: Row, seed: u32, wind: Wind = 0) -> Film {
   var film = Film { x, y, water: 100, heading: if seed % 2 == 0 { 1 } else { -1 } }
   var dice = Dice(seed)
   for _ in 0..2000 {
     if film.stage != :on_wall or film.y == 400 { return film }
-    film.advance(relief, 0, edit dice)
+    film.advance(relief, wind, edit dice)
   }
 
   panic("the film is trapped")
 }
 
-test "at any slope, a grooved ledge sheds the water on its face, and a plain one doesn't" (
+test "at any slope and wind, a grooved ledge sheds the water on its face, and a plain one doesn't" (
   is_cornice: Bool,
   has_groove: Bool,
   rise: Rise,
   offset: Offset,
+  wind: Wind,
 ) {
   relief = wall_with([ledge(if is_cornice { :cornice } else { :sill }, rise, offset, has_groove)])
   for x in 170..230 {
-    film = follow(relief, x, 302 + (x - 200) * rise / 100, u32(x))
+    film = follow(relief, x, 302 + (x - 200) * rise / 100, u32(x), wind: wind)
     expect (film.stage == :falling) == has_groove
   }
 }
@@ -53,6 +54,31 @@ test "at any slope, a gutter pours out at its lower end" (rise: Rise, offset: Of
   if rise.abs() < 2 { return }
   film = follow(wall_with([ledge(:gutter, rise, offset, false)]), 200, 280, seed)
   expect (film.x - (if rise > 0 { 253 } else { 146 })).abs() < 15
+}
+
+type Reach = Int where -90 <= it <= 90
+
+test "a gutter or a pipe that's drawn at any angle keeps its water until its lower end" (
+  across: Reach,
+  down: Reach,
+  seed: u32,
+) {
+  var design = Design.of([Piece { kind: :block, from: vec2(100, 200), to: vec2(300, 432) }])
+  drag(edit design, :gutter, vec2(200, 300), vec2(F32(200 + across), F32(300 + down)))
+  (relief, gutter) = (design.build(), design.parts[1].pieces[0])
+  ends = [gutter.from, gutter.to].filter(end => end.y == gutter.bottom_right().y)
+
+  var film = Film { x: 200, y: 300, water: 100, heading: if seed % 2 == 0 { 1 } else { -1 } }
+  var dice = Dice(seed)
+  while relief.surface(film.cell()) == :gutter { film.advance(relief, 0, edit dice) }
+  expect ends.any(end => (vec2(F32(film.x), F32(film.y)) - end).length() < 10)
+}
+
+test "water that lands right by a gutter's upper end doesn't pour out of that end" {
+  relief = wall_with([ledge(:gutter, 5, 0, false)])
+  for x in 148..170 {
+    for seed in u32(0)..2 { expect follow(relief, x, 298, seed).x > 240 }
+  }
 }
 
 test "a gutter hands its water to a downpipe that it meets" {
@@ -71,7 +97,7 @@ test "whatever is drawn, water finds its way to the street from all over the wal
   building: Building,
   scribbles: Scribbles,
   gutters: Spots,
-  wind: film.Wind,
+  wind: Wind,
 ) {
   set_time_limit(5m)
   var design = building.design(), dice = Dice(1)
@@ -118,6 +144,22 @@ test "no piece reaches beyond its bounds, which would cut it off" {
       for y in 150..350 {
         at = vec2(F32(x), F32(y))
         expect piece.inset(at) >= -kind.margin or shapes.profile(piece, at) is none
+      }
+    }
+  }
+}
+
+test "no stroke in any direction makes a piece that reaches beyond its bounds" (drawn: Scribble) {
+  set_time_limit(5m)
+  var design = Design.of([Piece { kind: :block, from: vec2(0, 0), to: vec2(640, 432) }])
+  scribble(edit design, drawn)
+  for piece in design.pieces().filter(piece => piece.kind != :block) {
+    // A shape that was cut off would show along the frame just outside its bounds.
+    bounds = piece.half_size() + piece.kind.margin + 0.5
+    for step in -200..=200 {
+      along = F32(step) / 200
+      for side in [vec2(along, -1), vec2(along, 1), vec2(-1, along), vec2(1, along)] {
+        expect shapes.profile(piece, piece.center() + side * bounds) is none
       }
     }
   }

@@ -109,9 +109,9 @@ fn Film.follow_gutter(edit self, relief: Relief) {
   if relief.surface_at(@x, @y + 1) == :gutter { return @move(0, 1) }
   if relief.surface_at(@x + @heading, @y + 1) == :gutter { return @move(@heading, 1) }
 
-  slopes_back = relief.surface_at(@x - @heading, @y + 1) == :gutter
-  rises_ahead = relief.surface_at(@x + @heading, @y) != :gutter
-    and relief.surface_at(@x + @heading, @y - 1) == :gutter
+  ends_ahead = relief.surface_at(@x + @heading, @y) != :gutter
+  rises_ahead = ends_ahead and relief.surface_at(@x + @heading, @y - 1) == :gutter
+  slopes_back = @has_way_down_behind(relief, if ends_ahead { columns } else { 1 })
   if slopes_back or rises_ahead {
     if @has_turned { @move(0, 1) } else { (@heading, @has_turned) = (-@heading, true) }
   } else if 0 <= @x + @heading < columns {
@@ -119,6 +119,18 @@ fn Film.follow_gutter(edit self, relief: Relief) {
   } else {
     @move(0, 1)  // The edge of the grid has cut this gutter short.
   }
+}
+
+// Whether the gutter steps down within `reach` cells behind the film. A gentle slope is made of
+// long level treads, so only this tells its upper end from its lower.
+fn Film.has_way_down_behind(self, relief: Relief, reach: Int) -> Bool {
+  for back in 1..=reach {
+    x = @x - @heading * back
+    if relief.surface_at(x, @y + 1) == :gutter { return true }
+    if relief.surface_at(x, @y) != :gutter { break }
+  }
+
+  false
 }
 
 // No edge is quite true. Most of it holds water back, and a few chipped places let it over, which
