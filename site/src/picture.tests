@@ -1,4 +1,4 @@
-import test_tabs { css, open_blank_tab }
+import test_tabs { BrowserTab, css, open_blank_tab, open_tab }
 import ./viewer { color, drag, is_copper, open, rebuild, watch }
 
 with test_tabs
@@ -35,5 +35,76 @@ test "a second finger zooms, and gives up the first one's stroke" {
 
   tab.finger_down(css("canvas"), 180.0, 180.0)
   tab.finger_up()
+  expect tab.is_enabled("Undo")
+}
+
+// These tests need no GPU, since they feel for the town hall's plaque with the chisel. Zoomed out,
+// it covers the pixels from (302, 205) to (378, 243).
+fn open_with_chisel() -> BrowserTab {
+  tab = open_tab("/")
+  tab.resize(1000, 520)
+  tab.click("Remove")
+  tab
+}
+
+fn has_piece_at(tab: BrowserTab, x: F64, y: F64) -> Bool {
+  tab.point_at(css("canvas"), x, y)
+  tab.pointer_down()
+  tab.pointer_up()
+  if tab.is_disabled("Undo") { return false }
+  tab.click("Undo")
+  true
+}
+
+test "the wheel zooms in as far as four times, and back out to the whole building" {
+  set_time_limit(5m)
+  tab = open_with_chisel()
+  expect has_piece_at(tab, 340.0, 230.0) and not has_piece_at(tab, 340.0, 170.0)
+
+  tab.hover(css("canvas"))
+  tab.scroll_by(css("canvas"), 0.0, -100.0)
+  expect tab.is_enabled("Zoom in") and tab.is_enabled("Zoom out")
+
+  // About the canvas's middle, the plaque grows to cover (188, 40) to (492, 192).
+  for _ in 0..20 { tab.scroll_by(css("canvas"), 0.0, -100.0) }
+  expect tab.is_disabled("Zoom in")
+  expect has_piece_at(tab, 195.0, 185.0) and has_piece_at(tab, 485.0, 110.0)
+  expect not has_piece_at(tab, 180.0, 185.0) and not has_piece_at(tab, 340.0, 215.0)
+
+  for _ in 0..20 { tab.scroll_by(css("canvas"), 0.0, 100.0) }
+  expect tab.is_disabled("Zoom out")
+  expect has_piece_at(tab, 340.0, 230.0) and not has_piece_at(tab, 340.0, 170.0)
+}
+
+test "the buttons zoom out by half, or all the way" {
+  set_time_limit(5m)
+  tab = open_with_chisel()
+  for label in ["Zoom in", "Zoom in", "Zoom out"] { tab.click(label) }
+  expect has_piece_at(tab, 270.0, 155.0) and not has_piece_at(tab, 258.0, 155.0)
+
+  for label in ["Zoom in", "Show all"] { tab.click(label) }
+  expect has_piece_at(tab, 305.0, 230.0) and not has_piece_at(tab, 298.0, 230.0)
+}
+
+// A tab can't hold the right button down, so test/right_drag.py drags the view with it.
+test "the right button doesn't use the tool" {
+  set_time_limit(5m)
+  tab = open_with_chisel()
+  tab.point_at(css("canvas"), 340.0, 230.0)
+  tab.right_click(css("canvas"))
+  expect tab.is_disabled("Undo") and has_piece_at(tab, 340.0, 230.0)
+}
+
+test "a stroke that's let go over the panel is finished, and one that's interrupted is given up" {
+  set_time_limit(5m)
+  tab = open_with_chisel()
+  tab.finger_down(css("canvas"), 340.0, 230.0)
+  tab.cancel_touch()
+  expect tab.is_disabled("Undo") and not has_piece_at(tab, 340.0, 170.0)
+
+  tab.point_at(css("canvas"), 340.0, 230.0)
+  tab.pointer_down()
+  tab.point_at(css("canvas"), 800.0, 230.0)
+  tab.pointer_up()
   expect tab.is_enabled("Undo")
 }
