@@ -1,5 +1,5 @@
-import test_tabs { BrowserTab, css, open_blank_tab, open_tab }
-import ./viewer { color, drag, is_copper, open, rebuild, watch }
+import test_tabs { css, open_blank_tab }
+import ./viewer { color, drag, has_piece_at, is_copper, open, open_with_chisel, rebuild, watch }
 
 with test_tabs
 
@@ -36,24 +36,6 @@ test "a second finger zooms, and gives up the first one's stroke" {
   tab.finger_down(css("canvas"), 180.0, 180.0)
   tab.finger_up()
   expect tab.is_enabled("Undo")
-}
-
-// These tests need no GPU, since they feel for the town hall's plaque with the chisel. Zoomed out,
-// it covers the pixels from (302, 205) to (378, 243).
-fn open_with_chisel() -> BrowserTab {
-  tab = open_tab("/")
-  tab.resize(1000, 520)
-  tab.click("Remove")
-  tab
-}
-
-fn has_piece_at(tab: BrowserTab, x: F64, y: F64) -> Bool {
-  tab.point_at(css("canvas"), x, y)
-  tab.pointer_down()
-  tab.pointer_up()
-  if tab.is_disabled("Undo") { return false }
-  tab.click("Undo")
-  true
 }
 
 test "the wheel zooms in as far as four times, and back out to the whole building" {

@@ -1,9 +1,9 @@
-import test_tabs { css }
-import ./viewer { color, drag, is_copper, open, point, rebuild, watch }
+import test_tabs { css, role, wait }
+import ./viewer { color, drag, is_copper, open, open_with_chisel, point, rebuild, watch }
 
 with test_tabs
 
-test "a plaque is shown in blue while it's dragged out, is built in copper, and can be undone" {
+test "a plaque is blue while it's dragged out, is built in copper, and can be undone and redone" {
   set_time_limit(20m)
   tab = open()
   tab.click("Pause")
@@ -27,6 +27,54 @@ test "a plaque is shown in blue while it's dragged out, is built in copper, and 
   watch(tab, 0s)
   expect color(tab, 295, 235).b > 170 and color(tab, 295, 235).r > 200
   expect tab.is_disabled("Undo") and tab.is_enabled("Redo")
+
+  rebuild(tab, () => tab.click("Redo"))
+  watch(tab, 0s)
+  expect is_copper(color(tab, 295, 235)) and is_copper(color(tab, 345, 265))
+  expect tab.is_enabled("Undo") and tab.is_disabled("Redo")
+}
+
+test "the keys undo and redo a step at a time, and a new stroke leaves nothing to redo" {
+  set_time_limit(5m)
+  tab = open_with_chisel()
+  drag(tab, "Remove", (320, 190), (320, 190))
+  drag(tab, "Remove", (320, 84), (320, 84))
+  for _ in 0..2 { tab.press("ctrl+z") }
+  expect tab.is_disabled("Undo") and tab.is_enabled("Redo")
+
+  tab.press("ctrl+shift+z")
+  expect tab.is_enabled("Undo") and tab.is_enabled("Redo")
+
+  // The plaque has gone again, so this changes nothing. The medallion is still there to remove.
+  drag(tab, "Remove", (320, 190), (320, 190))
+  expect tab.is_enabled("Redo")
+  drag(tab, "Remove", (320, 84), (320, 84))
+  expect tab.is_disabled("Redo")
+}
+
+test "undoing a fresh start brings back the drawing, but not its years" {
+  set_time_limit(20m)
+  tab = open()
+  drag(tab, "Plaque", (290, 230), (350, 270))
+  wait(1.3s)
+  tab.click("Pause")
+  expect tab.texts(role(:timer)) == ["Year 1"]
+
+  rebuild(tab, () => {
+    tab.click("Blank")
+    wait(50ms)
+  })
+
+  watch(tab, 0s)
+  expect not is_copper(color(tab, 295, 235)) and not is_copper(color(tab, 286, 204))
+  expect tab.texts(role(:timer)) == ["Year 0"]
+
+  // Both the drawn plaque and the town hall's own are back.
+  rebuild(tab, () => tab.click("Undo"))
+  watch(tab, 0s)
+  expect is_copper(color(tab, 295, 235)) and is_copper(color(tab, 286, 204))
+  expect tab.texts(role(:timer)) == ["Year 0"]
+  expect tab.is_enabled("Undo") and tab.is_enabled("Redo")
 }
 
 test "a key picks a tool, and a stroke that changes nothing isn't a step to undo" {

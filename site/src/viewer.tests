@@ -1,5 +1,5 @@
 // Opens the page in a tab that has a GPU, and looks at places on the building.
-import test_tabs { BrowserTab, TestColor, css, open_blank_tab, wait }
+import test_tabs { BrowserTab, TestColor, css, open_blank_tab, open_tab, wait }
 
 pub fn open() -> BrowserTab {
   tab = open_blank_tab()
@@ -60,3 +60,23 @@ pub fn rebuild(tab: BrowserTab, change: fn()) {
 
 // This goes by hue, since a carving has its own shadows.
 pub fn is_copper(seen: TestColor) -> Bool { seen.r * 10 > seen.g * 14 and seen.g > seen.b }
+
+// With no GPU, a test can still feel for the town hall's plaque with the chisel. Zoomed out, that
+// covers the pixels from (302, 205) to (378, 243).
+pub fn open_with_chisel() -> BrowserTab {
+  tab = open_tab("/")
+  tab.resize(1000, 520)
+  tab.click("Remove")
+  tab
+}
+
+// Taps a pixel with the chisel, and puts back what that removes. There must be no step to undo.
+pub fn has_piece_at(tab: BrowserTab, x: F64, y: F64) -> Bool {
+  expect tab.is_disabled("Undo")
+  tab.point_at(css("canvas"), x, y)
+  tab.pointer_down()
+  tab.pointer_up()
+  if tab.is_disabled("Undo") { return false }
+  tab.click("Undo")
+  true
+}
