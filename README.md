@@ -5,6 +5,8 @@ A pale stone building stands in a mill town, and fifty years pass in a minute. S
     stet prove   # proves the rules
     stet test    # takes a few minutes, since some tests draw on a GPU in software
 
+`stet test --scripts` also runs test/right_drag.py, which needs Python 3.10 or later and Chromium.
+
 ## What you can do
 - **Draw on the wall** while it ages: sills, cornices, gutters and pipes, copper plaques and medallions, garlands, rosettes, windows and freehand vines. Drag to size one, or tap for the usual size. Each tool has a key, and Ctrl+Z undoes.
 - **Cut a drip groove** under any ledge. The town hall's left wing has plain ledges and its right wing has grooves, so you can compare them.
@@ -17,34 +19,45 @@ A pale stone building stands in a mill town, and fifty years pass in a minute. S
 The years go on past fifty. Undo restores the design but not the stains, and a reload forgets both. It's a picture of how stone weathers, and its rates were chosen by eye.
 
 ## The rules, and what's proved
-The wall is a grid of 640 by 432 cells, and soot, copper and water are counted in whole numbers. These are proved of the simulation, for any design, wind and order of events.
+The wall is a grid of 640 by 432 cells, and soot, copper and water are counted in whole numbers. Every film takes three steps in a tick. These are proved of the simulation, for any design, wind and order of events. What they say of a film is proved of the whole wall's step, and not only of the code that moves one film.
 
 **Soot that has landed is always on the wall, in the runoff or in the street.**
 - The three add up exactly to all that has landed, through rain, scrubbing and rebuilding. None of the wall's share is on a cell of open air.
 - The three percentages that are worked out for the panel add up to 100 once any soot has landed, and each is within 0.1 of the truth.
-- When its turn comes, each built cell gets its share of soot, up to a limit. A film that dries up leaves all its soot on its last cell, unless that cell is full.
+- When its turn comes, each built cell gets its share of soot, up to a limit.
+- As water runs, soot only passes between a cell and the films that are on it. A film that dries up leaves all its soot there, unless that cell is full. If several are on one cell at once, that's proved of the last.
+- The street below a column gets just what's carried by the films that land or dry up in that column. Soot that flakes, or is scrubbed or built over, falls straight down.
 - Rebuilding cleans the cells that it changes, and leaves the stains on all the others as they were.
 
 **Water leaves the wall at a drip groove, and clings around a plain ledge.**
 - A film that's on the wall starts to fall if it's on a groove or has run off into the air, and at no other time.
-- On the wall, it never jumps a cell or climbs. Once it has left, it never comes back, and it marks no cell.
+- It's only taken away when it reaches the street, which from the wall is only from the last row, or when it has dried up. At each step on the building it loses some water, but no more than that surface can drink.
+- On the wall, it never jumps a cell or climbs. Under a plain ledge it creeps along the underside or goes on down. On stone, glass and copper it runs down, unless what's below stands further out.
+- No gutter holds it still, or sends it to and fro forever.
+- Once it has left, it drops steadily to the street with all that it carries. It never comes back, and it marks no cell.
 
 **Green appears only where water has carried copper.**
 - A cell only turns greener while a film is on it that has copper in it, or is taking some up.
-- A film only gains copper while it's on copper, and all that has dissolved is on the wall, in the runoff or in the street.
+- The pavement below a column only turns greener by the copper in the films that land or dry up in that column, or by green that's scrubbed or built over right above it.
+- A film starts with no copper, and only gains some while it's on copper. So a building that has none makes no green. All that has dissolved is on the wall, in the runoff or in the street.
+
+The proofs start from a grid of cells that's already built, and stop at the numbers that the picture and the panel are drawn from. They don't rule out a panic: an index or a sum that the compiler can't show to be safe is checked as the page runs.
 
 ## What's only tested
-- That the water gets anywhere: it runs down, lifts soot, goes around obstacles, follows a gutter to its lower end and dries up. The proofs would hold of water that stood still.
-- That a drawn ledge has its groove or its plain underside in the right cells, with no gap at any slope. Water can still run off the ends of a grooved ledge, as it does on real ones.
-- Where the rain lands, what shelters from it, and that fifty years take 3,600 ticks and leave washed shoulders, black shadows and green trails. A device that can't keep up takes more than a minute.
-- The tools, the panel and the picture. The tests open the page on a GPU, and look for the stone, the stains, the water, the town and the people. It hasn't been run on a real GPU or a real phone.
+- That water lifts any soot or copper at all, and how much. The proofs would hold of water that carried nothing.
+- That it gets past obstacles and leans with the wind, and that a gutter takes it to its lower end, or brims over in a dip or at the grid's edge.
+- That it finds its way to the street from all over the wall, on designs that are drawn at random.
+- That it's gone soon after a shower, on the four buildings and with gutters that dip or reach the grid's edge. Water moves one cell at a step, so a gutter across the whole wall, or a chain of them, can still be draining when the next shower begins.
+- That a drawn ledge has its groove or its plain underside in the right cells, with no gap at any slope or wind, and that the cells follow the drawing as it's changed. Water can still run off the ends of a grooved ledge, as it does on real ones.
+- Where the rain lands, what its splash lifts, what shelters from it, and that fifty years take 3,600 ticks and leave washed shoulders, black shadows and green trails. A device that can't keep up takes more than a minute.
+- The tools, undo and redo, zooming and dragging the view, the panel and the picture. The tests open the page on a GPU, and look for the stone, the stains on the wall and the pavement, the water, the town and the people. It hasn't been run on a real GPU or a real phone.
 
 ## The code
 It's all in site/src. The water is moved on the CPU, and the GPU paints it. There are no images.
 
 | | |
 |-|-|
-| The rules | Start with wall.stet. film.stet moves the water, contact.stet trades soot with the stone, and stain.stet keeps the totals. |
+| The rules | Start with wall.stet. film.stet moves the water, contact.stet trades soot with the stone, and stain.stet keeps the totals. laws.stet says what one step may do to a film, for the claims. |
 | The weather | world.stet steps everything, by weather.stet and rain.stet. |
 | The design | piece.stet, shapes.stet and carvings.stet give the shapes, which both the water and the picture use. design.stet builds them into cells, and stroke.stet draws them. |
 | The picture | scene.stet draws from far to near. elevation.stet lights the clean building, and facade.stet stains it. |
