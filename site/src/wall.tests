@@ -96,6 +96,38 @@ test "a new ledge is clean, and the soot that it replaces is in the street" {
   expect wall.ledger().in_street == 100 * 8 * 2400
 }
 
+// Green that has all been left on the wall, since no film had the water to get to the street.
+fn wall_with_green() -> Wall {
+  var relief = flat_wall()
+  fill(edit relief, (190, 210), (295, 305), :copper, 9)
+  var wall = Wall(relief)
+  pour(edit wall, 200, 295, 60)
+  expect wall.green.on_wall > 0 and wall.green.in_street == 0
+  wall
+}
+
+test "green that's chiseled off or built over doesn't stain the pavement" {
+  var wall = wall_with_green()
+  wall.remodel(each(flat_wall(), wall_with_ledge(:lip)))
+  expect wall.green.at(cell_at(200, 295)) == 0
+  expect wall.green.in_street == 0
+}
+
+test "a film that dries where there's no room for more green doesn't stain the pavement" {
+  var wall = Wall(flat_wall())
+  wall.dissolved += wall.green.add(cell_at(200, 300), stain.most) + 500
+  wall.films.push(Film { x: 200, y: 300, water: 1, copper: 500 })
+  pour(edit wall, 0, 0, 0, count: 0)
+  expect wall.green.in_street == 0
+}
+
+test "washing carries green to the street below" {
+  var wall = wall_with_green()
+  green = wall.green.at(cell_at(200, 295))
+  wall.wash(cell_at(200, 295), 100)
+  expect wall.green.street[200] == green > 0
+}
+
 test "washing moves soot to the street below" {
   var wall = dirty(flat_wall())
   wall.wash(cell_at(120, 300), 25)
