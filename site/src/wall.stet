@@ -6,7 +6,8 @@ import ./film { Film, Water, Wind }
 import ./grid { Cell, Column, Row, cell_count }
 import ./laws {
   brings_copper, can_cling, is_dried_with_soot, is_followed, soot_taken_from, copper_ending_in,
-  has_copper, is_on, is_on_copper, is_on_wall_by, is_soaked, is_spent, is_step, soot_ending_in,
+  has_copper, has_landed_in, is_on, is_on_copper, is_on_wall_by, is_soaked, is_spent, is_step,
+  soot_ending_in,
 }
 import ./relief { Relief }
 import ./stain { Stain }
@@ -40,6 +41,8 @@ pub type Wall {
       and (every cell: Cell { @green.at(cell) <= old @green.at(cell) })
       and (every x: Column { @green.in_column(x) == (old @green).in_column(x) })
   }
+  // The pavement only turns green under water, which is the runoff or what's used to wash the wall.
+  claim every pub method except [flow, wash] { @green.street == old @green.street }
   // No soot appears unless it settles, and none is written off.
   claim every pub method except [settle] { @landed == old @landed }
   // The weather doesn't change what's built.
@@ -206,6 +209,11 @@ pub fn Wall.flow(edit self, wind: Wind, edit dice: Dice) -> ignorable ProofOnly<
   claim every x: Column {
     @green.street[x] <= old @green.street[x]
       or any film in old @films { (film.x - x).abs() <= 1 and has_copper(film, old @relief) }
+  }
+
+  // That water has to get all the way down.
+  claim every x: Column {
+    @green.street[x] <= old @green.street[x] or any now in result { has_landed_in(now, x) }
   }
 
   // Water that has left the wall doesn't mark it.
