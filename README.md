@@ -26,7 +26,7 @@ The wall is a grid of 640 by 432 cells, and soot, copper and water are counted i
 - The three percentages that are worked out for the panel add up to 100 once any soot has landed, and each is within 0.1 of the truth.
 - When its turn comes, each built cell gets its share of soot, up to a limit.
 - As water runs, soot only passes between a cell and the films that are on it. A film that dries up leaves all its soot there, unless that cell is full. If several are on one cell at once, that's proved of the last.
-- The street below a column gets just what's carried by the films that land or dry up in that column. Soot that flakes, or is scrubbed or built over, falls straight down.
+- The street below a column gets just the soot that's carried by the films that land or dry up in that column. Soot that flakes, or is scrubbed or built over, falls straight down.
 - Rebuilding cleans the cells that it changes, and leaves the stains on all the others as they were.
 
 **Water leaves the wall at a drip groove, and clings around a plain ledge.**
@@ -38,8 +38,8 @@ The wall is a grid of 640 by 432 cells, and soot, copper and water are counted i
 
 **Green appears only where water has carried copper.**
 - A cell only turns greener while a film is on it that has copper in it, or is taking some up.
-- The pavement below a column only turns greener by the copper in the films that land or dry up in that column, or by green that's scrubbed or built over right above it.
-- A film starts with no copper, and only gains some while it's on copper. So a building that has none makes no green. All that has dissolved is on the wall, in the runoff or in the street.
+- The pavement below a column only turns greener by the copper in the films that land there wet, or by green that's washed off right above it. Green that comes off dry, because it's chiseled off, built over or too thick to hold, stains nothing.
+- A film starts with no copper, and only gains some while it's on copper. So a building that has none makes no green. All that has dissolved is on the wall, in the runoff or in the street, or has come off dry.
 
 The proofs start from a grid of cells that's already built, and stop at the numbers that the picture and the panel are drawn from. They don't rule out a panic: an index or a sum that the compiler can't show to be safe is checked as the page runs.
 

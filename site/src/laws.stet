@@ -76,12 +76,12 @@ pub spec fn soot_taken_from(cell: Cell, were: [Film], now: [Film]) -> Int {
 pub spec fn is_spent(film: Film) -> Bool { film.stage == :in_street or film.water == 0 }
 
 // It has reached the street below a column, and is still wet.
-pub spec fn has_landed_in(film: Film, x: Column) -> Bool {
+spec fn has_landed_in(film: Film, x: Column) -> Bool {
   film.stage == :in_street and film.water > 0 and film.x == x
 }
 
-pub spec fn copper_ending_in(films: [Film], x: Column) -> Int {
-  films.sum(film => if is_spent(film) and film.x == x { film.copper } else { 0 })
+pub spec fn copper_landing_in(films: [Film], x: Column) -> Int {
+  films.sum(film => if has_landed_in(film, x) { film.copper } else { 0 })
 }
 
 pub spec fn soot_ending_in(films: [Film], x: Column) -> Int {

@@ -5,9 +5,8 @@ import ./dice { Dice }
 import ./film { Film, Water, Wind }
 import ./grid { Cell, Column, Row, cell_count }
 import ./laws {
-  brings_copper, can_cling, is_dried_with_soot, is_followed, soot_taken_from, copper_ending_in,
-  has_copper, has_landed_in, is_on, is_on_copper, is_on_wall_by, is_soaked, is_spent, is_step,
-  soot_ending_in,
+  brings_copper, can_cling, is_dried_with_soot, is_followed, soot_taken_from, copper_landing_in,
+  has_copper, is_on, is_on_copper, is_on_wall_by, is_soaked, is_spent, is_step, soot_ending_in,
 }
 import ./relief { Relief }
 import ./stain { Stain }
@@ -22,24 +21,22 @@ pub type Wall {
   pub readonly films: List<Film> = [],
   pub readonly landed: Size = 0,  // All the soot that has ever settled.
   pub readonly dissolved: Size = 0,  // All the copper that water has ever taken up.
+  pub readonly chipped: Size = 0,  // The green that has come off dry, and so stains nothing.
   damp: List<u8>,  // How wet each cell still is from the films that have crossed it.
 } where damp.size == cell_count
   // Soot that has landed is always on the wall, in the runoff or in the street.
   claim @landed == @dust.total() + @crust.total() + @films.sum(film => film.soot)
   // The same goes for copper, so there's no green that didn't come from it.
-  claim @dissolved == @green.total() + @films.sum(film => film.copper)
+  claim @dissolved == @green.total() + @chipped + @films.sum(film => film.copper)
   // Nothing that's counted as on the wall is really hanging in the air.
   claim every cell: Cell {
     @relief.surface(cell) != :air or @dust.at(cell) + @crust.at(cell) + @green.at(cell) == 0
   }
   // Only rain and its running change the water, whatever methods are added later.
   claim every pub method except [wet, flow] { @films == old @films }
-  // Only running water dissolves copper or spreads it. Anything else can just knock green straight
-  // down into the street.
+  // Only running water dissolves copper, or spreads it on the wall.
   claim every pub method except [flow] {
-    @dissolved == old @dissolved
-      and (every cell: Cell { @green.at(cell) <= old @green.at(cell) })
-      and (every x: Column { @green.in_column(x) == (old @green).in_column(x) })
+    @dissolved == old @dissolved and every cell: Cell { @green.at(cell) <= old @green.at(cell) }
   }
   // The pavement only turns green under water, which is the runoff or what's used to wash the wall.
   claim every pub method except [flow, wash] { @green.street == old @green.street }
@@ -110,13 +107,14 @@ spec fn Wall.dust_after(self, turn: Size, cell: Cell) -> Int {
 pub fn Wall.wash(edit self, cell: Cell, percent: u8) {
   claim every other: Cell { other == cell or @stains_at(other) == old @stains_at(other) }
   claim every x: Column { @soot_in_column(x) == (old self).soot_in_column(x) }
+  claim every x: Column { @green.in_column(x) == (old @green).in_column(x) }
 
   @dust.knock_off(cell, @dust.at(cell) * percent / 100)
   @crust.knock_off(cell, @crust.at(cell) * percent / 100)
   @green.knock_off(cell, @green.at(cell) * percent / 100)
 }
 
-// Rebuilds the facade. New work is clean, and whatever was on the old falls in the street.
+// Rebuilds the facade. New work is clean, and the soot that was on the old falls in the street.
 pub fn Wall.remodel(edit self, relief: Relief) {
   claim identical(@relief, relief)
   claim every cell: Cell {
@@ -130,7 +128,7 @@ pub fn Wall.remodel(edit self, relief: Relief) {
     if @relief.is_same_at(relief, cell) { continue }
     @dust.knock_off(cell, stain.most)
     @crust.knock_off(cell, stain.most)
-    @green.knock_off(cell, stain.most)
+    @chipped += @green.lift(cell, stain.most)
   }
 
   @relief = relief
@@ -187,9 +185,10 @@ pub fn Wall.flow(edit self, wind: Wind, edit dice: Dice) -> ignorable ProofOnly<
   // None is added, and only those that have reached the street or dried up are taken away.
   claim is_permutation(@films, result.filter(film => not is_spent(film)))
 
-  // The street below each column gets just what's carried by the films that end in that column.
+  // The street below each column gets just the soot of the films that end in that column, and just
+  // the copper of those that land there.
   claim every x: Column {
-    @green.street[x] == old @green.street[x] + copper_ending_in(result, x)
+    @green.street[x] == old @green.street[x] + copper_landing_in(result, x)
       and @soot_below(x) == (old self).soot_below(x) + soot_ending_in(result, x)
   }
 
@@ -209,11 +208,6 @@ pub fn Wall.flow(edit self, wind: Wind, edit dice: Dice) -> ignorable ProofOnly<
   claim every x: Column {
     @green.street[x] <= old @green.street[x]
       or any film in old @films { (film.x - x).abs() <= 1 and has_copper(film, old @relief) }
-  }
-
-  // That water has to get all the way down.
-  claim every x: Column {
-    @green.street[x] <= old @green.street[x] or any now in result { has_landed_in(now, x) }
   }
 
   // Water that has left the wall doesn't mark it.
@@ -281,12 +275,12 @@ fn Wall.soak(edit self) {
   }
 }
 
-// Takes away the films that have reached the street or dried up. If a crust was too thick to take
-// what a film left, that flakes off into the street.
+// Takes away the films that have reached the street or dried up. If a cell was too full to take
+// what a film left, that flakes off.
 fn Wall.drain(edit self) {
   claim is_permutation(@films, (old @films).filter(film => not is_spent(film)))
   claim every x: Column {
-    @green.street[x] == old @green.street[x] + copper_ending_in(old @films, x)
+    @green.street[x] == old @green.street[x] + copper_landing_in(old @films, x)
       and @soot_below(x) == (old self).soot_below(x) + soot_ending_in(old @films, x)
   }
 
@@ -298,8 +292,8 @@ fn Wall.drain(edit self) {
       (old @films).filter(film => not is_spent(film)),
     )
     invariant every x: Column {
-      @green.street[x] + copper_ending_in(@films, x)
-          == old @green.street[x] + copper_ending_in(old @films, x)
+      @green.street[x] + copper_landing_in(@films, x)
+          == old @green.street[x] + copper_landing_in(old @films, x)
         and @soot_below(x) + soot_ending_in(@films, x)
           == (old self).soot_below(x) + soot_ending_in(old @films, x)
     }
@@ -307,7 +301,11 @@ fn Wall.drain(edit self) {
     if @films[next].stage == :in_street or @films[next].water == 0 {
       spent = @films.swap_remove(next)
       @dust.add_to_street(spent.x, spent.soot)
-      @green.add_to_street(spent.x, spent.copper)
+      if spent.water > 0 {
+        @green.add_to_street(spent.x, spent.copper)
+      } else {
+        @chipped += spent.copper
+      }
     } else {
       next += 1
     }
