@@ -42,6 +42,16 @@ test "nothing is built in the sky or the street, but a cornice may start in the 
   expect drawn(:cornice, vec2(80, 150), vec2(520, 150)).size == 1
 }
 
+test "a stroke that reaches the wall builds nothing if its piece doesn't" {
+  // A ledge can't be this steep, and a medallion can't be this large.
+  expect drawn(:sill, vec2(200, 20), vec2(200, 150)).is_empty()
+  expect drawn(:medallion, vec2(200, 20), vec2(200, 150)).is_empty()
+  expect drawn(:medallion, vec2(200, 60), vec2(200, 150)).size == 1
+
+  // This is made level, and so would lie under the pavement.
+  expect drawn(:gutter, vec2(110, 439), vec2(490, 430)).is_empty()
+}
+
 test "a tap cuts a groove in the ledge under it, and another fills it" {
   var design = wall()
   tap(edit design, :sill, vec2(200, 200))
