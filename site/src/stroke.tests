@@ -1,4 +1,4 @@
-import ./helpers { drag, tap }
+import ./helpers { Spot, drag, tap }
 
 fn wall() -> Design {
   Design.of([Piece { kind: :block, from: vec2(100, 100), to: vec2(500, 432) }])
@@ -91,4 +91,23 @@ test "any stroke from the wall builds something, which can be taken off again" (
 
   tap(edit design, :remove, vec2(F32(cell / grid.rows) + 0.5, F32(cell % grid.rows) + 0.5))
   expect design == wall()
+}
+
+test "from wherever a stroke starts, what it builds is fixed to the building" (
+  start: Spot,
+  end: Spot,
+) {
+  set_time_limit(5m)
+  before = wall().build()
+  for tool in Tool.all {
+    var design = wall()
+    drag(edit design, tool, start.place(), end.place())
+    added = Design { parts: design.parts[1..] }
+    if added.parts.is_empty() { continue }
+
+    alone = added.build()
+    expect any cell in 0..grid.cell_count {
+      alone.surface(cell) != :air and before.surface(cell) != :air
+    }
+  }
 }
