@@ -49,6 +49,22 @@ fn covers(piece: Piece, point: Vec2) -> Bool {
   piece.inset(point) >= -piece.kind.margin and shapes.profile(piece, point) is not none
 }
 
+// Whether a piece would share a cell with something that's already built.
+pub fn Design.can_hold(self, piece: Piece) -> Bool {
+  @parts.any(part => part.pieces.any(other => share_a_cell(piece, other)))
+}
+
+fn share_a_cell(one: Piece, other: Piece) -> Bool {
+  area = area_around([one]).overlap(area_around([other]))
+  for x in area.left..=area.right {
+    for y in area.top..=area.bottom {
+      if covers(one, middle_of(x, y)) and covers(other, middle_of(x, y)) { return true }
+    }
+  }
+
+  false
+}
+
 pub fn Design.build(self) -> Relief { @rebuild(Design {}, Relief()) }
 
 // Builds this design from the relief of an `earlier` one. Only the area that differs is worked out
@@ -92,16 +108,27 @@ fn area_around(pieces: [Piece]) -> Area {
   Area { left, top, right, bottom }
 }
 
+fn Area.overlap(self, other: Area) -> Area {
+  Area {
+    left: max(@left, other.left),
+    top: max(@top, other.top),
+    right: min(@right, other.right),
+    bottom: min(@bottom, other.bottom),
+  }
+}
+
 fn build_piece(edit relief: Relief, piece: Piece, within: Area) {
-  own = area_around([piece])
-  for x in max(own.left, within.left)..=min(own.right, within.right) {
-    for y in max(own.top, within.top)..=min(own.bottom, within.bottom) {
-      profile = shapes.profile(piece, vec2(F32(x) + 0.5, F32(y) + 0.5)) else continue
+  area = area_around([piece]).overlap(within)
+  for x in area.left..=area.right {
+    for y in area.top..=area.bottom {
+      profile = shapes.profile(piece, middle_of(x, y)) else continue
       depth = (profile.height + wall_depth).round().to_int_clamped(0, 255)
       relief.set(grid.cell_at(x, y), profile.surface, u8(depth))
     }
   }
 }
+
+fn middle_of(x: Column, y: Row) -> Vec2 { vec2(F32(x) + 0.5, F32(y) + 0.5) }
 
 // The column and the row that a point is in, or the nearest ones if it's beyond the grid.
 fn nearest_cell(at: Vec2) -> (Column, Row) {

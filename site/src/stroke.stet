@@ -59,10 +59,17 @@ fn Stroke.targets(self, design: Design) -> List<Int> {
   Set.of(found).keys().sorted()
 }
 
-// A stroke that never touches the building adds nothing.
+// A stroke adds nothing unless both it and what it makes touch the building. A piece's slope and
+// size are limited, so it may not go where the pointer did.
 fn Stroke.new_pieces(self, design: Design) -> List<Piece> {
   kind = @tool.kind else return []
   if not @path.any(point => design.part_at(point, _ => true) is not none) { return [] }
+
+  pieces = @shaped_as(kind)
+  if pieces.any(piece => design.can_hold(piece)) { pieces } else { [] }
+}
+
+fn Stroke.shaped_as(self, kind: Kind) -> List<Piece> {
   if kind == :vine and @path.size > 1 {
     return List.filled_by(@path.size - 1, k => Piece { kind, from: @path[k], to: @path[k + 1] })
   }
