@@ -1,3 +1,4 @@
+import ./buildings { Building }
 import ./helpers { Spot, drag, tap }
 
 fn wall() -> Design {
@@ -74,6 +75,12 @@ test "a tap removes only what's in front, and a drag removes all but the wall" {
 
   drag(edit design, :remove, vec2(110, 200), vec2(400, 200))
   expect design == wall()
+}
+
+test "the chisel takes nothing off the roof from the sky above it" {
+  var design = Building.town_hall.design()
+  drag(edit design, :remove, vec2(100, -30), vec2(500, -30))
+  expect design.parts.size == Building.town_hall.design().parts.size
 }
 
 test "any stroke from the wall builds something, which can be taken off again" (
