@@ -1,5 +1,6 @@
 import ./buildings { Building }
 import ./helpers { Spot, drag, tap }
+import ./world { World }
 
 fn wall() -> Design {
   Design.of([Piece { kind: :block, from: vec2(100, 100), to: vec2(500, 432) }])
@@ -116,5 +117,47 @@ test "from wherever a stroke starts, what it builds is fixed to the building" (
     expect any cell in 0..grid.cell_count {
       alone.surface(cell) != :air and before.surface(cell) != :air
     }
+  }
+}
+
+type Edge = top | bottom | left | right
+
+// Further than the brush reaches.
+type Clearance = Int where 13 <= it <= 400
+
+fn beyond(edge: Edge, spot: Spot, clearance: Clearance) -> Vec2 {
+  (along, out) = (spot.place(), F32(clearance))
+  match edge {
+    :top => vec2(along.x, -out)
+    :bottom => vec2(along.x, F32(grid.rows) + out)
+    :left => vec2(-out, along.y)
+    :right => vec2(F32(grid.columns) + out, along.y)
+  }
+}
+
+test "no tool changes the building from beyond the grid, even if that cuts its pieces short" (
+  edge: Edge,
+  spots: (Spot, Spot),
+  clearance: Clearance,
+) {
+  set_time_limit(5m)
+  built = Design.of([
+    Piece { kind: :plaque, from: vec2(-40, -40), to: vec2(680, 470) },
+    Piece { kind: :sill, from: vec2(-40, 200), to: vec2(680, 200) },
+  ])
+
+  var design = copy built, world = World(built)
+  world.step(0)
+  for tool in Tool.all {
+    var stroke = Stroke(tool, beyond(edge, spots.0, clearance))
+    stroke.extend(beyond(edge, spots.1, clearance))
+    stroke.apply(edit design)
+    expect design == built
+
+    if tool == :wash {
+      for at in stroke.path { world.scrub(at) }
+    }
+
+    expect world.wall.ledger().in_street == 0
   }
 }
