@@ -24,6 +24,9 @@ pub fn Design.pieces(self) -> List<Piece> {
 
 // The position of the frontmost part that covers a point, among those whose kind is wanted.
 pub fn Design.part_at(self, point: Vec2, is_wanted: fn(Kind) -> Bool) -> Int? {
+  // The edge of the grid cuts a piece short.
+  if not (0 <= point.x < F32(grid.columns) and 0 <= point.y < F32(grid.rows)) { return none }
+
   var found: Int? = none, front_layer = 0
   for index, part in @parts {
     for piece in part.pieces {

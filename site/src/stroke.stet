@@ -5,25 +5,37 @@ import ./grid
 import ./piece { Kind, Piece }
 import ./tool { Tool }
 
-// `path` has evenly spaced points from `start` on, and `end` is where the pointer is now.
-pub type Stroke { pub readonly tool: Tool, pub readonly path: List<Vec2>, start: Vec2, end: Vec2 }
+// `path` has closely spaced points along the way that the pointer has gone, and says what it has
+// touched. The rest say where a new piece goes, so they're kept within reach: `stem` has a vine's
+// joints from `start` on, and `end` is where the pointer is now.
+pub type Stroke {
+  pub readonly tool: Tool,
+  pub readonly path: List<Vec2>,
+  stem: List<Vec2>,
+  start: Vec2,
+  end: Vec2,
+}
 
 pub fn Stroke.new(tool: Tool, at: Vec2) -> Stroke {
   start = within_reach(at)
-  Stroke { tool, path: [start], start, end: start }
+  Stroke { tool, path: [at], stem: [start], start, end: start }
 }
 
 pub fn Stroke.extend(edit self, to: Vec2) {
-  spacing: F32 = if @tool == :vine { 11 } else { 3 }
   @end = within_reach(to)
-  var last = @path.last() else @start
-  while (@end - last).length() >= spacing {
-    last += (@end - last).normalize_or_zero() * spacing
-    @path.push(last)
+  add_steps(edit @path, to, 3)
+  add_steps(edit @stem, @end, 11)
+}
+
+fn add_steps(edit points: List<Vec2>, toward: Vec2, spacing: F32) {
+  var last = points.last() else panic("a stroke begins with a point")
+  while (toward - last).length() >= spacing {
+    last += (toward - last).normalize_or_zero() * spacing
+    points.push(last)
   }
 }
 
-// A stroke can reach a little below the wall, so that a tap on the street doesn't land on it.
+// A piece can reach a little below the wall, so that a pipe can be drawn right down to the street.
 fn within_reach(at: Vec2) -> Vec2 {
   at.max(vec2(4, 4)).min(vec2(F32(grid.columns - 4), F32(grid.rows + 8)))
 }
@@ -70,8 +82,8 @@ fn Stroke.new_pieces(self, design: Design) -> List<Piece> {
 }
 
 fn Stroke.shaped_as(self, kind: Kind) -> List<Piece> {
-  if kind == :vine and @path.size > 1 {
-    return List.filled_by(@path.size - 1, k => Piece { kind, from: @path[k], to: @path[k + 1] })
+  if kind == :vine and @stem.size > 1 {
+    return List.filled_by(@stem.size - 1, k => Piece { kind, from: @stem[k], to: @stem[k + 1] })
   }
 
   (start, span) = (@start.map(floor), @end.map(floor) - @start.map(floor))
