@@ -1,4 +1,4 @@
-import test_tabs { css, open_blank_tab }
+import test_tabs { BrowserTab, css, open_blank_tab, wait }
 import ./viewer { color, drag, has_piece_at, is_copper, open, open_with_chisel, rebuild, watch }
 
 with test_tabs
@@ -36,6 +36,40 @@ test "a second finger zooms, and gives up the first one's stroke" {
   tab.finger_down(css("canvas"), 180.0, 180.0)
   tab.finger_up()
   expect tab.is_enabled("Undo")
+}
+
+// The wall is paused with its first soot on it, so anything that's washed off shows in the panel.
+fn open_on_touch_screen() -> BrowserTab {
+  tab = open_blank_tab()
+  tab.add_gpu()
+  tab.set_gpu_drawing(false)
+  tab.add_touch_screen()
+  tab.resize(1000, 520)
+  tab.visit("/")
+  wait(100ms)
+  tab.click("Pause")
+  tab
+}
+
+fn is_untouched(tab: BrowserTab) -> Bool {
+  wait(50ms)
+  tab.is_disabled("Undo") and tab.texts(css("dd")) == ["100.0%", "0.0%", "0.0%"]
+}
+
+test "zooming with two fingers doesn't wash the wall, but a tap does" {
+  set_time_limit(10m)
+  tab = open_on_touch_screen()
+  tab.click("Wash")
+  tab.finger_down(css("canvas"), 180.0, 180.0)
+  tab.finger_down(css("canvas"), 220.0, 180.0, finger: 2)
+  tab.finger_move(css("canvas"), 280.0, 180.0, finger: 2)
+  tab.finger_up(finger: 2)
+  tab.finger_up()
+  expect tab.is_enabled("Zoom out") and is_untouched(tab)
+
+  tab.finger_down(css("canvas"), 180.0, 180.0)
+  tab.finger_up()
+  expect not is_untouched(tab)
 }
 
 test "the wheel zooms in as far as four times, and back out to the whole building" {
