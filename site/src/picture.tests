@@ -1,4 +1,5 @@
 import test_tabs { BrowserTab, css, open_blank_tab, wait }
+import ./tool { Tool }
 import ./viewer { color, drag, has_piece_at, is_copper, open, open_with_chisel, rebuild, watch }
 
 with test_tabs
@@ -70,6 +71,28 @@ test "zooming with two fingers doesn't wash the wall, but a tap does" {
   tab.finger_down(css("canvas"), 180.0, 180.0)
   tab.finger_up()
   expect not is_untouched(tab)
+}
+
+test "with any tool, a touch that's given up before it's a tap or a drag changes nothing" {
+  set_time_limit(10m)
+  tab = open_on_touch_screen()
+  for tool in Tool.all {
+    tab.click(tool.label)
+    for is_pinch in [true, false] {
+      // This is on a sill, which every tool could change. No finger is ever quite still.
+      tab.finger_down(css("canvas"), 102.0, 278.0)
+      tab.finger_move(css("canvas"), 106.0, 278.0)
+      if is_pinch {
+        tab.finger_down(css("canvas"), 160.0, 278.0, finger: 2)
+        tab.finger_up(finger: 2)
+        tab.finger_up()
+      } else {
+        tab.cancel_touch()
+      }
+
+      expect is_untouched(tab)
+    }
+  }
 }
 
 test "the wheel zooms in as far as four times, and back out to the whole building" {
