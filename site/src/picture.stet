@@ -27,14 +27,17 @@ fn press(event: PointerEvent) {
   @pointers.press(event)
   if @pointers.count() == 1 and event.button == 0 {
     studio.begin_stroke(place_of(event))
+    if not event.touch { studio.point_at(place_of(event)) }
   } else {
     studio.drop_stroke()
   }
 }
 
 fn move(event: PointerEvent) {
-  if @pointers.move(event) is some(motion) and not studio.is_drawing {
-    move_view(motion, event.width, event.height)
+  if @pointers.move(event) is some(motion) {
+    if not studio.is_drawing { move_view(motion, event.width, event.height) }
+  } else if event.touch {
+    return  // A finger that has hardly moved may yet be joined by another, to zoom.
   }
 
   studio.point_at(place_of(event))

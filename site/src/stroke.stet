@@ -14,6 +14,7 @@ pub type Stroke {
   stem: List<Vec2>,
   start: Vec2,
   end: Vec2,
+  scrubbed: Size = 0,  // How many points of the path the brush has already been used on.
 }
 
 pub fn Stroke.new(tool: Tool, at: Vec2) -> Stroke {
@@ -38,6 +39,12 @@ fn add_steps(edit points: List<Vec2>, toward: Vec2, spacing: F32) {
 // A piece can reach a little below the wall, so that a pipe can be drawn right down to the street.
 fn within_reach(at: Vec2) -> Vec2 {
   at.max(vec2(4, 4)).min(vec2(F32(grid.columns - 4), F32(grid.rows + 8)))
+}
+
+// The places that the brush has come to since this was last asked. Other tools have none.
+pub fn Stroke.take_scrubbed(edit self) -> List<Vec2> {
+  if @tool != :wash { return [] }
+  @path[replace(edit @scrubbed, @path.size)..]
 }
 
 // The pieces that the stroke would add, or the ones that it would change.

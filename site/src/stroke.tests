@@ -78,6 +78,17 @@ test "a tap removes only what's in front, and a drag removes all but the wall" {
   expect design == wall()
 }
 
+test "the brush is used once on each point of its path, and no other tool scrubs" {
+  var brush = Stroke(:wash, vec2(200, 200))
+  expect brush.take_scrubbed() == [vec2(200, 200)]
+  brush.extend(vec2(207, 200))
+  expect brush.take_scrubbed() == [vec2(203, 200), vec2(206, 200)]
+  expect brush.take_scrubbed().is_empty()
+
+  var chisel = Stroke(:remove, vec2(200, 200))
+  expect chisel.take_scrubbed().is_empty()
+}
+
 test "the chisel takes nothing off the roof from the sky above it" {
   var design = Building.town_hall.design()
   drag(edit design, :remove, vec2(100, -30), vec2(500, -30))
@@ -154,10 +165,7 @@ test "no tool changes the building from beyond the grid, even if that cuts its p
     stroke.apply(edit design)
     expect design == built
 
-    if tool == :wash {
-      for at in stroke.path { world.scrub(at) }
-    }
-
+    for at in stroke.take_scrubbed() { world.scrub(at) }
     expect world.wall.ledger().in_street == 0
   }
 }

@@ -51,24 +51,22 @@ fn preview_of(shown: Design, drag: Stroke?, held: Tool, hovered: Vec2?) -> List<
   []
 }
 
-pub fn begin_stroke(at: Vec2) {
-  @stroke = Stroke(@tool, at)
-  if @tool == :wash { @scrubbed.push(at) }
-}
+// Until a stroke is moved or finished, it has changed nothing, and can be dropped without a trace.
+pub fn begin_stroke(at: Vec2) { @stroke = Stroke(@tool, at) }
 
 pub fn point_at(at: Vec2) {
   @pointer = at
   if edit @stroke is some(drag) {
-    done = drag.path.size
     drag.extend(at)
-    if drag.tool == :wash { @scrubbed.extend(drag.path[done..]) }
+    @scrubbed.append(drag.take_scrubbed())
   }
 }
 
 pub fn point_away() { @pointer = none }
 
 pub fn finish_stroke() {
-  drag = @stroke.take() else return
+  var drag = @stroke.take() else return
+  @scrubbed.append(drag.take_scrubbed())
   @history.change(edit @design, changed => drag.apply(edit changed))
 }
 
