@@ -21,7 +21,7 @@ pub fn watch(tab: BrowserTab, time: Duration) {
 }
 
 // Where a cell is on the canvas, which shows one cell in each pixel.
-fn pixel_of(x: Int, y: Int) -> (F64, F64) { (F64(x + 20), F64(y + 35)) }
+pub fn pixel_of(x: Int, y: Int) -> (F64, F64) { (F64(x + 20), F64(y + 35)) }
 
 pub fn color(tab: BrowserTab, x: Int, y: Int) -> TestColor {
   (across, down) = pixel_of(x, y)
