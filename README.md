@@ -16,7 +16,7 @@ A pale stone building stands in a mill town, and fifty years pass in a minute. S
 - **Pause, hurry or start clean,** slide between the new wall and the old, and start from a town hall, a chapel, a gallery or a blank wall.
 - **Look closer** with the wheel or two fingers. The right button drags the view.
 
-The years go on past fifty. Undo restores the design but not the stains, and a reload forgets both. It's a picture of how stone weathers, and its rates were chosen by eye.
+The years go on past fifty. The design is saved in the browser at each change, and every tab shows the same one. Undo restores the design but not the stains. A reload keeps the design, and forgets the stains and the steps to undo. It's a picture of how stone weathers, and its rates were chosen by eye.
 
 ## The rules, and what's proved
 The wall is a grid of 640 by 432 cells, and soot, copper and water are counted in whole numbers. Every film takes three steps in a tick. These are proved of the simulation, for any design, wind and order of events. What they say of a film is proved of the whole wall's step, and not only of the code that moves one film.
@@ -50,7 +50,7 @@ The proofs start from a grid of cells that's already built, and stop at the numb
 - That it's gone soon after a shower, on the four buildings and with gutters that dip or reach the grid's edge. Water moves one cell at a step, so a gutter across the whole wall, or a chain of them, can still be draining when the next shower begins.
 - That a drawn ledge has its groove or its plain underside in the right cells, with no gap at any slope or wind, and that the cells follow the drawing as it's changed. Water can still run off the ends of a grooved ledge, as it does on real ones.
 - Where the rain lands, what its splash lifts, what shelters from it, and that fifty years take 3,600 ticks and leave washed shoulders, black shadows and green trails. A device that can't keep up takes more than a minute.
-- The tools, undo and redo, zooming and dragging the view, the panel and the picture. The tests open the page on a GPU, and look for the stone, the stains on the wall and the pavement, the water, the town and the people. It hasn't been run on a real GPU or a real phone.
+- The tools, undo and redo, saving, zooming and dragging the view, the panel and the picture. The tests open the page on a GPU, and look for the stone, the stains on the wall and the pavement, the water, the town and the people. It hasn't been run on a real GPU or a real phone.
 
 ## The code
 It's all in site/src. The water is moved on the CPU, and the GPU paints it. There are no images.
@@ -61,6 +61,6 @@ It's all in site/src. The water is moved on the CPU, and the GPU paints it. Ther
 | The weather | world.stet steps everything, by weather.stet and rain.stet. |
 | The design | piece.stet, shapes.stet and carvings.stet give the shapes, which both the water and the picture use. design.stet builds them into cells, and stroke.stet draws them. |
 | The picture | scene.stet draws from far to near. elevation.stet lights the clean building, and facade.stet stains it. |
-| The page | app.stet runs the frames, studio.stet has the state, and panel.stet, toolbox.stet and picture.stet are the views. |
+| The page | app.stet runs the frames, drawing.stet keeps and saves the design, studio.stet has the rest of the state, and panel.stet, toolbox.stet and picture.stet are the views. |
 
 The page uses Stet's look, icons, tooltips, shortcuts, undo and gestures, and the rules and buttons of extra/zoomable. It leaves that package's `Zoomable` view, which would take the drag that draws, and would enlarge the canvas's pixels where the camera draws more detail.

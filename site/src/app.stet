@@ -4,6 +4,7 @@ import gpu
 import graphics
 import widgets/shortcuts
 import widgets/tooltips { Tooltips }
+import ./drawing
 import ./keys
 import ./panel { Panel }
 import ./picture { Picture }
@@ -37,7 +38,7 @@ task play {
   restart on studio.starts
 
   // The world is all on the CPU, so it outlasts a GPU. The scene's pictures don't.
-  var world = World(studio.design), scene = Scene(), gpu_number = @gpus_found
+  var world = World(drawing.design), scene = Scene(), gpu_number = @gpus_found
   var last_frame = await Window.next_frame(), ticks_due = 0.25
   loop {
     now = await Window.next_frame()
@@ -45,7 +46,7 @@ task play {
     if @has_gpu != true { continue }
     if replace(edit gpu_number, @gpus_found) != @gpus_found { scene = Scene() }
 
-    world.follow(studio.design)
+    world.follow(drawing.design)
     for at in studio.take_scrubbed() { world.scrub(at) }
 
     ticks_due += seconds * weather.ticks_per_second * studio.pace.speed

@@ -1,4 +1,5 @@
 // A drawing of a facade, and the relief that's built from it.
+import json { Json }
 import shading { Vec2, vec2 }
 import ./grid { Column, Row }
 import ./piece { Kind, Piece }
@@ -12,6 +13,8 @@ pub const wall_depth = 8
 pub data Part { pieces: List<Piece> }
 
 pub data Design { parts: List<Part> = [] }
+
+Design is Json
 
 pub fn Design.of(pieces: [Piece]) -> Design {
   Design { parts: pieces.map(piece => Part { pieces: [piece] }) }

@@ -1,5 +1,6 @@
 // The keyboard's shortcuts.
 import widgets/shortcuts { Command }
+import ./drawing
 import ./studio
 import ./tool { Tool }
 
@@ -17,8 +18,8 @@ pub fn commands() -> List<Command<Action>> {
 pub fn run(chosen: Action) {
   match chosen {
     :pick(picked) => studio.pick(picked)
-    :undo => studio.undo()
-    :redo => studio.redo()
+    :undo => drawing.undo()
+    :redo => drawing.redo()
     :cancel => studio.drop_stroke()
   }
 }

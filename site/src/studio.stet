@@ -1,8 +1,8 @@
 // What the person has chosen, and what the page tells them. The world follows these on each frame.
 import shading { Vec2 }
-import extra/undo { History }
 import ./buildings { Building }
 import ./design { Design }
+import ./drawing
 import ./film { Wind }
 import ./piece { Piece }
 import ./shares { Shares }
@@ -18,8 +18,6 @@ pub table Pace | label: Str | speed: F64 {
 
 pub type Percent = Int where 0 <= it <= 100
 
-pub var design: Design = Building.town_hall.design()
-pub var history = History<Design>.new(max_steps: 200)
 pub var tool = Tool.sill
 pub var wind: Wind = 35
 pub var pace = Pace.playing
@@ -41,8 +39,8 @@ var pointer: Vec2? = none
 var scrubbed: List<Vec2> = []
 
 pub live is_drawing = @stroke is not none
-pub live pieces = @design.pieces()
-pub live preview = preview_of(@design, @stroke, @tool, @pointer)
+pub live pieces = drawing.design.pieces()
+pub live preview = preview_of(drawing.design, @stroke, @tool, @pointer)
 
 // The tools that change a piece show which one before they're pressed.
 fn preview_of(shown: Design, drag: Stroke?, held: Tool, hovered: Vec2?) -> List<Piece> {
@@ -67,16 +65,14 @@ pub fn point_away() { @pointer = none }
 pub fn finish_stroke() {
   var drag = @stroke.take() else return
   @scrubbed.append(drag.take_scrubbed())
-  @history.change(edit @design, changed => drag.apply(edit changed))
+  var changed = copy drawing.design
+  drag.apply(edit changed)
+  drawing.change_to(changed)
 }
 
 pub fn drop_stroke() { @stroke = none }
 
 pub fn take_scrubbed() -> List<Vec2> { replace(edit @scrubbed, []) }
-
-pub fn undo() { @history.undo(edit @design) }
-
-pub fn redo() { @history.redo(edit @design) }
 
 pub fn pick(chosen: Tool) { @tool = chosen }
 
@@ -90,7 +86,7 @@ pub fn start_clean() { @starts += 1 }
 
 // This is a step to undo, so that a slip of the hand doesn't lose a drawing.
 pub fn start_from(building: Building) {
-  @history.change(edit @design, changed => changed = building.design())
+  drawing.change_to(building.design())
   start_clean()
 }
 

@@ -1,5 +1,6 @@
 // The buttons for the tools, each with a sketch of what it makes.
 import icons { Icon }
+import ./drawing
 import ./studio
 import ./tool { Tool, hint }
 
@@ -27,8 +28,8 @@ pub view Toolbox() {
         class="icon ghost small"
         aria-label="Undo"
         data-tip="Undo"
-        disabled={not studio.history.can_undo()}
-        on.click={studio.undo()}
+        disabled={not drawing.history.can_undo()}
+        on.click={drawing.undo()}
       >
         <Icon name={icons.undo_2}/>
       </button>
@@ -36,8 +37,8 @@ pub view Toolbox() {
         class="icon ghost small"
         aria-label="Redo"
         data-tip="Redo"
-        disabled={not studio.history.can_redo()}
-        on.click={studio.redo()}
+        disabled={not drawing.history.can_redo()}
+        on.click={drawing.redo()}
       >
         <Icon name={icons.redo_2}/>
       </button>

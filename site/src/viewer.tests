@@ -1,5 +1,7 @@
 // Opens the page in a tab that has a GPU, and looks at places on the building.
+import json
 import test_tabs { BrowserTab, TestColor, css, open_blank_tab, open_tab, wait }
+import ./design { Design }
 
 pub fn open() -> BrowserTab {
   tab = open_blank_tab()
@@ -79,4 +81,8 @@ pub fn has_piece_at(tab: BrowserTab, x: F64, y: F64) -> Bool {
   if tab.is_disabled("Undo") { return false }
   tab.click("Undo")
   true
+}
+
+pub fn saved_design(tab: BrowserTab) -> Design? {
+  json.try_decode<Design>(try tab.stored(:unsent, "design"))
 }

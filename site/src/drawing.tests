@@ -1,0 +1,136 @@
+import json
+import shading { vec2 }
+import test_tabs { BrowserTab, wait }
+import ./dice { Dice }
+import ./helpers { Scribbles, scribble }
+import ./tool { Tool }
+import ./viewer { drag, has_piece_at, open_with_chisel, pixel_of, saved_design }
+
+with test_tabs
+
+test "the drawing is still there after a reload" {
+  set_time_limit(5m)
+  tab = open_with_chisel()
+  drag(tab, "Remove", (320, 190), (320, 190))
+  drag(tab, "Plaque", (290, 230), (350, 270))
+  tab.reload()
+  tab.click("Remove")
+  expect has_piece_at(tab, 340.0, 285.0) and not has_piece_at(tab, 340.0, 225.0)
+}
+
+test "a second tab shows the same drawing, and the first can undo what the second does to it" {
+  set_time_limit(5m)
+  first = open_with_chisel()
+  drag(first, "Plaque", (290, 230), (350, 270))
+  second = open_with_chisel()
+  expect has_piece_at(second, 340.0, 285.0)
+
+  second.click("Blank")
+  second.close()
+  wait(1s)
+  first.click("Undo")
+  third = open_with_chisel()
+  expect has_piece_at(third, 340.0, 285.0)
+}
+
+test "drawing goes on when the browser has no room, and the page says that it isn't saved" {
+  set_time_limit(5m)
+  tab = open_with_chisel()
+  tab.set_storage_full(true)
+  drag(tab, "Remove", (320, 190), (320, 190))
+  expect tab.is_enabled("Undo") and tab.screen().contains("saved")
+}
+
+test "a saved drawing that can't be read gives way to the town hall" {
+  set_time_limit(5m)
+  tab = open_with_chisel()
+  tab.click("Blank")
+  tab.store(:unsent, "design", `{"parts":[{"pieces":7}]}`)
+  tab.reload()
+  tab.click("Remove")
+  expect has_piece_at(tab, 340.0, 225.0)
+}
+
+test "any drawing reads back exactly as it was saved" (building: Building, scribbles: Scribbles) {
+  var drawn = building.design()
+  for strokes in scribbles { scribble(edit drawn, strokes) }
+  expect json.try_decode<Design>(json.encode(drawn)) == drawn
+}
+
+// Each is on something that some of the buildings have, and on bare wall in the others.
+table Place  | x: Int | y: Int {
+  plaque     | 320    | 195
+  medallion  | 320    | 92
+  low_window | 100    | 350
+}
+
+type Step = chisel | add_plaque | start_from | undo | redo | reload
+
+// What the person should have, as a plain list of versions of which one is shown.
+data Model { versions: List<Design>, shown: Int = 0 }
+
+fn Model.design(self) -> Design { @versions[@shown] }
+
+fn Model.change_to(edit self, design: Design) {
+  if design == @design() { return }
+  @versions.truncate(@shown + 1)
+  @versions.push(design)
+  @shown += 1
+}
+
+fn Model.after_tap(self, tool: Tool, place: Place) -> Design {
+  var tapped = @design()
+  helpers.tap(edit tapped, tool, vec2(F32(place.x), F32(place.y)))
+  tapped
+}
+
+fn use_tool(tab: BrowserTab, edit model: Model, tool: Tool, place: Place) {
+  drag(tab, tool.label, (place.x, place.y), (place.x, place.y))
+  model.change_to(model.after_tap(tool, place))
+}
+
+fn take_step(tab: BrowserTab, edit model: Model, step: Step, edit dice: Dice) {
+  place = Place.all[dice.below(Place.all.size)]
+  match step {
+    :chisel => use_tool(tab, edit model, :remove, place)
+    :add_plaque => use_tool(tab, edit model, :plaque, place)
+    :start_from => {
+      building = Building.all[dice.below(Building.all.size)]
+      tab.click(building.label)
+      model.change_to(building.design())
+    }
+    :undo => {
+      tab.press("ctrl+z")
+      model.shown = max(model.shown - 1, 0)
+    }
+    :redo => {
+      tab.press("ctrl+shift+z")
+      model.shown = min(model.shown + 1, model.versions.size - 1)
+    }
+    :reload => {
+      tab.reload()
+      model = Model { versions: [model.design()] }
+    }
+  }
+}
+
+// One long visit has every pair of steps, since opening a browser for each case takes minutes.
+test "however the drawing is changed, it's saved at once, and a reload brings it back" {
+  set_time_limit(10m)
+  tab = open_with_chisel()
+  var model = Model { versions: [Building.town_hall.design()] }, dice = Dice(1)
+  for first in Step.all {
+    for second in Step.all {
+      for step in [Step.add_plaque, first, second] {
+        take_step(tab, edit model, step, edit dice)
+        expect saved_design(tab) == model.design()
+      }
+    }
+  }
+
+  tab.click("Remove")
+  for place in Place.all {
+    (x, y) = pixel_of(place.x, place.y)
+    expect has_piece_at(tab, x, y) == (model.after_tap(:remove, place) != model.design())
+  }
+}
