@@ -147,3 +147,10 @@ test "a stroke that's let go over the panel is finished, and one that's interrup
   tab.pointer_up()
   expect tab.is_enabled("Undo")
 }
+
+test "a sill can be placed with the keyboard alone" {
+  tab = test_tabs.open_tab("/")
+  tab.resize(1000, 520)
+  for key in ["tab", "down", "enter", "enter"] { tab.press(key) }
+  expect tab.is_enabled("Undo")
+}
