@@ -1,6 +1,9 @@
 import test_tabs { BrowserTab, css, open_blank_tab, wait }
+import ./dice { Dice }
 import ./tool { Tool }
-import ./viewer { color, drag, has_piece_at, is_copper, open, open_with_chisel, rebuild, watch }
+import ./viewer {
+  color, drag, has_piece_at, is_copper, open, open_with_chisel, rebuild, saved_design, watch,
+}
 
 with test_tabs
 
@@ -153,4 +156,48 @@ test "a sill can be placed with the keyboard alone" {
   tab.resize(1000, 520)
   for key in ["tab", "down", "enter", "enter"] { tab.press(key) }
   expect tab.is_enabled("Undo")
+}
+
+// Moves the cursor by so many pixels. An arrow takes it ten, or one with Shift.
+fn press_arrows(tab: BrowserTab, across: Int, down: Int) {
+  for (pixels, back, on) in [(across, "left", "right"), (down, "up", "down")] {
+    key = if pixels < 0 { back } else { on }
+    for _ in 0..pixels.abs() / 10 { tab.press(key) }
+    for _ in 0..pixels.abs() % 10 { tab.press("shift+{key}") }
+  }
+}
+
+// Each stroke starts near the middle, and goes across and then up or down. So the groove and the
+// chisel have the earlier pieces to work on.
+test "with every tool, the keys draw just what the mouse does" {
+  set_time_limit(10m)
+  is_zoomed = each(false, true)
+  tabs = ["mouse", "keys"].map(name => test_tabs.open_tab("/", browser: name))
+  for tab in tabs {
+    tab.resize(1000, 520)
+    if is_zoomed { tab.click("Zoom in") }
+  }
+
+  (mouse, keys) = (tabs[0], tabs[1])
+  keys.focus(css("canvas"))
+  var dice = Dice(3), at = (0, 0)
+  for tool in Tool.all {
+    start = (dice.within(3), dice.within(3))
+    turn = (start.0 + dice.within(43), start.1)
+    end = (turn.0, turn.1 + dice.within(43))
+
+    mouse.click(tool.label)
+    keys.press(tool.shortcut)
+    for k, point in [start, turn, end] {
+      mouse.point_at(css("canvas"), F64(340 + point.0), F64(260 + point.1))
+      press_arrows(keys, point.0 - at.0, point.1 - at.1)
+      at = point
+      if k == 0 { mouse.pointer_down() }
+      if k == 2 { mouse.pointer_up() }
+      if k != 1 { keys.press("enter") }
+    }
+
+    expect saved_design(mouse) is not none
+    expect saved_design(keys) == saved_design(mouse)
+  }
 }
