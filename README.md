@@ -15,6 +15,7 @@ A pale stone building stands in a mill town, and fifty years pass in a minute. S
 - **Chisel a piece off,** which leaves a clean ghost, or **scrub** the wall into the street.
 - **Pause, hurry or start clean,** slide between the new wall and the old, and start from a town hall, a chapel, a gallery or a blank wall.
 - **Look closer** with the wheel or two fingers. The right button drags the view.
+- **Use the keyboard alone.** Tab to the picture, move the cursor with the arrows, and press Enter to begin and to end a stroke. At an edge, the cursor pushes the view along.
 
 The years go on past fifty. The design is saved in the browser at each change, and every tab shows the same one. Undo restores the design but not the stains. A reload keeps the design, and forgets the stains and the steps to undo. It's a picture of how stone weathers, and its rates were chosen by eye.
 
@@ -50,7 +51,7 @@ The proofs start from a grid of cells that's already built, and stop at the numb
 - That it's gone soon after a shower, on the four buildings and with gutters that dip or reach the grid's edge. Water moves one cell at a step, so a gutter across the whole wall, or a chain of them, can still be draining when the next shower begins.
 - That a drawn ledge has its groove or its plain underside in the right cells, with no gap at any slope or wind, and that the cells follow the drawing as it's changed. Water can still run off the ends of a grooved ledge, as it does on real ones.
 - Where the rain lands, what its splash lifts, what shelters from it, and that fifty years take 3,600 ticks and leave washed shoulders, black shadows and green trails. A device that can't keep up takes more than a minute.
-- The tools, undo and redo, saving, zooming and dragging the view, the panel and the picture. The tests open the page on a GPU, and look for the stone, the stains on the wall and the pavement, the water, the town and the people. It hasn't been run on a real GPU or a real phone.
+- The tools, undo and redo, saving, zooming and dragging the view, the keyboard, the panel and the picture. The tests open the page on a GPU, and look for the stone, the stains on the wall and the pavement, the water, the town and the people. It hasn't been run on a real GPU or a real phone.
 
 ## The code
 It's all in site/src. The water is moved on the CPU, and the GPU paints it. There are no images.

@@ -6,8 +6,13 @@ html, body { height: 100%; margin: 0; }
 
 main { display: grid; grid-template: 100dvh / minmax(0, 1fr) 320px; background: #f3eee3; }
 
-.picture { position: relative; background: #59626e; }
+.picture { position: relative; overflow: hidden; background: #59626e; }
 .picture canvas { position: absolute; inset: 0; width: 100%; height: 100%; touch-action: none; cursor: crosshair; }
+.cursor-hint, .cursor { display: none; position: absolute; pointer-events: none; }
+.has-cursor canvas:focus-visible ~ :is(.cursor-hint, .cursor) { display: block; }
+.picture canvas:focus-visible { outline: none; }
+.cursor { inset: calc(50% - 7px); border: 2px solid #fff; border-radius: 50%; box-shadow: 0 0 0 2px #000, inset 0 0 0 1px #000; }
+.cursor-hint { bottom: 8px; left: 8px; max-width: calc(100% - 150px); margin: 0; padding: 4px 10px; border-radius: var(--radius); background: #f3eee3; }
 .picture .alert { position: absolute; inset: 1rem 1rem auto; }
 
 aside { display: flex; flex-direction: column; gap: clamp(10px, 4dvh - 16px, 26px); padding: 16px; overflow-y: auto; }

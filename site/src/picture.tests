@@ -1,5 +1,4 @@
 import test_tabs { BrowserTab, css, open_blank_tab, wait }
-import ./dice { Dice }
 import ./tool { Tool }
 import ./viewer {
   color, drag, has_piece_at, is_copper, open, open_with_chisel, rebuild, saved_design, watch,
@@ -167,8 +166,9 @@ fn press_arrows(tab: BrowserTab, across: Int, down: Int) {
   }
 }
 
-// Each stroke starts near the middle, and goes across and then up or down. So the groove and the
-// chisel have the earlier pieces to work on.
+// The strokes go out from the middle and come back by turns, so the groove and the chisel have the
+// earlier pieces to work on. The mouse stops wherever the cursor does, since a stroke cuts the
+// corner between the places that it's told of.
 test "with every tool, the keys draw just what the mouse does" {
   set_time_limit(10m)
   is_zoomed = each(false, true)
@@ -180,24 +180,74 @@ test "with every tool, the keys draw just what the mouse does" {
 
   (mouse, keys) = (tabs[0], tabs[1])
   keys.focus(css("canvas"))
-  var dice = Dice(3), at = (0, 0)
-  for tool in Tool.all {
-    start = (dice.within(3), dice.within(3))
-    turn = (start.0 + dice.within(43), start.1)
-    end = (turn.0, turn.1 + dice.within(43))
-
-    mouse.click(tool.label)
+  var x = 340, y = 260
+  for k, tool in Tool.all {
+    mouse.press(tool.shortcut)
+    mouse.point_at(css("canvas"), F64(x), F64(y))
+    mouse.pointer_down()
     keys.press(tool.shortcut)
-    for k, point in [start, turn, end] {
-      mouse.point_at(css("canvas"), F64(340 + point.0), F64(260 + point.1))
-      press_arrows(keys, point.0 - at.0, point.1 - at.1)
-      at = point
-      if k == 0 { mouse.pointer_down() }
-      if k == 2 { mouse.pointer_up() }
-      if k != 1 { keys.press("enter") }
+    keys.press("enter")
+
+    way = if k % 2 == 0 { 1 } else { -1 }
+    for (across, down) in [(10, 0), (0, 10), (10, 0), (1, 0), (0, -1)] {
+      (x, y) = (x + across * way, y + down * way)
+      mouse.point_at(css("canvas"), F64(x), F64(y))
+      press_arrows(keys, across * way, down * way)
     }
 
+    mouse.pointer_up()
+    keys.press("enter")
     expect saved_design(mouse) is not none
     expect saved_design(keys) == saved_design(mouse)
   }
+}
+
+test "the cursor shows where it is, and pushes a zoomed view along at the edge" {
+  set_time_limit(5m)
+  tab = open_with_chisel()
+  tab.click("Zoom in")
+  expect not tab.is_visible(css(".cursor"))
+  tab.focus(css("canvas"))
+
+  // The cursor stops after 250 pixels, and the view goes the other 50.
+  press_arrows(tab, 23, -300)
+  box = tab.bounding_box(css(".cursor"))
+  expect (box.x + box.width / 2.0, box.y + box.height / 2.0) == (363.0, 10.0)
+
+  // So the plaque, which reached from 150 down to 226, now reaches from 200 to 276.
+  expect has_piece_at(tab, 340.0, 270.0) and not has_piece_at(tab, 340.0, 285.0)
+}
+
+test "a stroke of the keys ignores the mouse and a held Enter, and Escape or Tab gives it up" {
+  set_time_limit(5m)
+  tab = open_with_chisel()
+  tab.focus(css("canvas"))
+  for key in ["escape", "tab"] {
+    // This stroke is on the plaque.
+    press_arrows(tab, 0, -30)
+    tab.key_down("enter")
+    tab.key_repeat("enter")
+    tab.key_up("enter")
+    tab.press(key)
+    tab.focus(css("canvas"))
+    press_arrows(tab, 0, 30)
+    tab.press("enter")
+    tab.point_at(css("canvas"), 340.0, 230.0)
+    tab.press("enter")
+    expect tab.is_disabled("Undo")
+  }
+
+  press_arrows(tab, 0, -30)
+  for _ in 0..2 { tab.press("enter") }
+  expect tab.is_enabled("Undo")
+}
+
+test "the keys can wash the wall" {
+  set_time_limit(10m)
+  tab = open_on_touch_screen()
+  tab.focus(css("canvas"))
+  for key in ["h", "down"] { tab.press(key) }
+  expect is_untouched(tab)
+  tab.press("enter")
+  expect not is_untouched(tab)
 }
