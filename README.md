@@ -26,8 +26,9 @@ The wall is a grid of 640 by 432 cells, and soot, copper and water are counted i
 - The three add up exactly to all that has landed, through rain, scrubbing and rebuilding. None of the wall's share is on a cell of open air.
 - The three percentages that are worked out for the panel add up to 100 once any soot has landed, and each is within 0.1 of the truth.
 - When its turn comes, each built cell gets its share of soot, up to a limit.
+- A film lifts some of the dust that it's on, unless there's only a trace of either, or it can carry no more.
 - As water runs, soot only passes between a cell and the films that are on it. A film that dries up leaves all its soot there, unless that cell is full. If several are on one cell at once, that's proved of the last.
-- The street below a column gets just the soot that's carried by the films that land or dry up in that column. Soot that flakes, or is scrubbed or built over, falls straight down.
+- The street below a column gets just the soot that's carried by the films that land or dry up in that column. Soot that flakes, or is scrubbed or built over, falls straight down, and none ever leaves the street.
 - Rebuilding cleans the cells that it changes, and leaves the stains on all the others as they were.
 
 **Water leaves the wall at a drip groove, and clings around a plain ledge.**
@@ -39,17 +40,19 @@ The wall is a grid of 640 by 432 cells, and soot, copper and water are counted i
 
 **Green appears only where water has carried copper.**
 - A cell only turns greener while a film is on it that has copper in it, or is taking some up.
+- A film that crosses copper takes some along. While it has more than a trace, each cell that it wets turns greener, up to a limit. Running water never takes green off.
 - The pavement below a column only turns greener by the copper in the films that land there wet, or by green that's washed off right above it. Green that comes off dry, because it's chiseled off, built over or too thick to hold, stains nothing.
 - A film starts with no copper, and only gains some while it's on copper. So a building that has none makes no green. All that has dissolved is on the wall, in the runoff or in the street, or has come off dry.
 
 The proofs start from a grid of cells that's already built, and stop at the numbers that the picture and the panel are drawn from. They don't rule out a panic: an index or a sum that the compiler can't show to be safe is checked as the page runs.
 
 ## What's only tested
-- That water lifts any soot or copper at all, and how much. The proofs would hold of water that carried nothing.
+- How much soot and copper water lifts.
 - That it gets past obstacles and leans with the wind, and that a gutter takes it to its lower end, or brims over in a dip or at the grid's edge.
 - That it finds its way to the street from all over the wall, on designs that are drawn at random.
 - That it's gone soon after a shower, on the four buildings and with gutters that dip or reach the grid's edge. Water moves one cell at a step, so a gutter across the whole wall, or a chain of them, can still be draining when the next shower begins.
 - That a drawn ledge has its groove or its plain underside in the right cells, with no gap at any slope or wind, and that the cells follow the drawing as it's changed. Water can still run off the ends of a grooved ledge, as it does on real ones.
+- That a stroke only builds what's fixed to the building, and does nothing from beyond the grid.
 - Where the rain lands, what its splash lifts, what shelters from it, and that fifty years take 3,600 ticks and leave washed shoulders, black shadows and green trails. A device that can't keep up takes more than a minute.
 - The tools, undo and redo, saving, zooming and dragging the view, the keyboard, the panel and the picture. The tests open the page on a GPU, and look for the stone, the stains on the wall and the pavement, the water, the town and the people. It hasn't been run on a real GPU or a real phone.
 

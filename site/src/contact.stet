@@ -6,6 +6,10 @@ const soaked = 255
 
 // More water lifts more soot, up to a point.
 pub fn scour(edit film: Film, edit dust: Stain, edit crust: Stain) {
+  claim if film.water >= 100 and old film.soot < most_load and old dust.at(film.cell()) >= 50 {
+    dust.at(film.cell()) < old dust.at(film.cell())
+  }
+
   cell = film.cell()
   strength = min(film.water, 1200)
   clean_strength = (film.water - film.soot / 8).clamp(0, 1000)

@@ -1,5 +1,5 @@
 // What water may do, in the words that the claims of Film and Wall use. None of this runs.
-import ./film { Film }
+import ./film { Film, most_load }
 import ./grid { Cell, Column, columns, rows }
 import ./relief { Relief }
 
@@ -51,9 +51,24 @@ pub spec fn is_soaked(was: Film, now: Film, relief: Relief) -> Bool {
   }
 
   // It always loses some water, but no more than the cell can drink. It only gains copper while
-  // it's on some itself.
+  // it's on some itself, and never leaves copper without taking some along.
   1 <= was.water - now.water <= 1 + under.thirst * 3 / 2
     and (now.copper <= was.copper or under == :copper)
+    and (now.copper > 0 or under != :copper or now.water == 0)
+}
+
+// It's on the building, with more than a trace of water and with room for more soot.
+pub spec fn can_lift(film: Film, relief: Relief) -> Bool {
+  is_wetting(film, relief) and film.water >= 100 and film.soot < most_load
+}
+
+// It's on the building, and has more than a trace of copper or is taking some up.
+pub spec fn can_stain(film: Film, relief: Relief) -> Bool {
+  is_wetting(film, relief) and (film.copper >= 50 or is_on_copper(film, relief))
+}
+
+spec fn is_wetting(film: Film, relief: Relief) -> Bool {
+  film.stage == :on_wall and film.water > 0 and relief.surface(film.cell()) != :air
 }
 
 pub spec fn is_dried_with_soot(was: Film, now: Film) -> Bool {

@@ -5,8 +5,9 @@ import ./dice { Dice }
 import ./film { Film, Water, Wind }
 import ./grid { Cell, Column, Row, cell_count }
 import ./laws {
-  brings_copper, can_cling, is_dried_with_soot, is_followed, soot_taken_from, copper_landing_in,
-  has_copper, is_on, is_on_copper, is_on_wall_by, is_soaked, is_spent, is_step, soot_ending_in,
+  brings_copper, can_cling, can_lift, can_stain, is_dried_with_soot, is_followed, soot_taken_from,
+  copper_landing_in, has_copper, is_on, is_on_copper, is_on_wall_by, is_soaked, is_spent, is_step,
+  soot_ending_in,
 }
 import ./relief { Relief }
 import ./stain { Stain }
@@ -34,6 +35,14 @@ pub type Wall {
   }
   // Only rain and its running change the water, whatever methods are added later.
   claim every pub method except [wet, flow] { @films == old @films }
+  // Soot that has reached the street stays there.
+  claim every pub method {
+    every x: Column { @soot_below(x) >= (old self).soot_below(x) }
+  }
+  // Only running water leaves a crust.
+  claim every pub method except [flow] {
+    every cell: Cell { @crust.at(cell) <= old @crust.at(cell) }
+  }
   // Only running water dissolves copper, or spreads it on the wall.
   claim every pub method except [flow] {
     @dissolved == old @dissolved and every cell: Cell { @green.at(cell) <= old @green.at(cell) }
@@ -105,6 +114,12 @@ spec fn Wall.dust_after(self, turn: Size, cell: Cell) -> Int {
 
 // Washes a percentage of what's on a cell down into the street.
 pub fn Wall.wash(edit self, cell: Cell, percent: u8) {
+  claim @stains_at(cell)
+    == (
+      left_by(percent, old @dust.at(cell)),
+      left_by(percent, old @crust.at(cell)),
+      left_by(percent, old @green.at(cell)),
+    )
   claim every other: Cell { other == cell or @stains_at(other) == old @stains_at(other) }
   claim every x: Column { @soot_in_column(x) == (old self).soot_in_column(x) }
   claim every x: Column { @green.in_column(x) == (old @green).in_column(x) }
@@ -113,6 +128,8 @@ pub fn Wall.wash(edit self, cell: Cell, percent: u8) {
   @crust.knock_off(cell, @crust.at(cell) * percent / 100)
   @green.knock_off(cell, @green.at(cell) * percent / 100)
 }
+
+spec fn left_by(percent: u8, amount: Int) -> Int { max(amount - amount * percent / 100, 0) }
 
 // Rebuilds the facade. New work is clean, and the soot that was on the old falls in the street.
 pub fn Wall.remodel(edit self, relief: Relief) {
@@ -146,7 +163,7 @@ spec fn Wall.soot_in_column(self, x: Column) -> Int { @dust.in_column(x) + @crus
 
 // A raindrop starts a film, which has no copper in it. The splash lifts dust from the cells around.
 pub fn Wall.wet(edit self, x: Column, y: Row, water: Water, heading: film.Side, tilt: Int = 0) {
-  claim identical(@green, old @green)
+  claim identical(@green, old @green) and identical(@crust, old @crust)
   claim @films.size == old @films.size + 1 and @films[..old @films.size] == old @films
   claim @films.last() is some(new) and new == Film { x, y, water, heading, tilt, soot: new.soot }
 
@@ -180,6 +197,20 @@ pub fn Wall.flow(edit self, wind: Wind, edit dice: Dice) -> ignorable ProofOnly<
   // Soot only passes between a cell and the films that are on it.
   claim every cell: Cell {
     @soot_at(cell) + soot_taken_from(cell, old @films, result) == (old self).soot_at(cell)
+  }
+
+  // Water does its work: it lifts dust if there's more than a trace, and leaves green that it never
+  // takes back.
+  claim every was in old @films {
+    not can_lift(was, @relief)
+      or old @dust.at(was.cell()) < 50
+      or @dust.at(was.cell()) < old @dust.at(was.cell())
+  }
+
+  claim every cell: Cell { @green.at(cell) >= old @green.at(cell) }
+  claim every was in old @films {
+    not can_stain(was, @relief)
+      or @green.at(was.cell()) >= min(old @green.at(was.cell()) + 1, stain.most)
   }
 
   // None is added, and only those that have reached the street or dried up are taken away.
@@ -252,6 +283,21 @@ fn Wall.soak(edit self) {
   }
 
   claim @dissolved == old @dissolved or any film in old @films { is_on_copper(film, @relief) }
+
+  claim every cell: Cell {
+    @dust.at(cell) <= old @dust.at(cell) and @green.at(cell) >= old @green.at(cell)
+  }
+
+  claim every was in old @films {
+    not can_lift(was, @relief)
+      or old @dust.at(was.cell()) < 50
+      or @dust.at(was.cell()) < old @dust.at(was.cell())
+  }
+
+  claim every was in old @films {
+    not can_stain(was, @relief)
+      or @green.at(was.cell()) >= min(old @green.at(was.cell()) + 1, stain.most)
+  }
 
   // Only `advance` moves a film, or takes it off the wall.
   claim every k, was in old @films {
