@@ -7,6 +7,16 @@ A pale stone building stands in a mill town, and fifty years pass in a minute. S
 
 `stet test --scripts` also runs test/right_drag.py, which needs Python 3.10 or later and Chromium.
 
+## Open questions
+SPEC.md doesn't settle these.
+- **Should water run off the ends of a grooved ledge?** It does, as on real ones. Of what comes down on top, about a third goes around a ledge 60 cells wide, and a tenth around one of 200. A raised end would send it all to the groove.
+- **Should anything catch a drip?** One falls in front of everything, even a gutter or a deeper cornice below it. A claim says that it never comes back, and would have to change.
+- **Should the street be wider than the grid?** In a strong wind, drips slide down the grid's edge and leave one dark blot, where they could blow on past it.
+- **Does washing count as water carrying copper?** It does now, so scrubbing a trail greens the pavement below.
+- **Should gutters run faster?** A long chain of them never empties between showers, since water moves one cell at a step.
+- **Should soot settle forever?** A cell that no rain reaches is full after about 450 years, long after it's black.
+- **Is one saved drawing enough?** Tabs share it, so they can't show two designs side by side, and a drawing that "Start from" has replaced is gone after a reload.
+
 ## What you can do
 - **Draw on the wall** while it ages: sills, cornices, gutters and pipes, copper plaques and medallions, garlands, rosettes, windows and freehand vines. Drag to size one, or tap for the usual size. Each tool has a key, and Ctrl+Z undoes.
 - **Cut a drip groove** under any ledge. The town hall's left wing has plain ledges and its right wing has grooves, so you can compare them.
