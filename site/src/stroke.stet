@@ -9,8 +9,8 @@ import ./tool { Tool }
 // touched. The rest say where a new piece goes, so they're kept within reach: `stem` has a vine's
 // joints from `start` on, and `end` is where the pointer is now.
 pub type Stroke {
-  pub readonly tool: Tool,
-  pub readonly path: List<Vec2>,
+  tool: Tool,
+  path: List<Vec2>,
   stem: List<Vec2>,
   start: Vec2,
   end: Vec2,
