@@ -9,12 +9,7 @@ A pale stone building stands in a mill town, and fifty years pass in a minute. S
 
 ## Open questions
 SPEC.md doesn't settle these.
-- **Should water run off the ends of a grooved ledge?** It does, as on real ones. Of what comes down on top, about a third goes around a ledge 60 cells wide, and a tenth around one of 200. A raised end would send it all to the groove.
 - **Should anything catch a drip?** One falls in front of everything, even a gutter or a deeper cornice below it. A claim says that it never comes back, and would have to change.
-- **Should the street be wider than the grid?** In a strong wind, drips slide down the grid's edge and leave one dark blot, where they could blow on past it.
-- **Does washing count as water carrying copper?** It does now, so scrubbing a trail greens the pavement below.
-- **Should gutters run faster?** A long chain of them never empties between showers, since water moves one cell at a step.
-- **Should soot settle forever?** A cell that no rain reaches is full after about 450 years, long after it's black.
 - **Is one saved drawing enough?** Tabs share it, so they can't show two designs side by side, and a drawing that "Start from" has replaced is gone after a reload.
 
 ## What you can do
@@ -28,6 +23,14 @@ SPEC.md doesn't settle these.
 - **Use the keyboard alone.** Tab to the picture, move the cursor with the arrows, and press Enter to begin and to end a stroke. At an edge, the cursor pushes the view along.
 
 The years go on past fifty. The design is saved in the browser at each change, and every tab shows the same one. Undo restores the design but not the stains. A reload keeps the design, and forgets the stains and the steps to undo. It's a picture of how stone weathers, and its rates were chosen by eye.
+
+## Limits
+- Water runs off the ends of a grooved ledge, as on real ones. Of what comes down on top, about a third goes around a ledge 60 cells wide, and a tenth around one of 200.
+- The street is as wide as the grid, so drips that are blown to its edge land there. In a strong wind they leave one dark blot.
+- Washing counts as water carrying copper, so scrubbing a trail greens the pavement below. Green that comes off dry stains nothing.
+- Water moves along a gutter one cell at a step, so a long chain of them never empties between showers.
+- A cell holds only so much soot. One that no rain reaches is full after about 450 years, long after it's black.
+- Tabs share one drawing, so they can't show two designs side by side.
 
 ## The rules, and what's proved
 The wall is a grid of 640 by 432 cells, and soot, copper and water are counted in whole numbers. Every film takes three steps in a tick. These are proved of the simulation, for any design, wind and order of events. What they say of a film is proved of the whole wall's step, and not only of the code that moves one film.
@@ -61,7 +64,7 @@ The proofs start from a grid of cells that's already built, and stop at the numb
 - That it gets past obstacles and leans with the wind, and that a gutter takes it to its lower end, or brims over in a dip or at the grid's edge.
 - That it finds its way to the street from all over the wall, on designs that are drawn at random.
 - That it's gone soon after a shower, on the four buildings and with gutters that dip or reach the grid's edge. Water moves one cell at a step, so a gutter across the whole wall, or a chain of them, can still be draining when the next shower begins.
-- That a drawn ledge has its groove or its plain underside in the right cells, with no gap at any slope or wind, and that the cells follow the drawing as it's changed. Water can still run off the ends of a grooved ledge, as it does on real ones.
+- That a drawn ledge has its groove or its plain underside in the right cells, with no gap at any slope or wind, and that the cells follow the drawing as it's changed.
 - That a stroke only builds what's fixed to the building, and does nothing from beyond the grid.
 - Where the rain lands, what its splash lifts, what shelters from it, and that fifty years take 3,600 ticks and leave washed shoulders, black shadows and green trails. A device that can't keep up takes more than a minute.
 - The tools, undo and redo, saving, zooming and dragging the view, the keyboard, the panel and the picture. The tests open the page on a GPU, and look for the stone, the stains on the wall and the pavement, the water, the town and the people. It hasn't been run on a real GPU or a real phone.
