@@ -1,5 +1,6 @@
 // Hand-built and drawn walls for the tests of the rules.
 import shading { Vec2, vec2 }
+import ./buildings { Building }
 import ./design { Design }
 import ./grid { cell_at }
 import ./relief { Relief, Surface }
@@ -41,6 +42,23 @@ pub fn drag(edit design: Design, tool: Tool, from: Vec2, to: Vec2) {
 }
 
 pub fn tap(edit design: Design, tool: Tool, at: Vec2) { drag(edit design, tool, at, at) }
+
+// The blank wall, with a sill from column 200 to 400 whose groove is rows 205 and 206.
+pub fn grooved_sill() -> Design {
+  var design = Building.blank.design()
+  drag(edit design, :sill, vec2(200, 200), vec2(400, 200))
+  tap(edit design, :groove, vec2(300, 202))
+  design
+}
+
+// The same, with a plaque above the sill, and below it a gutter that leads to a pipe at column 500.
+pub fn drained_plaque() -> Design {
+  var design = grooved_sill()
+  drag(edit design, :plaque, vec2(270, 150), vec2(330, 190))
+  drag(edit design, :gutter, vec2(180, 215), vec2(500, 230))
+  drag(edit design, :gutter, vec2(500, 230), vec2(500, 440))
+  design
+}
 
 type Across = Int where 0 <= it <= 16
 type Down = Int where 0 <= it <= 11

@@ -1,6 +1,7 @@
 import ./buildings { Building }
 import ./grid { cell_at }
-import ./helpers { Scribbles, drag, scribble, tap }
+import ./helpers { Scribbles, drag, drained_plaque, scribble, tap }
+import ./shares { Shares }
 
 fn aged(design: Design, years: Int, wind: Wind = 35) -> World {
   var world = World(design)
@@ -23,6 +24,7 @@ test "fifty years leave washed shoulders, black shadows and green trails beneath
   set_time_limit(10m)
   world = aged(Building.town_hall.design(), 50)
   expect world.tick == 60 * weather.ticks_per_second
+  expect shares.of(world.wall.ledger()) == Shares { on_wall: 351, in_runoff: 0, in_street: 649 }
 
   (shoulder, shadow) =
     (mean_soot(world, (440, 600), (58, 61)), mean_soot(world, (440, 600), (110, 118)))
@@ -43,6 +45,21 @@ test "fifty years leave washed shoulders, black shadows and green trails beneath
 
   // Drips drift with the wind on their way to the pavement.
   expect world.wall.green.street[250..390].sum() == world.wall.green.in_street > 0
+}
+
+test "a gutter and a pipe under a drip groove keep the green off the pavement below it" {
+  set_time_limit(10m)
+  world = aged(drained_plaque(), 50, wind: 0)
+  (green, relief) = (world.wall.green, world.wall.relief)
+  expect green.street[200..=400].sum() == 0
+  expect green.street[496..504].sum() > 0
+
+  for x in 200..=400 {
+    for y in reverse 0..grid.rows {
+      if relief.surface_at(x, y) == :gutter { break }
+      expect green.at(cell_at(x, y)) == 0
+    }
+  }
 }
 
 test "a wall with no copper never turns green" {
