@@ -41,6 +41,7 @@ pub fn Film.cell(self) -> Cell { grid.cell_at(@x, @y) }
 
 pub fn Film.advance(edit self, relief: Relief, wind: Wind, edit dice: Dice) {
   claim laws.is_step(old self, self, relief)
+  claim not laws.falls_through(old self, self, relief)
 
   // Moving doesn't change what it carries.
   claim @water == old @water and @soot == old @soot and @copper == old @copper

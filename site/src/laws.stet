@@ -37,6 +37,15 @@ spec fn is_fall(was: Film, now: Film) -> Bool {
     and now.stage == (if was.y + 3 >= rows { :in_street } else { was.stage })
 }
 
+// Whether a falling film has got past the top of a gutter, or has reached one and not landed.
+pub spec fn falls_through(was: Film, now: Film, relief: Relief) -> Bool {
+  was.stage == :falling and any y in was.y + 1..=now.y {
+    relief.surface_at(now.x, y) == :gutter
+      and relief.surface_at(now.x, y - 1) != :gutter
+      and not (now.y == y and now.stage == :on_wall)
+  }
+}
+
 // The furthest that gutters could still take a film, which is along each row and back.
 spec fn way_left(film: Film) -> Int {
   ahead = if film.heading == 1 { columns - 1 - film.x } else { film.x }

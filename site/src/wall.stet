@@ -7,7 +7,7 @@ import ./grid { Cell, Column, Row, cell_count }
 import ./laws {
   brings_copper, can_cling, can_lift, can_stain, is_dried_with_soot, is_followed, soot_taken_from,
   copper_landing_in, has_copper, is_on, is_on_copper, is_on_wall_by, is_soaked, is_spent, is_step,
-  soot_ending_in,
+  soot_ending_in, falls_through,
 }
 import ./relief { Relief }
 import ./stain { Stain }
@@ -185,6 +185,9 @@ pub fn Wall.flow(edit self, wind: Wind, edit dice: Dice) -> ignorable ProofOnly<
   claim result.size == old @films.size
   claim every k, was in old @films { is_step(was, result[k], @relief) }
   claim every k, was in old @films { is_soaked(was, result[k], @relief) }
+
+  // No water falls through a gutter from above.
+  claim every k, was in old @films { not falls_through(was, result[k], @relief) }
 
   // A film that dries up has left all its soot, unless its cell is full. If it shares the cell, a
   // later film may have made room again.
