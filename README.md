@@ -9,13 +9,12 @@ A pale stone building stands in a mill town, and fifty years pass in a minute. S
 
 ## Open questions
 SPEC.md doesn't settle these.
-- **Should anything catch a drip?** One falls in front of everything, even a gutter or a deeper cornice below it. A claim says that it never comes back, and would have to change.
 - **Is one saved drawing enough?** Tabs share it, so they can't show two designs side by side, and a drawing that "Start from" has replaced is gone after a reload.
 
 ## What you can do
 - **Draw on the wall** while it ages: sills, cornices, gutters and pipes, copper plaques and medallions, garlands, rosettes, windows and freehand vines. Drag to size one, or tap for the usual size. Each tool has a key, and Ctrl+Z undoes.
 - **Cut a drip groove** under any ledge. The town hall's left wing has plain ledges and its right wing has grooves, so you can compare them.
-- **Lead the water away** in gutters. One pours from its lower end, and brims over where two meet in a dip.
+- **Lead the water away** in gutters. One pours from its lower end, and brims over where two meet in a dip. It catches the drips that come down onto it, even where it sticks out beyond the wall. An upright pipe catches what falls into its top, and a drip that's blown across its side passes in front. Nothing else catches a drip, not even a deeper cornice.
 - **Turn the wet wind,** and see the shadows lean and the windward corner wash clean.
 - **Chisel a piece off,** which leaves a clean ghost, or **scrub** the wall into the street.
 - **Pause, hurry or start clean,** slide between the new wall and the old, and start from a town hall, a chapel, a gallery or a blank wall.
@@ -29,6 +28,7 @@ The years go on past fifty. The design is saved in the browser at each change, a
 - The street is as wide as the grid, so drips that are blown to its edge land there. In a strong wind they leave one dark blot.
 - Washing counts as water carrying copper, so scrubbing a trail greens the pavement below. Green that comes off dry stains nothing.
 - Water moves along a gutter one cell at a step, so a long chain of them never empties between showers.
+- A pipe is upright if it's drawn within a degree or so of that, which straightens it. One that leans further is a steep gutter, and catches drips on its upper side.
 - A cell holds only so much soot. One that no rain reaches is full after about 450 years, long after it's black.
 - Tabs share one drawing, so they can't show two designs side by side.
 
@@ -49,7 +49,8 @@ The wall is a grid of 640 by 432 cells, and soot, copper and water are counted i
 - It's only taken away when it reaches the street, which from the wall is only from the last row, or when it has dried up. At each step on the building it loses some water, but no more than that surface can drink.
 - On the wall, it never jumps a cell or climbs. Under a plain ledge it creeps along the underside or goes on down. On stone, glass and copper it runs down, unless what's below stands further out.
 - No gutter holds it still, or sends it to and fro forever.
-- Once it has left, it drops steadily to the street with all that it carries. It never comes back, and it marks no cell.
+- Once it has left, it drops steadily with all that it carries, and marks no cell on the way.
+- It lands in the first gutter that it comes down onto, and never comes back in any other way. That's at a cell of gutter that has none right above it, or that the drip enters from a gutter's mouth, which is the strip just over its upper side. Where the mouths are is only tested.
 
 **Green appears only where water has carried copper.**
 - A cell only turns greener while a film is on it that has copper in it, or is taking some up.
@@ -62,6 +63,7 @@ The proofs start from a grid of cells that's already built, and stop at the numb
 ## What's only tested
 - How much soot and copper water lifts.
 - That it gets past obstacles and leans with the wind, and that a gutter takes it to its lower end, or brims over in a dip or at the grid's edge.
+- That a drawn gutter has its mouth in the right cells. So it catches drips at any slope or wind, even where a pipe crosses it, and an upright pipe's side catches none.
 - That it finds its way to the street from all over the wall, on designs that are drawn at random.
 - That it's gone soon after a shower, on the four buildings and with gutters that dip or reach the grid's edge. Water moves one cell at a step, so a gutter across the whole wall, or a chain of them, can still be draining when the next shower begins.
 - That a drawn ledge has its groove or its plain underside in the right cells, with no gap at any slope or wind, and that the cells follow the drawing as it's changed.

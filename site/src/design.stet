@@ -79,7 +79,7 @@ pub fn Design.rebuild(self, earlier: Design, take built: Relief) -> Relief {
   var relief = built
   area = area_around(differing_pieces(self, earlier))
   for x in area.left..=area.right {
-    for y in area.top..=area.bottom { relief.set(grid.cell_at(x, y), :air, 0) }
+    for y in area.top..=area.bottom { relief.clear(grid.cell_at(x, y)) }
   }
 
   for piece in @pieces() { build_piece(edit relief, piece, area) }
@@ -127,6 +127,10 @@ fn build_piece(edit relief: Relief, piece: Piece, within: Area) {
   area = area_around([piece]).overlap(within)
   for x in area.left..=area.right {
     for y in area.top..=area.bottom {
+      if piece.kind == :gutter and shapes.is_in_mouth(piece, middle_of(x, y)) {
+        relief.add_mouth(grid.cell_at(x, y))
+      }
+
       profile = shapes.profile(piece, middle_of(x, y)) else continue
       depth = (profile.height + wall_depth).round().to_int_clamped(0, 255)
       relief.set(grid.cell_at(x, y), profile.surface, u8(depth))

@@ -46,7 +46,7 @@ pub fn Film.advance(edit self, relief: Relief, wind: Wind, edit dice: Dice) {
   // Moving doesn't change what it carries.
   claim @water == old @water and @soot == old @soot and @copper == old @copper
 
-  if @stage != :on_wall { return @fall(wind) }
+  if @stage != :on_wall { return @fall(relief, wind) }
 
   match relief.surface(@cell()) {
     :air | :groove => @stage = :falling
@@ -71,7 +71,23 @@ fn Film.lean(edit self, push: Int) -> Int {
   across
 }
 
-fn Film.fall(edit self, wind: Wind) { @move(@lean(wind / 2), rows_per_fall) }
+// A drip lands in a gutter that it comes down onto, and passes in front of everything else. It
+// looks at each row on its way, so that it can't skip one.
+fn Film.fall(edit self, relief: Relief, wind: Wind) {
+  across = @lean(wind / 2)
+  x = grid.nearest_column(@x + across)
+  for y in @y + 1..=grid.nearest_row(@y + rows_per_fall) {
+    if relief.surface(grid.cell_at(x, y)) != :gutter or @stage != :falling { continue }
+
+    from = if y == @y + 1 { @cell() } else { grid.cell_at(x, y - 1) }
+    if relief.is_mouth(from) or relief.surface_at(x, y - 1) != :gutter {
+      @stage = :on_wall
+      return @move(across, y - @y)
+    }
+  }
+
+  @move(across, rows_per_fall)
+}
 
 fn Film.is_blocked(self, relief: Relief, across: Int, down: Int) -> Bool {
   relief.depth_at(@x + across, @y + down) >= relief.depth(@cell()) + obstacle_depth

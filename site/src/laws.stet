@@ -1,11 +1,11 @@
 // What water may do, in the words that the claims of Film and Wall use. None of this runs.
 import ./film { Film, most_load }
-import ./grid { Cell, Column, columns, rows }
+import ./grid { Cell, Column, Row, cell_at, columns, rows }
 import ./relief { Relief }
 
 // Whether a film may get from where it `was` to where it is `now` in one step.
 pub spec fn is_step(was: Film, now: Film, relief: Relief) -> Bool {
-  if was.stage == :on_wall { is_run(was, now, relief) } else { is_fall(was, now) }
+  if was.stage == :on_wall { is_run(was, now, relief) } else { is_fall(was, now, relief) }
 }
 
 spec fn is_run(was: Film, now: Film, relief: Relief) -> Bool {
@@ -30,11 +30,25 @@ spec fn is_run(was: Film, now: Film, relief: Relief) -> Bool {
   }
 }
 
-// Water that has left the wall never comes back. It drops steadily until it meets the street.
-spec fn is_fall(was: Film, now: Film) -> Bool {
-  (now.x - was.x).abs() <= 1
-    and now.y == min(was.y + 3, rows - 1)
+// Water that has left the wall drops steadily until it meets the street. It only comes back by
+// landing in a gutter, which is the first that it comes down onto.
+spec fn is_fall(was: Film, now: Film, relief: Relief) -> Bool {
+  if (now.x - was.x).abs() > 1 { return false }
+  if any y in was.y + 1..now.y { comes_onto_gutter(was, now.x, y, relief) } { return false }
+  if comes_onto_gutter(was, now.x, now.y, relief) { return now.stage == :on_wall }
+
+  now.y == min(was.y + 3, rows - 1)
     and now.stage == (if was.y + 3 >= rows { :in_street } else { was.stage })
+}
+
+// Whether a drip that falls down column x in this step comes onto a gutter from above at row y.
+// That is either the gutter's top, or the drip has just come through its mouth.
+spec fn comes_onto_gutter(drip: Film, x: Column, y: Row, relief: Relief) -> Bool {
+  drip.stage == :falling
+    and drip.y < y <= drip.y + 3
+    and relief.surface_at(x, y) == :gutter
+    and (relief.surface_at(x, y - 1) != :gutter
+      or relief.is_mouth(if y == drip.y + 1 { drip.cell() } else { cell_at(x, y - 1) }))
 }
 
 // Whether a falling film has got past the top of a gutter, or has reached one and not landed.

@@ -18,12 +18,20 @@ pub table Surface | thirst: Size | grip: Size {
 claim every surface: Surface { (surface.grip > 0) == (surface != :air) }
 
 // Depths are measured in cells, outward from the back of the deepest recess.
-pub type Relief { surfaces: List<Surface>, depths: List<u8> }
-  where surfaces.size == cell_count and depths.size == cell_count
+//
+// A gutter's mouth is the strip of cells just over its upper side, whatever they're made of. The
+// surfaces alone can't show that: a steep gutter is made of upright steps, which look like a pipe's
+// side, and a pipe that crosses a gutter hides its edge.
+pub type Relief { surfaces: List<Surface>, depths: List<u8>, mouths: List<Bool> }
+  where surfaces.size == cell_count and depths.size == cell_count and mouths.size == cell_count
 
 // Open air, with nothing built in it.
 pub fn Relief.new() -> Relief {
-  Relief { surfaces: List.filled(cell_count, Surface.air), depths: List.filled(cell_count, u8(0)) }
+  Relief {
+    surfaces: List.filled(cell_count, Surface.air),
+    depths: List.filled(cell_count, u8(0)),
+    mouths: List.filled(cell_count, false),
+  }
 }
 
 pub fn Relief.set(edit self, cell: Cell, surface: Surface, depth: u8) {
@@ -31,9 +39,18 @@ pub fn Relief.set(edit self, cell: Cell, surface: Surface, depth: u8) {
   @depths[cell] = depth
 }
 
+pub fn Relief.add_mouth(edit self, cell: Cell) { @mouths[cell] = true }
+
+pub fn Relief.clear(edit self, cell: Cell) {
+  @set(cell, :air, 0)
+  @mouths[cell] = false
+}
+
 pub fn Relief.surface(self, cell: Cell) -> Surface { @surfaces[cell] }
 
 pub fn Relief.depth(self, cell: Cell) -> Int { Int(@depths[cell]) }
+
+pub fn Relief.is_mouth(self, cell: Cell) -> Bool { @mouths[cell] }
 
 pub fn Relief.is_same_at(self, other: Relief, cell: Cell) -> Bool {
   @surface(cell) == other.surface(cell) and @depth(cell) == other.depth(cell)

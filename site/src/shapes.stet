@@ -111,3 +111,17 @@ fn gutter(piece: Piece, at: Vec2) -> Profile? {
   bracket = step(0.94, fract(along / 44 + 0.47))
   Profile { height: 6 + sqrt(1 - across * across) * 3 + bracket * 0.8, surface: :gutter }
 }
+
+// Whether a point is just over a sloping or level gutter, so that a drip there could be in it one
+// row later. An upright pipe has no upper side.
+pub fn is_in_mouth(piece: Piece, at: Vec2) -> Bool {
+  span = if piece.from.x < piece.to.x { piece.to - piece.from } else { piece.from - piece.to }
+  above_middle = (at - piece.from).cross(span) / span.length()
+  is_near = abs(above_middle) < gutter_radius + 2
+  if span.x == 0 or not is_near or gutter(piece, at) is not none { return false }
+
+  [-1, 0, 1].any(across => {
+    (across == 0 or above_middle > gutter_radius)
+      and gutter(piece, at + vec2(F32(across), 1)) is not none
+  })
+}

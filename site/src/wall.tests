@@ -1,5 +1,6 @@
+import shading { vec2 }
 import ./grid { cell_at }
-import ./helpers { fill, flat_wall, wall_with_ledge }
+import ./helpers { drag, drained_plaque, fill, flat_wall, grooved_sill, wall_with_ledge }
 
 fn dirty(take relief: Relief, rounds: Int = 10) -> Wall {
   var wall = Wall(relief)
@@ -152,4 +153,45 @@ test "a drip's copper and soot land where the wind has blown it" {
   // It falls for 42 steps, and at each a wind of 60 carries it 0.3 of a column.
   x = 200 + wind.clamp(-13, 13)
   expect wall.green.street[x] == 500 and wall.dust.street[x] == 300
+}
+
+// It has just left the groove of `grooved_sill`.
+const drip = Film { x: 300, y: 205, water: 1000, stage: :falling, soot: 300, copper: 500 }
+
+// Lets that drip go in still air, and returns what it's like after each step until it's gone.
+fn follow_drip(edit wall: Wall) -> List<Film> {
+  var steps = List<Film>(), dice = Dice(7)
+  (wall.landed, wall.dissolved) = (drip.soot, drip.copper)
+  wall.films.push(drip)
+  while not wall.films.is_empty() {
+    wall.flow(0, edit dice)
+    steps.extend(wall.films)
+  }
+
+  steps
+}
+
+test "a drip passes a deeper cornice, and reaches the street with all that it carried" {
+  var design = grooved_sill()
+  drag(edit design, :plaque, vec2(270, 150), vec2(330, 190))
+  drag(edit design, :cornice, vec2(170, 230), vec2(430, 230))
+  var wall = Wall(design.build())
+  expect follow_drip(edit wall).all(film => film == Film { ..drip, y: film.y })
+  expect wall.green.street[300] == 500 and wall.dust.street[300] == 300
+}
+
+test "a drip lands in the first gutter in its way, with all that it carried" {
+  var design = drained_plaque()
+  drag(edit design, :gutter, vec2(450, 300), vec2(150, 320))
+  var wall = Wall(design.build())
+  steps = follow_drip(edit wall)
+  expect steps.first_where(film => film.stage != :falling)
+    == Film { ..drip, y: 217, stage: :on_wall }
+
+  // From there it goes by the gutter to the pipe's foot, and never nears the lower gutter.
+  expect steps
+    .filter(film => 217 <= film.y < grid.rows - 1)
+    .all(film => wall.relief.surface(film.cell()) == :gutter)
+  expect steps.all(film => film.y < 240 or film.x > 495)
+  expect wall.dust.street[496..504].sum() == wall.dust.in_street > 0
 }
