@@ -18,6 +18,39 @@ test "the drawing is still there after a reload" {
   expect has_piece_at(tab, 340.0, 285.0) and not has_piece_at(tab, 340.0, 225.0)
 }
 
+// Taps with a tool on the page, and returns what that should make of the design that it `shows`.
+fn add_piece(tab: BrowserTab, shows: Design, tool: Tool) -> Design {
+  drag(tab, tool.label, (320, 250), (320, 250))
+  var drawn = shows
+  helpers.tap(edit drawn, tool, vec2(320, 250))
+  expect drawn != shows
+  drawn
+}
+
+test "a drawing outlasts a look at other buildings and a reload, and changes places with the next" {
+  set_time_limit(5m)
+  tab = open_with_chisel()
+  expect tab.is_disabled("My drawing")
+  tab.click("Chapel")
+  expect tab.is_disabled("My drawing")
+
+  chapel = add_piece(tab, Building.chapel.design(), :plaque)
+  tab.click("Gallery")
+  tab.click("Blank")
+  tab.reload()
+  tab.click("My drawing")
+  expect saved_design(tab) == chapel
+  tab.click("Undo")
+  expect saved_design(tab) == Building.blank.design()
+
+  blank = add_piece(tab, Building.blank.design(), :sill)
+  tab.click("My drawing")
+  expect saved_design(tab) == chapel
+  tab.reload()
+  tab.click("My drawing")
+  expect saved_design(tab) == blank
+}
+
 test "a second tab shows the same drawing, and the first can undo what the second does to it" {
   set_time_limit(5m)
   first = open_with_chisel()
