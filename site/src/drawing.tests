@@ -4,7 +4,7 @@ import test_tabs { BrowserTab, wait }
 import ./dice { Dice }
 import ./helpers { Scribbles, scribble }
 import ./tool { Tool }
-import ./viewer { drag, has_piece_at, open_with_chisel, pixel_of, saved_design }
+import ./viewer { drag, has_piece_at, open_with_chisel, pixel_of, saved_aside, saved_design }
 
 with test_tabs
 
@@ -97,10 +97,10 @@ table Place  | x: Int | y: Int {
   low_window | 100    | 350
 }
 
-type Step = chisel | add_plaque | start_from | undo | redo | reload
+type Step = chisel | add_plaque | start_from | my_drawing | undo | redo | reload
 
 // What the person should have, as a plain list of versions of which one is shown.
-data Model { versions: List<Design>, shown: Int = 0 }
+data Model { versions: List<Design>, shown: Int = 0, aside: Design? = none }
 
 fn Model.design(self) -> Design { @versions[@shown] }
 
@@ -109,6 +109,11 @@ fn Model.change_to(edit self, design: Design) {
   @versions.truncate(@shown + 1)
   @versions.push(design)
   @shown += 1
+}
+
+fn Model.start_from(edit self, design: Design) {
+  if every building in Building.all { building.design() != @design() } { @aside = @design() }
+  @change_to(design)
 }
 
 fn Model.after_tap(self, tool: Tool, place: Place) -> Design {
@@ -130,7 +135,12 @@ fn take_step(tab: BrowserTab, edit model: Model, step: Step, edit dice: Dice) {
     :start_from => {
       building = Building.all[dice.below(Building.all.size)]
       tab.click(building.label)
-      model.change_to(building.design())
+      model.start_from(building.design())
+    }
+    :my_drawing => {
+      mine = copy model.aside else return
+      tab.click("My drawing")
+      model.start_from(mine)
     }
     :undo => {
       tab.press("ctrl+z")
@@ -142,7 +152,7 @@ fn take_step(tab: BrowserTab, edit model: Model, step: Step, edit dice: Dice) {
     }
     :reload => {
       tab.reload()
-      model = Model { versions: [model.design()] }
+      model = Model { versions: [model.design()], aside: model.aside }
     }
   }
 }
@@ -157,6 +167,8 @@ test "however the drawing is changed, it's saved at once, and a reload brings it
       for step in [Step.add_plaque, first, second] {
         take_step(tab, edit model, step, edit dice)
         expect saved_design(tab) == model.design()
+        expect saved_aside(tab) == model.aside
+        expect tab.is_disabled("My drawing") == (model.aside is none)
       }
     }
   }
@@ -165,5 +177,25 @@ test "however the drawing is changed, it's saved at once, and a reload brings it
   for place in Place.all {
     (x, y) = pixel_of(place.x, place.y)
     expect has_piece_at(tab, x, y) == (model.after_tap(:remove, place) != model.design())
+  }
+}
+
+test "whatever was done last, looking at the four buildings doesn't lose the drawing" {
+  set_time_limit(10m)
+  tab = open_with_chisel()
+  var model = Model { versions: [Building.town_hall.design()] }, dice = Dice(2)
+  for last in Step.all.filter(step => step != :start_from) {
+    for step in [Step.add_plaque, Step.add_plaque, Step.add_plaque, Step.undo, last] {
+      take_step(tab, edit model, step, edit dice)
+    }
+
+    worked_on = saved_design(tab)
+    for building in Building.all {
+      tab.click(building.label)
+      model.start_from(building.design())
+    }
+
+    for step in [Step.reload, Step.my_drawing] { take_step(tab, edit model, step, edit dice) }
+    expect saved_design(tab) == worked_on
   }
 }

@@ -86,3 +86,7 @@ pub fn has_piece_at(tab: BrowserTab, x: F64, y: F64) -> Bool {
 pub fn saved_design(tab: BrowserTab) -> Design? {
   json.try_decode<Design>(try tab.stored(:unsent, "design"))
 }
+
+pub fn saved_aside(tab: BrowserTab) -> Design? {
+  json.try_decode<Design>(try tab.stored(:unsent, "aside"))
+}
