@@ -7,10 +7,6 @@ A pale stone building stands in a mill town, and fifty years pass in a minute. S
 
 `stet test --scripts` also runs test/right_drag.py, which needs Python 3.10 or later and Chromium.
 
-## Open questions
-SPEC.md doesn't settle these.
-- **Is one saved drawing enough?** Tabs share it, so they can't show two designs side by side, and a drawing that "Start from" has replaced is gone after a reload.
-
 ## What you can do
 - **Draw on the wall** while it ages: sills, cornices, gutters and pipes, copper plaques and medallions, garlands, rosettes, windows and freehand vines. Drag to size one, or tap for the usual size. Each tool has a key, and Ctrl+Z undoes.
 - **Cut a drip groove** under any ledge. The town hall's left wing has plain ledges and its right wing has grooves, so you can compare them.
@@ -18,10 +14,11 @@ SPEC.md doesn't settle these.
 - **Turn the wet wind,** and see the shadows lean and the windward corner wash clean.
 - **Chisel a piece off,** which leaves a clean ghost, or **scrub** the wall into the street.
 - **Pause, hurry or start clean,** slide between the new wall and the old, and start from a town hall, a chapel, a gallery or a blank wall.
+- **Come back to your own drawing.** When "Start from" replaces anything but an untouched building, that drawing is set aside, in place of any earlier one. "My drawing" starts from it, clean and at year 0, as a step to undo. If that replaces another drawing of your own, the two change places. Undo and redo don't change what's set aside.
 - **Look closer** with the wheel or two fingers. The right button drags the view.
 - **Use the keyboard alone.** Tab to the picture, move the cursor with the arrows, and press Enter to begin and to end a stroke. At an edge, the cursor pushes the view along.
 
-The years go on past fifty. The design is saved in the browser at each change, and every tab shows the same one. Undo restores the design but not the stains. A reload keeps the design, and forgets the stains and the steps to undo. It's a picture of how stone weathers, and its rates were chosen by eye.
+The years go on past fifty. The design and the drawing that's set aside are saved in the browser at each change, and every tab has the same ones. If the browser has no room, they last until a reload, the page says that they aren't saved, and the next change tries again. Undo restores the design but not the stains. A reload keeps both drawings, and forgets the stains and the steps to undo. It's a picture of how stone weathers, and its rates were chosen by eye.
 
 ## Limits
 - Water runs off the ends of a grooved ledge, as on real ones. Of what comes down on top, about a third goes around a ledge 60 cells wide, and a tenth around one of 200.
@@ -69,7 +66,7 @@ The proofs start from a grid of cells that's already built, and stop at the numb
 - That a drawn ledge has its groove or its plain underside in the right cells, with no gap at any slope or wind, and that the cells follow the drawing as it's changed.
 - That a stroke only builds what's fixed to the building, and does nothing from beyond the grid.
 - Where the rain lands, what its splash lifts, what shelters from it, and that fifty years take 3,600 ticks and leave washed shoulders, black shadows and green trails. A device that can't keep up takes more than a minute.
-- The tools, undo and redo, saving, zooming and dragging the view, the keyboard, the panel and the picture. The tests open the page on a GPU, and look for the stone, the stains on the wall and the pavement, the water, the town and the people. It hasn't been run on a real GPU or a real phone.
+- The tools, undo and redo, saving, setting a drawing aside, zooming and dragging the view, the keyboard, the panel and the picture. The tests open the page on a GPU, and look for the stone, the stains on the wall and the pavement, the water, the town and the people. It hasn't been run on a real GPU or a real phone.
 
 ## The code
 It's all in site/src. The water is moved on the CPU, and the GPU paints it. There are no images.
@@ -80,6 +77,6 @@ It's all in site/src. The water is moved on the CPU, and the GPU paints it. Ther
 | The weather | world.stet steps everything, by weather.stet and rain.stet. |
 | The design | piece.stet, shapes.stet and carvings.stet give the shapes, which both the water and the picture use. design.stet builds them into cells, and stroke.stet draws them. |
 | The picture | scene.stet draws from far to near. elevation.stet lights the clean building, and facade.stet stains it. |
-| The page | app.stet runs the frames, drawing.stet keeps and saves the design, studio.stet has the rest of the state, and panel.stet, toolbox.stet and picture.stet are the views. |
+| The page | app.stet runs the frames, drawing.stet keeps and saves the design and the one that's set aside, studio.stet has the rest of the state, and panel.stet, toolbox.stet and picture.stet are the views. |
 
 The page uses Stet's look, icons, tooltips, shortcuts, undo and gestures, and the rules and buttons of extra/zoomable. It leaves that package's `Zoomable` view, which would take the drag that draws, and would enlarge the canvas's pixels where the camera draws more detail.

@@ -28,7 +28,7 @@ aside .years { grid-template-columns: 1fr auto auto; align-items: center; gap: 6
 
 .tools { display: grid; grid-template-columns: repeat(4, 1fr); gap: 5px; }
 .tools button, .buildings button { font-size: 11.5px; letter-spacing: -0.01em; font-weight: 400; background: #fffdf8; box-shadow: 0 0 0 1px #ddd4c1; }
-.tools button:hover, .buildings button:hover { box-shadow: 0 0 0 1px var(--primary); }
+.tools button:hover, .buildings button:enabled:hover { box-shadow: 0 0 0 1px var(--primary); }
 .tools button { display: grid; justify-items: center; gap: 2px; height: auto; padding: 6px 0 4px; }
 .tools button[aria-pressed=true] { background: var(--primary); color: var(--primary-foreground); }
 .tools svg { width: 36px; height: 24px; fill: none; stroke: currentColor; stroke-width: 1.4; stroke-linecap: round; stroke-linejoin: round; }
@@ -36,7 +36,7 @@ aside .years { grid-template-columns: 1fr auto auto; align-items: center; gap: 6
 .toolbox header h2 { flex: 1; }
 .hint { min-height: 3em; font-size: 13px; }
 
-.buildings { display: grid; grid-template-columns: repeat(4, 1fr); gap: 5px; }
+.buildings { display: grid; grid-template-columns: repeat(5, auto); gap: 5px; }
 .buildings button { padding-inline: 0; }
 
 .ledger { margin-top: auto; }

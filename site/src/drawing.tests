@@ -1,6 +1,6 @@
 import json
 import shading { vec2 }
-import test_tabs { BrowserTab, wait }
+import test_tabs { BrowserTab, open_tab, wait }
 import ./dice { Dice }
 import ./helpers { Scribbles, scribble }
 import ./tool { Tool }
@@ -72,6 +72,85 @@ test "drawing goes on when the browser has no room, and the page says that it is
   tab.set_storage_full(true)
   drag(tab, "Remove", (320, 190), (320, 190))
   expect tab.is_enabled("Undo") and tab.screen().contains("saved")
+}
+
+test "tabs share the drawing that's set aside" {
+  set_time_limit(5m)
+  (first, second) = (open_with_chisel(), open_with_chisel())
+  hall = add_piece(first, Building.town_hall.design(), :plaque)
+  wait(1s)
+  second.click("Blank")
+  blank = add_piece(second, Building.blank.design(), :sill)
+  wait(1s)
+  first.click("My drawing")
+  expect saved_design(first) == hall
+  wait(1s)
+  second.click("My drawing")
+  expect saved_design(second) == blank and saved_aside(second) == hall
+}
+
+test "a tab that has missed another's drawing still sets it aside" {
+  var drawn = Building.blank.design()
+  helpers.tap(edit drawn, :sill, vec2(320, 250))
+  tab = open_tab("/")
+  tab.store(:unsent, "design", json.encode(drawn), is_heard: false)
+  tab.click("Chapel")
+  expect saved_aside(tab) == drawn and saved_design(tab) == Building.chapel.design()
+}
+
+test "a tab that has missed what another set aside still starts from that" {
+  var drawn = Building.blank.design()
+  tab = open_tab("/")
+  for is_heard in [true, false] {
+    helpers.tap(edit drawn, :sill, vec2(320, 250))
+    tab.store(:unsent, "aside", json.encode(drawn), is_heard: is_heard)
+  }
+
+  tab.click("My drawing")
+  expect saved_design(tab) == drawn
+}
+
+test "with no room, a drawing is set aside until a reload, and the page says that it isn't saved" {
+  set_time_limit(5m)
+  tab = open_with_chisel()
+  _ = add_piece(tab, Building.town_hall.design(), :plaque)
+  expect not tab.screen().contains("saved")
+  tab.set_storage_full(true)
+  tab.click("Chapel")
+  expect tab.screen().contains("saved") and saved_aside(tab) is none
+
+  // This one has never been saved at all.
+  chapel = add_piece(tab, Building.chapel.design(), :plaque)
+  tab.click("Gallery")
+
+  // Only a save shows a test what the page has, so one more stroke is made once there's room.
+  tab.click("My drawing")
+  tab.set_storage_full(false)
+  with_sill = add_piece(tab, chapel, :sill)
+  expect saved_design(tab) == with_sill
+}
+
+test "a drawing that was set aside with no room is saved with the next change that has some" {
+  set_time_limit(5m)
+  tab = open_with_chisel()
+  drawn = add_piece(tab, Building.town_hall.design(), :plaque)
+  tab.set_storage_full(true)
+  tab.click("Chapel")
+  tab.set_storage_full(false)
+  tab.click("Gallery")
+  tab.reload()
+  tab.click("My drawing")
+  expect saved_design(tab) == drawn
+}
+
+test "a drawing that was saved with nothing set aside still opens" {
+  text = `{"parts":[{"pieces":[{"kind":"block","from":{"x":9,"y":9},"to":{"x":99,"y":432}}]}]}`
+  tab = open_tab("/")
+  tab.store(:unsent, "design", text)
+  tab.reload()
+  expect tab.is_disabled("My drawing")
+  tab.click("Blank")
+  expect saved_aside(tab) is some(kept) and kept == json.decode<Design>(text)
 }
 
 test "a saved drawing that can't be read gives way to the town hall" {

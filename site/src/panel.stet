@@ -2,6 +2,7 @@
 import icons { Icon }
 import math { pi }
 import ./buildings { Building }
+import ./drawing
 import ./film { Wind }
 import ./shares
 import ./studio { Pace }
@@ -105,6 +106,9 @@ view Buildings() {
       for building in Building.all {
         <button on.click={studio.start_from(building)}>{building.label}</button>
       }
+      <button disabled={drawing.aside is none} on.click={studio.start_from_aside()}>
+        "My drawing"
+      </button>
     </div>
   </section>
 }

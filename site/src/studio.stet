@@ -86,7 +86,12 @@ pub fn start_clean() { @starts += 1 }
 
 // This is a step to undo, so that a slip of the hand doesn't lose a drawing.
 pub fn start_from(building: Building) {
-  drawing.change_to(building.design())
+  drawing.start_from(building.design())
+  start_clean()
+}
+
+pub fn start_from_aside() {
+  drawing.start_from_aside()
   start_clean()
 }
 

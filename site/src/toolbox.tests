@@ -77,6 +77,26 @@ test "undoing a fresh start brings back the drawing, but not its years" {
   expect tab.is_enabled("Undo") and tab.is_enabled("Redo")
 }
 
+test "My drawing starts on a clean wall at year 0" {
+  set_time_limit(20m)
+  tab = open()
+  drag(tab, "Plaque", (290, 230), (350, 270))
+  tab.click("Blank")
+  watch(tab, 2.5s)
+  tab.click("Pause")
+  expect tab.texts(role(:timer)) == ["Year 2"]
+
+  rebuild(tab, () => {
+    tab.click("My drawing")
+    wait(50ms)
+  })
+
+  watch(tab, 0s)
+  expect is_copper(color(tab, 295, 235)) and is_copper(color(tab, 286, 204))
+  expect tab.texts(role(:timer)) == ["Year 0"]
+  expect tab.texts(css("dd")) == ["0.0%", "0.0%", "0.0%"]
+}
+
 test "a key picks a tool, and a stroke that changes nothing isn't a step to undo" {
   tab = test_tabs.open_tab("/")
   tab.resize(1000, 520)
