@@ -14,11 +14,27 @@ A pale stone building stands in a mill town, and fifty years pass in a minute. S
 - **Turn the wet wind,** and see the shadows lean and the windward corner wash clean.
 - **Chisel a piece off,** which leaves a clean ghost, or **scrub** the wall into the street.
 - **Pause, hurry or start clean,** slide between the new wall and the old, and start from a town hall, a chapel, a gallery or a blank wall.
+- **Go to a year** from 0 to 100. The drawing ages from clean, in the present wind, as fast as the device allows, and pauses at the start of that year. Pause, Play or Faster ends the trip where it has got to. A clean start ends it at year 0, paused. Changing the design or the wind begins it again.
+- **Compare two versions** at the same age and in the same rain, as described below.
 - **Come back to your own drawing.** When "Start from" replaces anything but an untouched building, that drawing is set aside, in place of any earlier one. "My drawing" starts from it, clean and at year 0, as a step to undo. If that replaces another drawing of your own, the two change places. Undo and redo don't change what's set aside.
 - **Look closer** with the wheel or two fingers. The right button drags the view.
 - **Use the keyboard alone.** Tab to the picture, move the cursor with the arrows, and press Enter to begin and to end a stroke. At an edge, the cursor pushes the view along.
 
 The years go on past fifty. The design and the drawing that's set aside are saved in the browser at each change, and every tab has the same ones. If the browser has no room, they last until a reload, the page says that they aren't saved, and the next change tries again. Undo restores the design but not the stains. A reload keeps both drawings, and forgets the stains and the steps to undo. It's a picture of how stone weathers, and its rates were chosen by eye.
+
+## Comparing
+Every design gets the same drops, so a change shows only where its water or shelter can reach. **Compare** pins a copy of the drawing, and starts both walls clean.
+- The walls share the year, the pace and the wind. Start clean, Go to year and Wash act on both. The other tools, undo, redo and "Start from" change only the drawing, and "Start from" starts both clean.
+- "Then and now" becomes a divider, with Pinned on its left and Current on its right. During a stroke you see all of the current wall.
+- If the drawing changes after any weather has fallen on it, the panel says that the comparison is unfair, until both next start clean. Undoing the change doesn't make it fair.
+- **Differences** shows the current wall, orange where it's visibly sootier or greener than the pinned one, and blue where it's visibly less so. Where soot and green disagree, green decides. The panel gives four shares of the cells that are built in both, to the nearest 0.1%, and only none at all shows as 0.0%.
+- **Keep current** ends the comparison, and leaves the drawing's stains and year alone. **Keep pinned** ends it, and starts from the pinned design by all the rules of "Start from".
+- The pinned design is saved like the drawing, and undo and redo don't touch it. A reload goes on comparing, from year 0. Tabs share it, so pinning in one starts both walls clean in the others.
+
+These must always hold:
+- The two walls have the same age and the same weather. Equal designs get exactly equal stains. So do different ones, more than three rows above the highest cell in which they've differed since they were clean.
+- Going to a year gives exactly the walls that playing there from clean would.
+- Each wall keeps the rules of soot, water and green by itself. Nothing passes between them.
 
 ## Limits
 - Water runs off the ends of a grooved ledge, as on real ones. Of what comes down on top, about a third goes around a ledge 60 cells wide, and a tenth around one of 200.
