@@ -19,11 +19,17 @@ fn ledge(kind: Kind, rise: Rise, offset: Offset, has_groove: Bool) -> Piece {
 
 // Where a film is when it leaves the wall, or when it gets down to row 400.
 fn follow(relief: Relief, x: Column, y: Row, seed: u32, wind: Wind = 0) -> Film {
-  var film = Film { x, y, water: 100, heading: if seed % 2 == 0 { 1 } else { -1 } }
-  var dice = Dice(seed)
+  var film = Film {
+    x,
+    y,
+    water: 100,
+    heading: if seed % 2 == 0 { 1 } else { -1 },
+    dice: Dice(seed),
+  }
+
   for _ in 0..2000 {
     if film.stage != :on_wall or film.y == 400 { return film }
-    film.advance(relief, wind, edit dice)
+    film.advance(relief, wind)
   }
 
   panic("the film is trapped")
@@ -68,9 +74,15 @@ test "a gutter or a pipe that's drawn at any angle keeps its water until its low
   (relief, gutter) = (design.build(), design.parts[1].pieces[0])
   ends = [gutter.from, gutter.to].filter(end => end.y == gutter.bottom_right().y)
 
-  var film = Film { x: 200, y: 300, water: 100, heading: if seed % 2 == 0 { 1 } else { -1 } }
-  var dice = Dice(seed)
-  while relief.surface(film.cell()) == :gutter { film.advance(relief, 0, edit dice) }
+  var film = Film {
+    x: 200,
+    y: 300,
+    water: 100,
+    heading: if seed % 2 == 0 { 1 } else { -1 },
+    dice: Dice(seed),
+  }
+
+  while relief.surface(film.cell()) == :gutter { film.advance(relief, 0) }
   expect ends.any(end => (vec2(F32(film.x), F32(film.y)) - end).length() < 10)
 }
 
@@ -108,10 +120,17 @@ test "whatever is drawn, water finds its way to the street from all over the wal
   relief = design.build()
   for cell in 0..grid.cell_count by 211 {
     (x, y) = (cell / grid.rows, cell % grid.rows)
-    var film = Film { x, y, water: 100, heading: if cell % 2 == 0 { 1 } else { -1 } }
+    var film = Film {
+      x,
+      y,
+      water: 100,
+      heading: if cell % 2 == 0 { 1 } else { -1 },
+      dice: dice.split(),
+    }
+
     for _ in 0..5000 {
       if film.stage == :in_street { break }
-      film.advance(relief, wind, edit dice)
+      film.advance(relief, wind)
     }
 
     expect film.stage == :in_street

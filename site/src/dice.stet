@@ -5,13 +5,20 @@ pub type Dice { state: u32 }
 
 pub fn Dice.new(seed: u32) -> Dice { Dice { state: seed *% 0x2c1b_3c6d } }
 
+// Dice of their own, for something whose throws mustn't change what's thrown for anything else.
+pub fn Dice.split(edit self) -> Dice { Dice(@throw()) }
+
+fn Dice.throw(edit self) -> u32 {
+  @state = @state +% 0x9e37_79b9
+  scramble(@state)
+}
+
 // A number from 0 to `limit - 1`.
 pub fn Dice.below(edit self, limit: Int) -> Int {
   require limit > 0
   claim 0 <= result < limit
 
-  @state = @state +% 0x9e37_79b9
-  Int(scramble(@state) >> 2) % limit
+  Int(@throw() >> 2) % limit
 }
 
 // A number from `-reach` to `reach`.

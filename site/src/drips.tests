@@ -2,7 +2,6 @@
 import shading { vec2 }
 import ./buildings { Building }
 import ./design { Design }
-import ./dice { Dice }
 import ./film { Film, Wind }
 import ./grid { Column, Row }
 import ./helpers { drag, drained_plaque, grooved_sill }
@@ -14,16 +13,16 @@ fn drip(x: Column, y: Row) -> Film {
 
 // Where a drip is when it stops falling.
 fn landing(start: Film, relief: Relief, wind: Wind) -> Film {
-  var film = start, dice = Dice(1)
-  while film.stage == :falling { film.advance(relief, wind, edit dice) }
+  var film = start
+  while film.stage == :falling { film.advance(relief, wind) }
   film
 }
 
 // The column that a drip from the top row is in at each row, when there's only `air` in its way.
 fn free_path(x: Column, air: Relief, wind: Wind) -> List<Int> {
-  var film = drip(x, 0), dice = Dice(1), path: List<Int> = [x]
+  var film = drip(x, 0), path: List<Int> = [x]
   while film.stage == :falling {
-    film.advance(air, wind, edit dice)
+    film.advance(air, wind)
     while path.size <= film.y { path.push(film.x) }
   }
 
@@ -84,7 +83,7 @@ test "at any slope and wind, a gutter takes the drips that it catches to its low
   wind: Wind,
 ) {
   set_time_limit(5m)
-  var design = Building.blank.design(), dice = Dice(1)
+  var design = Building.blank.design()
   add_gutter(edit design, across, down)
   gutter = design.parts[2].pieces[0]
   relief = Design.of([gutter]).build()
@@ -93,7 +92,7 @@ test "at any slope and wind, a gutter takes the drips that it catches to its low
     var film =
       landing(Film { ..drip(x, 0), heading: if x % 2 == 0 { 1 } else { -1 } }, relief, wind)
     if film.stage == :in_street { continue }
-    while relief.surface(film.cell()) == :gutter { film.advance(relief, wind, edit dice) }
+    while relief.surface(film.cell()) == :gutter { film.advance(relief, wind) }
     expect ends.any(end => (vec2(F32(film.x), F32(film.y)) - end).length() < 10)
   }
 }
@@ -146,8 +145,8 @@ test "beyond the wall, what pours from one gutter lands in the next" {
   drag(edit design, :gutter, vec2(560, 200), vec2(620, 206))
   drag(edit design, :gutter, vec2(634, 260), vec2(560, 266))
   relief = design.build()
-  var film = Film { x: 600, y: 204, water: 900 }, dice = Dice(1)
-  while film.stage == :on_wall { film.advance(relief, 0, edit dice) }
+  var film = Film { x: 600, y: 204, water: 900 }
+  while film.stage == :on_wall { film.advance(relief, 0) }
 
   landed = landing(film, relief, 0)
   expect (landed.stage, landed.x, landed.y) == (:on_wall, 623, 258)

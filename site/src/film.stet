@@ -19,7 +19,8 @@ pub type Stage = on_wall | falling | in_street
 
 // `heading` is the way that it turns at an obstacle. `sway` is how far it has leaned toward the
 // next column, in hundredths of a cell, and `tilt` is what it adds to that at each row.
-// `has_turned` says that a gutter has already sent it back along this row.
+// `has_turned` says that a gutter has already sent it back along this row. It has its own `dice`,
+// so the way that one film goes never changes another's.
 pub data Film {
   x: Column,
   y: Row,
@@ -31,6 +32,7 @@ pub data Film {
   stage: Stage = :on_wall,
   soot: Load = 0,
   copper: Load = 0,
+  dice: Dice = Dice(0),
 }
 
 // A step outward of this many cells turns water aside.
@@ -39,7 +41,7 @@ const rows_per_fall = 3
 
 pub fn Film.cell(self) -> Cell { grid.cell_at(@x, @y) }
 
-pub fn Film.advance(edit self, relief: Relief, wind: Wind, edit dice: Dice) {
+pub fn Film.advance(edit self, relief: Relief, wind: Wind) {
   claim laws.is_step(old self, self, relief)
   claim not laws.falls_through(old self, self, relief)
 
@@ -51,8 +53,8 @@ pub fn Film.advance(edit self, relief: Relief, wind: Wind, edit dice: Dice) {
   match relief.surface(@cell()) {
     :air | :groove => @stage = :falling
     :gutter => @follow_gutter(relief)
-    :lip => @cling(relief, edit dice)
-    :stone | :glass | :copper => @run_down(relief, wind, edit dice)
+    :lip => @cling(relief)
+    :stone | :glass | :copper => @run_down(relief, wind)
   }
 }
 
@@ -93,27 +95,27 @@ fn Film.is_blocked(self, relief: Relief, across: Int, down: Int) -> Bool {
   relief.depth_at(@x + across, @y + down) >= relief.depth(@cell()) + obstacle_depth
 }
 
-fn Film.run_down(edit self, relief: Relief, wind: Wind, edit dice: Dice) {
+fn Film.run_down(edit self, relief: Relief, wind: Wind) {
   if relief.surface_at(@x, @y + 1) == :gutter { return @move(0, 1) }
-  if @is_blocked(relief, 0, 1) { return @run_around(relief, edit dice) }
+  if @is_blocked(relief, 0, 1) { return @run_around(relief) }
 
-  across = @lean(wind / 20 + @tilt + grain(@x, @y) + dice.within(14))
+  across = @lean(wind / 20 + @tilt + grain(@x, @y) + @dice.within(14))
   is_open = not @is_blocked(relief, across, 1) and relief.surface_at(@x + across, @y + 1) != :air
   @move(if is_open { across } else { 0 }, 1)
 }
 
 // Water runs along the top of an obstacle until it finds a way down, or spills over the front. It
 // turns back at each rise, and so ends up at the lower end of a slope.
-fn Film.run_around(edit self, relief: Relief, edit dice: Dice) {
-  if dice.percent(spill_chance(@x, @y)) { return @move(0, 1) }
+fn Film.run_around(edit self, relief: Relief) {
+  if @dice.percent(spill_chance(@x, @y)) { return @move(0, 1) }
 
   if @is_blocked(relief, @heading, 0) { @heading = -@heading } else { @move(@heading, 0) }
 }
 
 // Under a plain ledge, water creeps along to a low spot, and there goes on down the wall.
-fn Film.cling(edit self, relief: Relief, edit dice: Dice) {
+fn Film.cling(edit self, relief: Relief) {
   can_creep = relief.surface_at(@x + @heading, @y) == :lip
-  if can_creep and not dice.percent(spill_chance(@x, @y) * 2) {
+  if can_creep and not @dice.percent(spill_chance(@x, @y) * 2) {
     @move(@heading, 0)
   } else {
     @move(0, 1)

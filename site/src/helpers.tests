@@ -2,10 +2,11 @@
 import shading { Vec2, vec2 }
 import ./buildings { Building }
 import ./design { Design }
-import ./grid { cell_at }
+import ./grid { Column, Row, cell_at }
 import ./relief { Relief, Surface }
 import ./stroke { Stroke }
 import ./tool { Tool }
+import ./wall { Wall }
 
 // Sets the cells from `left` up to `right`, and from `top` down to `bottom`.
 pub fn fill(
@@ -81,4 +82,27 @@ pub fn scribble(edit design: Design, drawn: Scribble) {
   for k in 1..drawn.spots.size {
     drag(edit design, drawn.tool, drawn.spots[k - 1].place(), drawn.spots[k].place())
   }
+}
+
+// The cells in which two walls don't have just the same stains.
+pub fn unlike_cells(one: Wall, other: Wall) -> List<(Column, Row)> {
+  var found = List<(Column, Row)>()
+  for cell in 0..grid.cell_count {
+    if one.dust.at(cell) != other.dust.at(cell)
+        or one.crust.at(cell) != other.crust.at(cell)
+        or one.green.at(cell) != other.green.at(cell) {
+      found.push((grid.column_of(cell), cell % grid.rows))
+    }
+  }
+
+  found
+}
+
+// The first row in which two reliefs differ, or the one below the grid if they don't.
+pub fn highest_difference(one: Relief, other: Relief) -> Int {
+  for y in 0..grid.rows {
+    if any x in 0..grid.columns { not one.is_same_at(other, cell_at(x, y)) } { return y }
+  }
+
+  grid.rows
 }

@@ -29,9 +29,12 @@ pub fn Drop.landing(self, relief: Relief) -> (Column, Row)? {
   none
 }
 
-// Throws `count` drops at the building, and starts a film wherever one lands.
-pub fn shower(edit wall: Wall, count: Size, wind: Wind, edit dice: Dice) {
+// Throws `count` drops at the building, and starts a film wherever one lands. Each drop has its own
+// dice, so what becomes of it changes no other, and every building gets the same ones from a seed.
+pub fn shower(edit wall: Wall, count: Size, wind: Wind, seed: u32) {
+  var sky = Dice(seed)
   for _ in 0..count {
+    var dice = sky.split()
     down = 180 + dice.below(300)
     drop = Drop {
       x: dice.below(columns + 2 * overscan) - overscan,
@@ -43,7 +46,8 @@ pub fn shower(edit wall: Wall, count: Size, wind: Wind, edit dice: Dice) {
     if not dice.percent(exposure(drop, wind)) { continue }
     (x, y) = drop.landing(wall.relief) else continue
     heading = if dice.within(130) < wind { 1 } else { -1 }
-    wall.wet(x, y, 250 + dice.below(70) * dice.below(70), heading, tilt: dice.within(3))
+    (water, tilt) = (250 + dice.below(70) * dice.below(70), dice.within(3))
+    wall.wet(x, y, water, heading, dice, tilt: tilt)
   }
 }
 

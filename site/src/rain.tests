@@ -1,8 +1,8 @@
 import ./helpers { flat_wall, wall_with_ledge }
 
 fn rained_on(take relief: Relief, wind: Wind) -> Wall {
-  var wall = Wall(relief), dice = Dice(1)
-  shower(edit wall, 600_000, wind, edit dice)
+  var wall = Wall(relief)
+  shower(edit wall, 600_000, wind, 1)
   wall
 }
 

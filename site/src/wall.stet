@@ -162,10 +162,19 @@ pub spec fn Wall.stains_at(self, cell: Cell) -> (Int, Int, Int) {
 spec fn Wall.soot_in_column(self, x: Column) -> Int { @dust.in_column(x) + @crust.in_column(x) }
 
 // A raindrop starts a film, which has no copper in it. The splash lifts dust from the cells around.
-pub fn Wall.wet(edit self, x: Column, y: Row, water: Water, heading: film.Side, tilt: Int = 0) {
+pub fn Wall.wet(
+  edit self,
+  x: Column,
+  y: Row,
+  water: Water,
+  heading: film.Side,
+  dice: Dice,
+  tilt: Int = 0,
+) {
   claim identical(@green, old @green) and identical(@crust, old @crust)
   claim @films.size == old @films.size + 1 and @films[..old @films.size] == old @films
-  claim @films.last() is some(new) and new == Film { x, y, water, heading, tilt, soot: new.soot }
+  claim @films.last() is some(new)
+    and new == Film { x, y, water, heading, tilt, dice, soot: new.soot }
 
   var soot = 0
   for across in -1..=1 {
@@ -175,12 +184,12 @@ pub fn Wall.wet(edit self, x: Column, y: Row, water: Water, heading: film.Side, 
     }
   }
 
-  @films.push(Film { x, y, water, heading, tilt, soot })
+  @films.push(Film { x, y, water, heading, tilt, dice, soot })
 }
 
 // Each film works on the cell that it's on, and then moves to the next. The result is only for
 // proofs. It has what became of each film, in their old order, including those that are now gone.
-pub fn Wall.flow(edit self, wind: Wind, edit dice: Dice) -> ignorable ProofOnly<List<Film>> {
+pub fn Wall.flow(edit self, wind: Wind) -> ignorable ProofOnly<List<Film>> {
   // Every film takes one lawful step.
   claim result.size == old @films.size
   claim every k, was in old @films { is_step(was, result[k], @relief) }
@@ -216,8 +225,9 @@ pub fn Wall.flow(edit self, wind: Wind, edit dice: Dice) -> ignorable ProofOnly<
       or @green.at(was.cell()) >= min(old @green.at(was.cell()) + 1, stain.most)
   }
 
-  // None is added, and only those that have reached the street or dried up are taken away.
-  claim is_permutation(@films, result.filter(film => not is_spent(film)))
+  // None is added, and only those that have reached the street or dried up are taken away. The rest
+  // keep their order, so one that ends low down can't change which of two higher up goes first.
+  claim @films == result.filter(film => not is_spent(film))
 
   // The street below each column gets just the soot of the films that end in that column, and just
   // the copper of those that land there.
@@ -253,7 +263,7 @@ pub fn Wall.flow(edit self, wind: Wind, edit dice: Dice) -> ignorable ProofOnly<
   claim @dissolved == old @dissolved or any film in old @films { is_on_copper(film, old @relief) }
 
   @soak()
-  for edit film in @films { film.advance(@relief, wind, edit dice) }
+  for edit film in @films { film.advance(@relief, wind) }
   spec moved = @films
   @drain()
   proof_only(moved)
@@ -327,36 +337,21 @@ fn Wall.soak(edit self) {
 // Takes away the films that have reached the street or dried up. If a cell was too full to take
 // what a film left, that flakes off.
 fn Wall.drain(edit self) {
-  claim is_permutation(@films, (old @films).filter(film => not is_spent(film)))
+  claim @films == (old @films).filter(film => not is_spent(film))
   claim every x: Column {
     @green.street[x] == old @green.street[x] + copper_landing_in(old @films, x)
       and @soot_below(x) == (old self).soot_below(x) + soot_ending_in(old @films, x)
   }
 
-  var next = 0
-  while next < @films.size {
-    invariant every k in 0..next { not is_spent(@films[k]) }
-    invariant is_permutation(
-      @films.filter(film => not is_spent(film)),
-      (old @films).filter(film => not is_spent(film)),
-    )
-    invariant every x: Column {
-      @green.street[x] + copper_landing_in(@films, x)
-          == old @green.street[x] + copper_landing_in(old @films, x)
-        and @soot_below(x) + soot_ending_in(@films, x)
-          == (old self).soot_below(x) + soot_ending_in(old @films, x)
-    }
-
-    if @films[next].stage == :in_street or @films[next].water == 0 {
-      spent = @films.swap_remove(next)
-      @dust.add_to_street(spent.x, spent.soot)
-      if spent.water > 0 {
-        @green.add_to_street(spent.x, spent.copper)
-      } else {
-        @chipped += spent.copper
-      }
-    } else {
-      next += 1
+  for film in @films {
+    if film.water == 0 {
+      @dust.add_to_street(film.x, film.soot)
+      @chipped += film.copper
+    } else if film.stage == :in_street {
+      @dust.add_to_street(film.x, film.soot)
+      @green.add_to_street(film.x, film.copper)
     }
   }
+
+  @films.retain(film => film.stage != :in_street and film.water > 0)
 }

@@ -12,10 +12,10 @@ fn dirty(take relief: Relief, rounds: Int = 10) -> Wall {
 fn pour(edit wall: Wall, x: Column, y: Row, water: Water, count: Int = 40) {
   var dice = Dice(7)
   for k in 0..count {
-    wall.wet(x, y, water, if k % 2 == 0 { 1 } else { -1 })
+    wall.wet(x, y, water, if k % 2 == 0 { 1 } else { -1 }, dice.split())
   }
 
-  while not wall.films.is_empty() { wall.flow(0, edit dice) }
+  while not wall.films.is_empty() { wall.flow(0) }
 }
 
 fn total(stain: Stain, across: (Int, Int), down: (Int, Int)) -> Int {
@@ -145,10 +145,10 @@ test "even a thin film clings under a plain ledge until it has dried there" {
 
 test "a drip's copper and soot land where the wind has blown it" {
   wind = each(-60, 0, 60)
-  var wall = Wall(wall_with_ledge(:groove)), dice = Dice(7)
+  var wall = Wall(wall_with_ledge(:groove))
   (wall.landed, wall.dissolved) = (300, 500)
   wall.films.push(Film { x: 200, y: 306, water: 1000, stage: :falling, soot: 300, copper: 500 })
-  while not wall.films.is_empty() { wall.flow(wind, edit dice) }
+  while not wall.films.is_empty() { wall.flow(wind) }
 
   // It falls for 42 steps, and at each a wind of 60 carries it 0.3 of a column.
   x = 200 + wind.clamp(-13, 13)
@@ -160,11 +160,11 @@ const drip = Film { x: 300, y: 205, water: 1000, stage: :falling, soot: 300, cop
 
 // Lets that drip go in still air, and returns what it's like after each step until it's gone.
 fn follow_drip(edit wall: Wall) -> List<Film> {
-  var steps = List<Film>(), dice = Dice(7)
+  var steps = List<Film>()
   (wall.landed, wall.dissolved) = (drip.soot, drip.copper)
   wall.films.push(drip)
   while not wall.films.is_empty() {
-    wall.flow(0, edit dice)
+    wall.flow(0)
     steps.extend(wall.films)
   }
 

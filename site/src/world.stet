@@ -1,7 +1,6 @@
 // A building that's standing out in the weather.
 import shading { Vec2, smoothstep, vec2 }
 import ./design { Design }
-import ./dice { Dice }
 import ./film { Wind }
 import ./grid { Cell, Column, Row }
 import ./rain
@@ -13,7 +12,7 @@ const flows_per_tick = 3
 
 const brush_radius = 12
 
-pub type World { pub readonly wall: Wall, pub readonly tick: Size = 0, design: Design, dice: Dice }
+pub type World { pub readonly wall: Wall, pub readonly tick: Size = 0, design: Design }
   // Soot that has landed stays in the count, so no method can swap the wall for a clean one.
   claim every method { @wall.landed >= old @wall.landed }
   // A building with no copper on it makes no more green.
@@ -25,16 +24,17 @@ pub type World { pub readonly wall: Wall, pub readonly tick: Size = 0, design: D
 pub fn World.new(design: Design) -> World {
   claim result.wall.landed == 0 and result.wall.dissolved == 0
 
-  World { wall: Wall(design.build()), design, dice: Dice(1) }
+  World { wall: Wall(design.build()), design }
 }
 
 pub fn World.year(self) -> Int { @tick / weather.ticks_per_year }
 
+// The weather goes by the tick and the wind alone, so it's the same for every design.
 pub fn World.step(edit self, wind: Wind) {
   drops = (weather.at(@tick).rain * drops_per_tick).to_int_clamped(0, 2000)
   @wall.settle(@tick)
-  rain.shower(edit @wall, drops, wind, edit @dice)
-  for _ in 0..flows_per_tick { @wall.flow(wind, edit @dice) }
+  rain.shower(edit @wall, drops, wind, u32.wrap(@tick))
+  for _ in 0..flows_per_tick { @wall.flow(wind) }
   @tick += 1
 }
 

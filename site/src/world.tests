@@ -1,6 +1,8 @@
 import ./buildings { Building }
 import ./grid { cell_at }
-import ./helpers { Scribbles, drag, drained_plaque, scribble, tap }
+import ./helpers {
+  Scribbles, drag, drained_plaque, highest_difference, scribble, tap, unlike_cells,
+}
 import ./shares { Shares }
 
 fn aged(design: Design, years: Int, wind: Wind = 35) -> World {
@@ -24,7 +26,7 @@ test "fifty years leave washed shoulders, black shadows and green trails beneath
   set_time_limit(10m)
   world = aged(Building.town_hall.design(), 50)
   expect world.tick == 60 * weather.ticks_per_second
-  expect shares.of(world.wall.ledger()) == Shares { on_wall: 351, in_runoff: 0, in_street: 649 }
+  expect shares.of(world.wall.ledger()) == Shares { on_wall: 350, in_runoff: 0, in_street: 650 }
 
   (shoulder, shadow) =
     (mean_soot(world, (440, 600), (58, 61)), mean_soot(world, (440, 600), (110, 118)))
@@ -45,6 +47,34 @@ test "fifty years leave washed shoulders, black shadows and green trails beneath
 
   // Drips drift with the wind on their way to the pavement.
   expect world.wall.green.street[250..390].sum() == world.wall.green.in_street > 0
+}
+
+// The shares are in hundredths of a percent, and were measured when all the drops shared their
+// dice.
+test "each building keeps the share of soot that its wall had before the rain was made the same" {
+  set_time_limit(10m)
+  (building, share) = each(
+    (Building.town_hall, 3516),
+    (Building.chapel, 3507),
+    (Building.gallery, 3052),
+    (Building.blank, 2883),
+  )
+  wall = aged(building.design(), 50).wall
+  expect (wall.ledger().on_wall * 10_000 / wall.landed - share).abs() < 50
+}
+
+test "whatever is drawn, the stains are the same more than three rows above it" (
+  building: Building,
+  scribbles: Scribbles,
+  wind: Wind,
+) {
+  set_time_limit(10m)
+  var design = building.design()
+  for drawn in scribbles { scribble(edit design, drawn) }
+
+  (plain, changed) = (aged(building.design(), 3, wind: wind).wall, aged(design, 3, wind: wind).wall)
+  highest = highest_difference(plain.relief, changed.relief)
+  expect unlike_cells(plain, changed).all(((_, y)) => y >= highest - 3)
 }
 
 test "a gutter and a pipe under a drip groove keep the green off the pavement below it" {
