@@ -161,7 +161,8 @@ pub spec fn Wall.stains_at(self, cell: Cell) -> (Int, Int, Int) {
 
 spec fn Wall.soot_in_column(self, x: Column) -> Int { @dust.in_column(x) + @crust.in_column(x) }
 
-// A raindrop starts a film, which has no copper in it. The splash lifts dust from the cells around.
+// A raindrop starts a film, which has no copper in it. The splash lifts dust from the cells around,
+// but none from below, so that what happens low on the wall can't work its way up.
 pub fn Wall.wet(
   edit self,
   x: Column,
@@ -175,10 +176,13 @@ pub fn Wall.wet(
   claim @films.size == old @films.size + 1 and @films[..old @films.size] == old @films
   claim @films.last() is some(new)
     and new == Film { x, y, water, heading, tilt, dice, soot: new.soot }
+  claim every cell: Cell {
+    cell % grid.rows <= y or @dust.at(cell) == old @dust.at(cell)
+  }
 
   var soot = 0
   for across in -1..=1 {
-    for down in -1..=1 {
+    for down in -2..=0 {
       cell = grid.cell_at(grid.nearest_column(x + across), grid.nearest_row(y + down))
       soot += @dust.lift(cell, @dust.at(cell) / 14)
     }

@@ -1,6 +1,8 @@
 import shading { vec2 }
 import ./grid { cell_at }
-import ./helpers { drag, drained_plaque, fill, flat_wall, grooved_sill, wall_with_ledge }
+import ./helpers {
+  drag, drained_plaque, fill, flat_wall, grooved_sill, unlike_cells, wall_with_ledge,
+}
 
 fn dirty(take relief: Relief, rounds: Int = 10) -> Wall {
   var wall = Wall(relief)
@@ -194,4 +196,36 @@ test "a drip lands in the first gutter in its way, with all that it carried" {
     .all(film => wall.relief.surface(film.cell()) == :gutter)
   expect steps.all(film => film.y < 240 or film.x > 495)
   expect wall.dust.street[496..504].sum() == wall.dust.in_street > 0
+}
+
+// A film that's full of soot lifts less dust, so what a splash gave it can show further along its
+// row. If the next splash could take that dust from the row above, it would go on up the wall.
+test "a difference doesn't climb the wall, even by films that are full of soot" {
+  set_time_limit(5m)
+  var relief = Relief()
+  fill(edit relief, (0, grid.columns), (290, 320), :lip, 8)
+  var walls = [dirty(relief, rounds: 900); 2], dice = Dice(7)
+  fill(edit relief, (100, 101), (310, 311), :stone, 8)
+  walls[1].remodel(relief)
+  for y in reverse 300..310 {
+    // Each film starts right over a difference, and is one that will creep a long way.
+    x = List
+        .filled_by(grid.columns, k => k)
+        .last_where(k => walls[0].dust.at(cell_at(k, y + 1)) != walls[1].dust.at(cell_at(k, y + 1)))
+      else break
+    lucky = List.filled_by(2000, _ => dice.split()).max_by(thrown => creeping(relief, x, y, thrown))
+    for edit wall in walls {
+      wall.wet(x, y, 5000, 1, lucky else panic("no dice"))
+      while not wall.films.is_empty() { wall.flow(0) }
+    }
+  }
+
+  expect unlike_cells(walls[0], walls[1]).map(cell => cell.1).min() is some(307..=310)
+}
+
+// How far a film goes along its first row.
+fn creeping(relief: Relief, x: Column, y: Row, dice: Dice) -> Int {
+  var film = Film { x, y, water: 5000, dice }
+  while film.y == y { film.advance(relief, 0) }
+  film.x - x
 }
