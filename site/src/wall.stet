@@ -182,7 +182,11 @@ pub fn Wall.wet(
 
   var soot = 0
   for across in -1..=1 {
+    invariant @dust.total() + soot == old @dust.total()
+
     for down in -2..=0 {
+      invariant @dust.total() + soot == old @dust.total()
+
       cell = grid.cell_at(grid.nearest_column(x + across), grid.nearest_row(y + down))
       soot += @dust.lift(cell, @dust.at(cell) / 14)
     }
@@ -347,7 +351,18 @@ fn Wall.drain(edit self) {
       and @soot_below(x) == (old self).soot_below(x) + soot_ending_in(old @films, x)
   }
 
-  for film in @films {
+  for k, film in @films {
+    invariant @dust.total()
+      == old @dust.total() + @films[..k].sum(done => if is_spent(done) { done.soot } else { 0 })
+    invariant @green.total() + @chipped
+      == old @green.total()
+        + old @chipped
+        + @films[..k].sum(done => if is_spent(done) { done.copper } else { 0 })
+    invariant every x: Column {
+      @green.street[x] == old @green.street[x] + copper_landing_in(@films[..k], x)
+        and @soot_below(x) == (old self).soot_below(x) + soot_ending_in(@films[..k], x)
+    }
+
     if film.water == 0 {
       @dust.add_to_street(film.x, film.soot)
       @chipped += film.copper
