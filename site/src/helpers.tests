@@ -4,6 +4,7 @@ import ./buildings { Building }
 import ./design { Design }
 import ./grid { Column, Row, cell_at }
 import ./relief { Relief, Surface }
+import ./stain { Stain }
 import ./stroke { Stroke }
 import ./tool { Tool }
 import ./wall { Wall }
@@ -82,6 +83,15 @@ pub fn scribble(edit design: Design, drawn: Scribble) {
   for k in 1..drawn.spots.size {
     drag(edit design, drawn.tool, drawn.spots[k - 1].place(), drawn.spots[k].place())
   }
+}
+
+pub fn total(stain: Stain, across: (Int, Int), down: (Int, Int)) -> Int {
+  var sum = 0
+  for x in across.0..across.1 {
+    for y in down.0..down.1 { sum += stain.at(cell_at(x, y)) }
+  }
+
+  sum
 }
 
 // The cells in which two walls don't have just the same stains.

@@ -1,7 +1,7 @@
 import shading { vec2 }
 import ./grid { cell_at }
 import ./helpers {
-  drag, drained_plaque, fill, flat_wall, grooved_sill, unlike_cells, wall_with_ledge,
+  drag, drained_plaque, fill, flat_wall, grooved_sill, total, unlike_cells, wall_with_ledge,
 }
 
 fn dirty(take relief: Relief, rounds: Int = 10) -> Wall {
@@ -18,15 +18,6 @@ fn pour(edit wall: Wall, x: Column, y: Row, water: Water, count: Int = 40) {
   }
 
   while not wall.films.is_empty() { wall.flow(0) }
-}
-
-fn total(stain: Stain, across: (Int, Int), down: (Int, Int)) -> Int {
-  var sum = 0
-  for x in across.0..across.1 {
-    for y in down.0..down.1 { sum += stain.at(cell_at(x, y)) }
-  }
-
-  sum
 }
 
 test "soot settles evenly on all of the stone, and not on the air" {

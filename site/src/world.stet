@@ -12,7 +12,7 @@ const flows_per_tick = 3
 
 const brush_radius = 12
 
-pub type World { pub readonly wall: Wall, pub readonly tick: Size = 0, design: Design }
+pub type World { pub readonly wall: Wall, pub readonly tick: Size = 0, pub readonly design: Design }
   // Soot that has landed stays in the count, so no method can swap the wall for a clean one.
   claim every method { @wall.landed >= old @wall.landed }
   // A building with no copper on it makes no more green.
