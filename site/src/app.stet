@@ -10,8 +10,8 @@ import ./panel { Panel }
 import ./picture { Picture }
 import ./scene { Scene, Settings }
 import ./studio
+import ./walls { Trip, Walls }
 import ./weather
-import ./world { World }
 
 var has_gpu: Bool? = none
 var gpus_found = 0
@@ -33,12 +33,26 @@ task find_gpu {
 // A hidden tab gets no frames, and a slow device gets few, so there's a limit to catching up.
 const most_ticks_per_frame = 6.25
 
+// A trip stops for a frame this often, so that the page responds.
+const travel_per_frame = 40ms
+
+// Goes as far as there's time for, but never past the start of a year, so that each is counted.
+fn travel(edit walls: Walls, trip: Trip) {
+  began = Clock.monotonic()
+  while not walls.travel(trip) {
+    is_new_year = walls.current.tick % weather.ticks_per_year == 0
+    if is_new_year or Clock.monotonic() - began >= travel_per_frame { return }
+  }
+
+  studio.set_pace(:paused)
+}
+
 task play {
   run while picture.screen is some(canvas)
   restart on studio.starts
 
-  // The world is all on the CPU, so it outlasts a GPU. The scene's pictures don't.
-  var world = World(drawing.design), scene = Scene(), gpu_number = @gpus_found
+  // The walls are all on the CPU, so they outlast a GPU. The scene's pictures don't.
+  var walls = Walls(drawing.design, none), scene = Scene(), gpu_number = @gpus_found
   var last_frame = await Window.next_frame(), ticks_due = 0.25
   loop {
     now = await Window.next_frame()
@@ -46,19 +60,24 @@ task play {
     if @has_gpu != true { continue }
     if replace(edit gpu_number, @gpus_found) != @gpus_found { scene = Scene() }
 
-    world.follow(drawing.design)
-    for at in studio.take_scrubbed() { world.scrub(at) }
+    walls.follow(drawing.design)
+    scrubbed = studio.take_scrubbed()
+    if studio.destination is some(year) {
+      travel(edit walls, Trip { year, wind: studio.wind })
+    } else {
+      for at in scrubbed { walls.scrub(at) }
+    }
 
     ticks_due += seconds * weather.ticks_per_second * studio.pace.speed
     ticks_due = min(ticks_due, most_ticks_per_frame)
     while ticks_due >= 1.0 {
-      world.step(studio.wind)
+      walls.step(studio.wind)
       ticks_due -= 1.0
     }
 
-    studio.report(world)
+    studio.report(walls)
     graphics.resize_to_display(canvas)
-    scene.draw(canvas, world, Settings {
+    scene.draw(canvas, walls.current, Settings {
       pieces: studio.pieces,
       preview: studio.preview,
       wind: studio.wind,

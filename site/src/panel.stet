@@ -7,6 +7,7 @@ import ./film { Wind }
 import ./shares
 import ./studio { Pace }
 import ./toolbox { Toolbox }
+import ./walls { Year }
 
 pub view Panel() {
   <aside>
@@ -40,7 +41,7 @@ view Years() {
           class="icon"
           aria-label={pace.label}
           data-tip={pace.label}
-          aria-pressed={studio.pace == pace}
+          aria-pressed={studio.pace == pace and studio.destination is none}
           on.click={studio.set_pace(pace)}
         >
           <Icon name={icon_of(pace)}/>
@@ -55,7 +56,21 @@ view Years() {
     >
       <Icon name={icons.rotate_ccw}/>
     </button>
+    <GoToYear/>
   </section>
+}
+
+view GoToYear() {
+  var typed: Year? = 50
+
+  <form on.submit={if @typed is some(year) { studio.go_to(year) }}>
+    <label for="destination">"Go to year"</label>
+    <input id="destination" inputmode="numeric" required value={edit @typed}/>
+    <button>"Go"</button>
+    <p role="status" class="muted">
+      if studio.destination is some(year) { "Going to {year}…" }
+    </p>
+  </form>
 }
 
 fn describe(wind: Wind) -> Text {

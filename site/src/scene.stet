@@ -36,14 +36,15 @@ pub type Scene {
 
 pub fn Scene.new() -> Scene { Scene {} }
 
-// Long enough for a wall to dry, so that a new scene shows none of the last one's water.
+// Long enough for a wall to dry, so that a new scene or a fresh start shows none of the old water.
 const drying_ticks = 1000
 
 pub fn Scene.draw(edit self, canvas: HTMLCanvasElement, world: World, settings: Settings) {
   var frame = g.Frame.new(canvas)
   camera = framing.camera(vec2(F32(frame.width), F32(frame.height)), settings.zoomed)
   day = Daylight(world.tick, settings.wind, camera.size.y / F32(frame.height))
-  ticks = F32(world.tick - (replace(edit @tick, world.tick) else world.tick - drying_ticks))
+  last_tick = replace(edit @tick, world.tick)
+  ticks = F32(if last_tick is some(last) and last <= world.tick { world.tick - last } else { drying_ticks })
   @drift += ticks * day.wind * 1.2
 
   front = Facade {

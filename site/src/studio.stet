@@ -8,7 +8,7 @@ import ./piece { Piece }
 import ./shares { Shares }
 import ./stroke { Stroke }
 import ./tool { Tool }
-import ./world { World }
+import ./walls { Walls, Year }
 
 pub table Pace | label: Str | speed: F64 {
   paused       | "Pause"    | 0.0
@@ -21,6 +21,10 @@ pub type Percent = Int where 0 <= it <= 100
 pub var tool = Tool.sill
 pub var wind: Wind = 35
 pub var pace = Pace.playing
+
+// The year that the walls are on their way to. The pace is paused meanwhile, so however the trip
+// ends, they stay where they are unless another pace is chosen.
+pub var destination: Year? = none
 
 // How much of the building, from the left, is shown as it was when it was new.
 pub var shown_new: Percent = 0
@@ -80,9 +84,17 @@ pub fn set_wind(chosen: Wind) { @wind = chosen }
 
 pub fn show_new(part: Percent) { @shown_new = part }
 
-pub fn set_pace(chosen: Pace) { @pace = chosen }
+pub fn set_pace(chosen: Pace) { (@pace, @destination) = (chosen, none) }
 
-pub fn start_clean() { @starts += 1 }
+pub fn start_clean() {
+  @starts += 1
+  @destination = none
+}
+
+pub fn go_to(chosen: Year) {
+  start_clean()
+  (@pace, @destination) = (:paused, chosen)
+}
 
 // This is a step to undo, so that a slip of the hand doesn't lose a drawing.
 pub fn start_from(building: Building) {
@@ -95,7 +107,7 @@ pub fn start_from_aside() {
   start_clean()
 }
 
-pub fn report(world: World) {
-  @year = world.year()
-  @soot = shares.of(world.wall.ledger())
+pub fn report(walls: Walls) {
+  @year = walls.current.year()
+  @soot = shares.of(walls.current.wall.ledger())
 }

@@ -56,6 +56,12 @@ pub view Toolbox() {
         </button>
       }
     </div>
-    <p class="hint muted">{hint(studio.tool)}</p>
+    <p class="hint muted">
+      if studio.tool == :wash and studio.destination is not none {
+        "The wall can't be washed on the way to a year. Pause first, or wait until it's there."
+      } else {
+        {hint(studio.tool)}
+      }
+    </p>
   </section>
 }

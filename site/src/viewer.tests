@@ -1,6 +1,6 @@
 // Opens the page in a tab that has a GPU, and looks at places on the building.
 import json
-import test_tabs { BrowserTab, TestColor, css, open_blank_tab, open_tab, wait }
+import test_tabs { BrowserTab, TestColor, becomes_true, css, open_blank_tab, open_tab, role, wait }
 import ./design { Design }
 
 pub fn open() -> BrowserTab {
@@ -10,6 +10,36 @@ pub fn open() -> BrowserTab {
   rebuild(tab, () => tab.visit("/"))
   wait(100ms)
   tab
+}
+
+// The years pass and the panel is kept up, but nothing is painted, which is much quicker.
+pub fn open_unpainted(browser: Str = "tab") -> BrowserTab {
+  tab = open_blank_tab(browser: browser)
+  tab.add_gpu()
+  tab.set_gpu_drawing(false)
+  tab.resize(1000, 520)
+  tab.visit("/")
+  wait(100ms)
+  tab
+}
+
+pub fn year(tab: BrowserTab) -> Int {
+  tab.texts(role(:timer))[0].replace("Year ", "").to_int() else panic("not a year")
+}
+
+pub fn is_paused(tab: BrowserTab) -> Bool { tab.attribute("Pause", "aria-pressed") == "true" }
+
+pub fn set_out(tab: BrowserTab, typed: Str) {
+  tab.type("Go to year", typed)
+  tab.press("enter")
+}
+
+pub fn arrive(tab: BrowserTab) { expect becomes_true(3s, () => is_paused(tab)) }
+
+pub fn go_to(tab: BrowserTab, destination: Int) {
+  set_out(tab, "{destination}")
+  arrive(tab)
+  expect year(tab) == destination
 }
 
 // Lets time pass without drawing, which is slow in a test, and then draws a few frames.

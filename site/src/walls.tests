@@ -1,6 +1,6 @@
 import shading { vec2 }
 import ./buildings { Building }
-import ./helpers { drag, tap, total, unlike_cells }
+import ./helpers { Spot, drag, tap, total, unlike_cells }
 import ./wall { Wall }
 import ./grid
 
@@ -80,4 +80,64 @@ test "a comparison is unfair once the drawing changes with weather on it, even i
   expect walls.is_unfair
   walls.follow(chapel)
   expect walls.is_unfair and pinned_wall(walls).relief == blank.build()
+}
+
+fn go_to(edit walls: Walls, year: Year, wind: Wind = 35) {
+  while not walls.travel(Trip { year, wind }) {}
+}
+
+// Whether the walls are just what they'd be if these designs had played from clean to a year.
+fn have_played(walls: Walls, design: Design, pinned: Design?, year: Year, wind: Wind = 35) -> Bool {
+  var played = Walls(design, pinned)
+  play_to(edit played, year, wind: wind)
+  walls.current == played.current and walls.pinned == played.pinned and not walls.is_unfair
+}
+
+test "going back to a year gives the stains and the water of playing there from clean" {
+  set_time_limit(10m)
+  chapel = Building.chapel.design()
+  var walls = Walls(chapel, none)
+  play_to(edit walls, 30)
+  walls.scrub(vec2(320, 200))
+  go_to(edit walls, 20)
+  expect have_played(walls, chapel, none, 20) and walls.current.wall.films.size > 1000
+
+  go_to(edit walls, 0)
+  expect have_played(walls, chapel, none, 0) and walls.current.wall.landed == 0
+}
+
+test "a sill that's added on the way to year 100 might as well have been there first" {
+  set_time_limit(10m)
+  var design = Building.town_hall.design(), walls = Walls(Building.town_hall.design(), none)
+  while walls.current.year() < 7 { expect not walls.travel(Trip { year: 100, wind: 35 }) }
+  tap(edit design, :sill, vec2(320, 250))
+  walls.follow(design)
+  go_to(edit walls, 100)
+  expect have_played(walls, design, none, 100)
+}
+
+type Detour = draw(Spot) | scrub(Spot) | play(Wind) | set_out(Trip)
+type Detours = List<Detour> where it.size <= 4
+
+test "whatever happens on the way, a trip ends with both walls as playing would leave them" (
+  detours: Detours,
+  wind: Wind,
+) {
+  set_time_limit(10m)
+  gallery = Building.gallery.design()
+  var design = copy gallery, walls = compared(gallery)
+  for detour in detours {
+    for _ in 0..30 { _ = walls.travel(Trip { year: 2, wind }) }
+    match detour {
+      :draw(spot) => tap(edit design, :plaque, spot.place())
+      :scrub(spot) => walls.scrub(spot.place())
+      :play(other) => walls.step(other)
+      :set_out(other) => _ = walls.travel(other)
+    }
+
+    walls.follow(design)
+  }
+
+  go_to(edit walls, 2, wind: wind)
+  expect have_played(walls, design, gallery, 2, wind: wind)
 }

@@ -27,6 +27,9 @@ pub fn World.new(design: Design) -> World {
   World { wall: Wall(design.build()), design }
 }
 
+// The same building, clean and at year 0. That's much quicker than building it again.
+pub fn World.cleaned(self) -> World { World { wall: Wall(@wall.relief), design: @design } }
+
 pub fn World.year(self) -> Int { @tick / weather.ticks_per_year }
 
 // The weather goes by the tick and the wind alone, so it's the same for every design.
