@@ -43,7 +43,12 @@ aside .years { grid-template-columns: 1fr auto auto; align-items: center; gap: 6
 .buildings { display: grid; grid-template-columns: repeat(5, auto); gap: 5px; }
 .buildings button { padding-inline: 0; }
 
+.keep { display: grid; grid-template-columns: 1fr 1fr; gap: 5px; }
+.comparison .alert { padding: 6px 10px; font-size: 13px; }
+
 .ledger { margin-top: auto; }
+.ledger [role=group] { display: grid; gap: 4px; }
+.ledger h3 { margin: 0; font: 400 13px/1.4 var(--font-sans); }
 .ledger .wall { --swatch: #2b2926; }
 .ledger .runoff { --swatch: #4b93c9; }
 .ledger .street { --swatch: #b0a692; }

@@ -52,7 +52,7 @@ task play {
   restart on studio.starts
 
   // The walls are all on the CPU, so they outlast a GPU. The scene's pictures don't.
-  var walls = Walls(drawing.design, none), scene = Scene(), gpu_number = @gpus_found
+  var walls = Walls(drawing.design, drawing.pinned), scene = Scene(), gpu_number = @gpus_found
   var last_frame = await Window.next_frame(), ticks_due = 0.25
   loop {
     now = await Window.next_frame()
@@ -60,6 +60,7 @@ task play {
     if @has_gpu != true { continue }
     if replace(edit gpu_number, @gpus_found) != @gpus_found { scene = Scene() }
 
+    if drawing.pinned is none { walls.unpin() }
     walls.follow(drawing.design)
     scrubbed = studio.take_scrubbed()
     if studio.destination is some(year) {

@@ -1,5 +1,5 @@
-// The person's design, its steps to undo, and the drawing that they've set aside. Only this module
-// can change them, and it saves both drawings in the browser at each change.
+// The person's design, its steps to undo, and the designs that they've set aside and pinned. Only
+// this module can change them, and it saves all three designs in the browser at each change.
 import storage
 import extra/undo { History }
 import ./buildings { Building }
@@ -15,9 +15,13 @@ live saved = storage.slot(
 live saved_aside =
   storage.slot("aside", Design {}, area: :unsent, on.outside_change: take_saved_aside())
 
+live saved_pinned =
+  storage.slot<Design?>("pinned", none, area: :unsent, on.outside_change: take_saved_pinned())
+
 // These are copies of what's saved, so that drawing still works when the browser has no room.
 pub var design: Design = @saved.value
 pub var aside: Design? = @saved_aside.found
+pub var pinned: Design? = @saved_pinned.value
 
 pub var history = History<Design>.new(max_steps: 200)
 
@@ -43,6 +47,26 @@ pub fn start_from_aside() {
   if @aside is some(mine) { start_from(mine) }
 }
 
+pub fn pin() {
+  @saved.read_again()
+  set_pinned(@design)
+}
+
+pub fn unpin() { set_pinned(none) }
+
+// The design is saved as the drawing before it's unpinned, so that it's never in neither place.
+pub fn start_from_pinned() {
+  @saved_pinned.read_again()
+  if @pinned is some(kept) { start_from(kept) }
+  unpin()
+}
+
+fn set_pinned(chosen: Design?) {
+  @pinned = chosen
+  @saved_pinned.set(chosen)
+  save_unsaved()
+}
+
 pub fn undo() {
   if @history.undo(edit @design) { save() }
 }
@@ -53,9 +77,14 @@ pub fn redo() {
 
 fn save() {
   @saved.set(@design)
+  save_unsaved()
+}
 
-  // There may be room by now, if only because the design has shrunk.
+// There may be room by now, if only because one of the designs has shrunk or gone.
+fn save_unsaved() {
+  if @saved.has_failed { @saved.set(@design) }
   if @saved_aside.has_failed and @aside is some(unsaved) { @saved_aside.set(unsaved) }
+  if @saved_pinned.has_failed { @saved_pinned.set(@pinned) }
 }
 
 // Another tab's change is a step to undo, so it can't wipe out what was drawn in this one.
@@ -65,3 +94,5 @@ fn take_saved() {
 }
 
 fn take_saved_aside() { @aside = @saved_aside.found }
+
+fn take_saved_pinned() { @pinned = @saved_pinned.value }

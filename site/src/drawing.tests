@@ -4,7 +4,9 @@ import test_tabs { BrowserTab, open_tab, wait }
 import ./dice { Dice }
 import ./helpers { Scribbles, scribble }
 import ./tool { Tool }
-import ./viewer { drag, has_piece_at, open_with_chisel, pixel_of, saved_aside, saved_design }
+import ./viewer {
+  drag, has_piece_at, open_with_chisel, pixel_of, saved_aside, saved_design, saved_pinned,
+}
 
 with test_tabs
 
@@ -148,7 +150,7 @@ test "a drawing that was saved with nothing set aside still opens" {
   tab = open_tab("/")
   tab.store(:unsent, "design", text)
   tab.reload()
-  expect tab.is_disabled("My drawing")
+  expect tab.is_disabled("My drawing") and tab.is_visible("Compare")
   tab.click("Blank")
   expect saved_aside(tab) is some(kept) and kept == json.decode<Design>(text)
 }
@@ -161,6 +163,72 @@ test "a saved drawing that can't be read gives way to the town hall" {
   tab.reload()
   tab.click("Remove")
   expect has_piece_at(tab, 340.0, 225.0)
+}
+
+test "a pinned design outlasts undo, redo and a reload, and keeping it sets the drawing aside" {
+  set_time_limit(5m)
+  tab = open_with_chisel()
+  tab.click("Chapel")
+  with_plaque = add_piece(tab, Building.chapel.design(), :plaque)
+  tab.click("Compare")
+  with_sill = add_piece(tab, with_plaque, :sill)
+  for label in ["Undo", "Undo", "Redo", "Redo"] {
+    tab.click(label)
+    expect saved_pinned(tab) == with_plaque
+  }
+
+  tab.reload()
+  expect saved_design(tab) == with_sill and not tab.is_visible("Compare")
+  tab.click("Keep pinned")
+  expect saved_design(tab) == with_plaque and saved_pinned(tab) is none
+  tab.click("Undo")
+  expect saved_design(tab) == with_sill and tab.is_visible("Compare")
+  tab.click("Redo")
+  tab.click("My drawing")
+  expect saved_design(tab) == with_sill
+}
+
+test "with no room, comparing goes on, the page says so, and the next change tries again" {
+  tab = open_tab("/")
+  tab.set_storage_full(true)
+  tab.click("Compare")
+  expect tab.screen().contains("saved") and tab.is_visible("Keep pinned")
+  expect saved_pinned(tab) is none
+  tab.set_storage_full(false)
+  tab.click("Chapel")
+  expect saved_pinned(tab) == Building.town_hall.design()
+
+  // The end of a comparison is saved late in the same way.
+  tab.set_storage_full(true)
+  tab.click("Keep pinned")
+  tab.set_storage_full(false)
+  tab.click("Gallery")
+  expect saved_pinned(tab) is none
+
+  // Pinning is a change too.
+  tab.set_storage_full(true)
+  tab.click("Blank")
+  tab.set_storage_full(false)
+  tab.click("Compare")
+  expect saved_design(tab) == Building.blank.design() and saved_pinned(tab) == saved_design(tab)
+}
+
+test "a tab that has missed another's changes still pins and keeps the newest designs" {
+  (chapel, gallery) = (Building.chapel.design(), Building.gallery.design())
+  tab = open_tab("/")
+  tab.store(:unsent, "design", json.encode(chapel), is_heard: false)
+  tab.click("Compare")
+  expect saved_pinned(tab) == chapel
+  tab.store(:unsent, "pinned", json.encode(gallery), is_heard: false)
+  tab.click("Keep pinned")
+  expect saved_design(tab) == gallery
+}
+
+test "a pinned design that can't be read leaves nothing pinned" {
+  tab = open_tab("/")
+  tab.store(:unsent, "pinned", `{"parts":7}`)
+  tab.reload()
+  expect tab.is_visible("Compare")
 }
 
 test "any drawing reads back exactly as it was saved" (building: Building, scribbles: Scribbles) {

@@ -2,9 +2,10 @@
 import icons { Icon }
 import math { pi }
 import ./buildings { Building }
+import ./comparison { Comparison }
 import ./drawing
 import ./film { Wind }
-import ./shares
+import ./shares { Shares }
 import ./studio { Pace }
 import ./toolbox { Toolbox }
 import ./walls { Year }
@@ -18,6 +19,7 @@ pub view Panel() {
     <Years/>
     <Toolbox/>
     <WindSlider/>
+    if not studio.is_comparing { <ThenAndNow/> }
     <Comparison/>
     <Buildings/>
     <SootLedger/>
@@ -100,7 +102,7 @@ view WindSlider() {
   </section>
 }
 
-view Comparison() {
+view ThenAndNow() {
   <section>
     <h2>"Then and now" <small>"slide to see it new"</small></h2>
     <input
@@ -131,15 +133,28 @@ view Buildings() {
 view SootLedger() {
   <section class="ledger">
     <h2>"Where the soot is"</h2>
-    <div class="bar" aria-hidden="true">
-      <span class="wall" style.flex-grow={studio.soot.on_wall}></span>
-      <span class="runoff" style.flex-grow={studio.soot.in_runoff}></span>
-      <span class="street" style.flex-grow={studio.soot.in_street}></span>
-    </div>
-    <dl>
-      <div><dt class="wall">"Wall"</dt><dd>{shares.percentage(studio.soot.on_wall)}</dd></div>
-      <div><dt class="runoff">"Runoff"</dt><dd>{shares.percentage(studio.soot.in_runoff)}</dd></div>
-      <div><dt class="street">"Street"</dt><dd>{shares.percentage(studio.soot.in_street)}</dd></div>
-    </dl>
+    if studio.is_comparing {
+      <div role="group" aria-label="Pinned soot">
+        <h3>"Pinned"</h3><SootShares soot={studio.pinned_soot}/>
+      </div>
+      <div role="group" aria-label="Current soot">
+        <h3>"Current"</h3><SootShares soot={studio.soot}/>
+      </div>
+    } else {
+      <SootShares soot={studio.soot}/>
+    }
   </section>
+}
+
+view SootShares(soot: Shares) {
+  <div class="bar" aria-hidden="true">
+    <span class="wall" style.flex-grow={soot.on_wall}></span>
+    <span class="runoff" style.flex-grow={soot.in_runoff}></span>
+    <span class="street" style.flex-grow={soot.in_street}></span>
+  </div>
+  <dl>
+    <div><dt class="wall">"Wall"</dt><dd>{shares.percentage(soot.on_wall)}</dd></div>
+    <div><dt class="runoff">"Runoff"</dt><dd>{shares.percentage(soot.in_runoff)}</dd></div>
+    <div><dt class="street">"Street"</dt><dd>{shares.percentage(soot.in_street)}</dd></div>
+  </dl>
 }

@@ -44,7 +44,9 @@ pub fn Scene.draw(edit self, canvas: HTMLCanvasElement, world: World, settings: 
   camera = framing.camera(vec2(F32(frame.width), F32(frame.height)), settings.zoomed)
   day = Daylight(world.tick, settings.wind, camera.size.y / F32(frame.height))
   last_tick = replace(edit @tick, world.tick)
-  ticks = F32(if last_tick is some(last) and last <= world.tick { world.tick - last } else { drying_ticks })
+  ticks = F32(
+    if last_tick is some(last) and last <= world.tick { world.tick - last } else { drying_ticks }
+  )
   @drift += ticks * day.wind * 1.2
 
   front = Facade {

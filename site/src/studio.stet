@@ -34,6 +34,8 @@ pub var starts = 0
 
 pub var year = 0
 pub var soot = Shares {}
+pub var pinned_soot = Shares {}
+pub var is_unfair = false
 
 // The drag that's under way, and where the pointer is.
 var stroke: Stroke? = none
@@ -43,6 +45,7 @@ var pointer: Vec2? = none
 var scrubbed: List<Vec2> = []
 
 pub live is_drawing = @stroke is not none
+pub live is_comparing = drawing.pinned is not none
 pub live pieces = drawing.design.pieces()
 pub live preview = preview_of(drawing.design, @stroke, @tool, @pointer)
 
@@ -107,7 +110,27 @@ pub fn start_from_aside() {
   start_clean()
 }
 
+pub fn start_from_pinned() {
+  drawing.start_from_pinned()
+  start_clean()
+}
+
+// A design may be pinned in this tab or in another.
+task begin_comparing {
+  run while @is_comparing
+  restart on drawing.pinned
+
+  start_clean()
+}
+
 pub fn report(walls: Walls) {
   @year = walls.current.year()
   @soot = shares.of(walls.current.wall.ledger())
+  @pinned_soot = if walls.pinned is some(pinned) {
+    shares.of(pinned.wall.ledger())
+  } else {
+    Shares {}
+  }
+
+  @is_unfair = walls.is_unfair
 }

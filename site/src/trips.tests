@@ -1,18 +1,11 @@
 // Going to a year, on the page. A test's clock stands still while the walls age, so a trip goes a
 // year in each frame. Each step or wait of a test ends with three more frames.
 import test_tabs { BrowserTab, css, wait }
-import ./viewer { arrive, go_to, is_paused, open_unpainted, point, set_out, year }
+import ./viewer { arrive, go_to, is_paused, open_unpainted, set_out, stroke, year }
 
 with test_tabs
 
 fn soot(tab: BrowserTab) -> List<Text> { tab.texts(css("dd")) }
-
-fn stroke(tab: BrowserTab, from: (Int, Int), to: (Int, Int)) {
-  point(tab, from.0, from.1)
-  tab.pointer_down()
-  point(tab, to.0, to.1)
-  tab.pointer_up()
-}
 
 // Returns the year that the trip has got to.
 fn go_partway(tab: BrowserTab, destination: Int) -> Int {

@@ -73,6 +73,14 @@ pub fn point(tab: BrowserTab, x: Int, y: Int) {
   tab.point_at(css("canvas"), across, down)
 }
 
+// Drags the tool that's already picked, and paints nothing.
+pub fn stroke(tab: BrowserTab, from: (Int, Int), to: (Int, Int)) {
+  point(tab, from.0, from.1)
+  tab.pointer_down()
+  point(tab, to.0, to.1)
+  tab.pointer_up()
+}
+
 // Picks a tool, and drags it from one cell to another.
 pub fn drag(tab: BrowserTab, tool: Str, from: (Int, Int), to: (Int, Int)) {
   tab.click(tool)
@@ -115,6 +123,10 @@ pub fn has_piece_at(tab: BrowserTab, x: F64, y: F64) -> Bool {
 
 pub fn saved_design(tab: BrowserTab) -> Design? {
   json.try_decode<Design>(try tab.stored(:unsent, "design"))
+}
+
+pub fn saved_pinned(tab: BrowserTab) -> Design? {
+  json.try_decode<Design>(try tab.stored(:unsent, "pinned"))
 }
 
 pub fn saved_aside(tab: BrowserTab) -> Design? {

@@ -28,7 +28,9 @@ pub fn World.new(design: Design) -> World {
 }
 
 // The same building, clean and at year 0. That's much quicker than building it again.
-pub fn World.cleaned(self) -> World { World { wall: Wall(@wall.relief), design: @design } }
+pub fn World.cleaned(self) -> World {
+  World { wall: Wall(copy @wall.relief), design: copy @design }
+}
 
 pub fn World.year(self) -> Int { @tick / weather.ticks_per_year }
 
