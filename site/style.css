@@ -13,6 +13,11 @@ main { display: grid; grid-template: 100dvh / minmax(0, 1fr) 320px; background: 
 .picture canvas:focus-visible { outline: none; }
 .cursor { inset: calc(50% - 7px); border: 2px solid #fff; border-radius: 50%; box-shadow: 0 0 0 2px #000, inset 0 0 0 1px #000; }
 .cursor-hint { bottom: 8px; left: 8px; max-width: calc(100% - 150px); margin: 0; padding: 4px 10px; border-radius: var(--radius); background: #f3eee3; }
+.sides { position: absolute; inset: 0; display: flex; pointer-events: none; }
+.sides p { display: flex; align-items: start; min-width: 0; margin: 0; overflow: hidden; }
+.sides .pinned { justify-content: end; box-shadow: 1px 0 #fff, inset -1px 0 #fff; }
+.sides .current { flex: 1; }
+.sides span { margin: 8px; padding: 2px 10px; border-radius: var(--radius); background: #f3eee3; font-weight: 600; }
 .picture .alert { position: absolute; inset: 1rem 1rem auto; }
 
 aside { display: flex; flex-direction: column; gap: clamp(10px, 4dvh - 16px, 26px); padding: 16px; overflow-y: auto; }
@@ -44,7 +49,10 @@ aside .years { grid-template-columns: 1fr auto auto; align-items: center; gap: 6
 .buildings button { padding-inline: 0; }
 
 .keep { display: grid; grid-template-columns: 1fr 1fr; gap: 5px; }
-.comparison .alert { padding: 6px 10px; font-size: 13px; }
+
+/* This stays in sight, wherever the panel has been scrolled to. */
+aside .alert { position: sticky; bottom: 0; order: 2; padding: 6px 10px; font-size: 13px; box-shadow: 0 0 8px 8px #f3eee3; }
+aside:has(.alert) { scroll-padding-bottom: 100px; }
 
 .ledger { margin-top: auto; }
 .ledger [role=group] { display: grid; gap: 4px; }

@@ -78,12 +78,14 @@ task play {
 
     studio.report(walls)
     graphics.resize_to_display(canvas)
-    scene.draw(canvas, walls.current, Settings {
+    scene.draw(canvas, walls, Settings {
       pieces: studio.pieces,
+      pinned_pieces: studio.pinned_pieces,
       preview: studio.preview,
       wind: studio.wind,
       zoomed: picture.zoomed,
-      shown_new: F32(studio.shown_new) / 100,
+      shown_new: if studio.is_comparing { 0 } else { F32(studio.shown_new) / 100 },
+      shown_pinned: studio.shown_pinned,
     })
   }
 }

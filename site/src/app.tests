@@ -1,5 +1,5 @@
-import test_tabs { TestColor, role, wait }
-import ./viewer { color, contrast, drag, is_copper, open, rebuild, row, watch }
+import test_tabs { role, wait }
+import ./viewer { color, contrast, drag, is_copper, is_green, open, rebuild, row, watch }
 
 with test_tabs
 
@@ -50,8 +50,6 @@ test "a shower wets the wall and the street, drips from the canopy, and brings o
   expect List.filled_by(stripes.size - 2, k => stripes[k] - stripes[k + 2]).count(drop => drop > 4)
     > 8
 }
-
-fn is_green(seen: TestColor) -> Bool { seen.g > seen.r + 20 and seen.g > seen.b }
 
 test "the years leave stains, which can be hidden or washed off, and which outlast the GPU" {
   set_time_limit(20m)

@@ -7,6 +7,16 @@ import ./studio
 pub view Comparison() {
   <section class="comparison" aria-label="Comparison">
     if studio.is_comparing {
+      <h2>"Divider" <small>"pinned on the left, current on the right"</small></h2>
+      <input
+        id="divider"
+        type="range"
+        aria-label="Divider"
+        min="0"
+        max="100"
+        value={studio.divider}
+        on.input={studio.move_divider(value)}
+      />
       <div class="keep">
         <button
           on.click={
@@ -17,7 +27,6 @@ pub view Comparison() {
           "Keep pinned"
         </button>
         <button
-          id="keep-current"
           on.click={
             drawing.unpin()
             Window.focus("compare")
@@ -32,16 +41,11 @@ pub view Comparison() {
         data-tip="Pin a copy of the drawing, to see what a change does"
         on.click={
           drawing.pin()
-          Window.focus("keep-current")
+          Window.focus("divider")
         }
       >
         <Icon name={icons.pin}/>"Compare"
       </button>
-    }
-    if studio.is_comparing and studio.is_unfair {
-      <p class="alert warning" role="alert">
-        "This comparison is unfair: the drawing changed after weather had fallen on it. Start clean, or go to a year."
-      </p>
     }
   </section>
 }

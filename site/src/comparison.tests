@@ -1,5 +1,8 @@
 import test_tabs { BrowserTab, css, open_tab, wait }
-import ./viewer { go_to, is_paused, open_unpainted, set_out, stroke, year }
+import ./viewer {
+  color, go_to, is_copper, is_green, is_paused, open_unpainted, point, rebuild, row, set_out,
+  stroke, watch, year,
+}
 
 with test_tabs
 
@@ -90,8 +93,83 @@ test "the keyboard keeps its place as a comparison begins and ends" {
   tab = open_tab("/")
   for label in ["Keep current", "Keep pinned"] {
     tab.press_in("Compare", "enter")
-    expect tab.is_focused("Keep current")
+    expect tab.is_focused("Divider")
     tab.press_in(label, "enter")
     expect tab.is_focused("Compare")
   }
+}
+
+fn labels(tab: BrowserTab) -> List<Text> { tab.texts(css(".sides p")) }
+
+fn look_with_divider(tab: BrowserTab, percent: Int) {
+  tab.type("Divider", "{percent}")
+  watch(tab, 0s)
+}
+
+// The town hall's plaque reaches from column 282 to 358, and the gallery has a window there.
+test "each side of the divider has its own pieces, and a stroke shows all of the current ones" {
+  set_time_limit(20m)
+  tab = open_unpainted()
+  tab.click("Pause")
+  tab.click("Compare")
+  rebuild(tab, () => tab.click("Gallery"))
+  watch(tab, 0s)
+  expect tab.value("Divider") == "50" and not tab.is_visible("Then and now")
+  expect labels(tab) == ["Pinned", "Current"]
+    and tab.bounding_box(css(".sides .current")).x == 340.0
+  expect is_copper(color(tab, 318, 204)) and not is_copper(color(tab, 321, 204))
+  expect is_copper(color(tab, 470, 262)) and not is_copper(color(tab, 70, 56))
+
+  point(tab, 400, 300)
+  tab.pointer_down()
+  watch(tab, 0s)
+  expect labels(tab) == ["Current"]
+  expect is_copper(color(tab, 70, 56)) and not is_copper(color(tab, 318, 204))
+  tab.press("escape")
+  tab.pointer_up()
+
+  look_with_divider(tab, 100)
+  expect labels(tab) == ["Pinned"]
+  expect is_copper(color(tab, 345, 204)) and not is_copper(color(tab, 470, 262))
+
+  tab.click("Keep current")
+  watch(tab, 0s)
+  expect labels(tab).is_empty() and is_copper(color(tab, 70, 56))
+  tab.click("Compare")
+  expect tab.value("Divider") == "50"
+}
+
+// How many of the columns below the plaque are green, on the wall and on the pavement.
+fn green_columns(tab: BrowserTab) -> (Int, Int) {
+  columns = List.filled_by(40, k => 260 + k)
+  (
+    columns.count(x => is_green(color(tab, x, 230))),
+    columns.count(x => color(tab, x, 435).g > color(tab, x, 435).r + 10),
+  )
+}
+
+test "a plain sill has green trails on the pinned side, and a grooved one a shadow on the current" {
+  set_time_limit(30m)
+  tab = open_unpainted()
+  tab.type("Then and now", "100")
+  for label in ["Pause", "Blank", "Plaque"] { tab.click(label) }
+  stroke(tab, (270, 150), (330, 190))
+  tab.click("Sill")
+  stroke(tab, (200, 200), (400, 200))
+  for label in ["Compare", "Drip groove"] { tab.click(label) }
+  stroke(tab, (300, 202), (300, 202))
+  go_to(tab, 50)
+
+  // The scene's two buildings are only painted again for a screen that needs other detail.
+  tab.click("Zoom in")
+  rebuild(tab, () => tab.click("Zoom out"))
+  look_with_divider(tab, 100)
+  (trails, plain_pavement) = green_columns(tab)
+  expect row(tab, 320, 360, 214).sum() > 40 * 120
+  expect trails >= 4 and plain_pavement == 0
+
+  look_with_divider(tab, 0)
+  (grooved_trails, grooved_pavement) = green_columns(tab)
+  expect grooved_trails == 0 and grooved_pavement >= 8
+  expect row(tab, 320, 360, 214).all(brightness => brightness < 70)
 }

@@ -23,6 +23,11 @@ pub view Panel() {
     <Comparison/>
     <Buildings/>
     <SootLedger/>
+    if studio.is_comparing and studio.is_unfair {
+      <p class="alert warning" role="alert">
+        "This comparison is unfair: the drawing changed after weather had fallen on it. Start clean, or go to a year."
+      </p>
+    }
   </aside>
 }
 

@@ -122,6 +122,14 @@ pub view Picture(children: view()) {
         event.height,
       )}
     ></canvas>
+    if studio.is_comparing {
+      <div class="sides">
+        if studio.shown_pinned > 0 {
+          <p class="pinned" style.width="{studio.shown_pinned}%"><span>"Pinned"</span></p>
+        }
+        if studio.shown_pinned < 100 { <p class="current"><span>"Current"</span></p> }
+      </div>
+    }
     <div class="cursor" style.translate="{@cursor.x}px {@cursor.y}px"></div>
     <p id="cursor-hint" class="cursor-hint">
       "The arrows move the cursor, finely with Shift. Enter begins and ends a stroke."

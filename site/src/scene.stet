@@ -7,80 +7,121 @@ import ./blueprint
 import ./daylight { Daylight, ground }
 import ./elevation { Detail, Elevation }
 import ./facade { Facade }
-import ./film { Wind }
+import ./film { Film, Wind }
 import ./framing
 import ./people
 import ./piece { Piece }
 import ./street
 import ./town
+import ./wall { Wall }
+import ./walls { Walls }
 import ./water
-import ./world { World }
 
-// `preview` is drawn in blue, and `shown_new` is the share of the wall whose stains are hidden.
+// `preview` is drawn in blue. `shown_new` is the share of the wall whose stains are hidden, and
+// `shown_pinned` is the percentage of the canvas that has the pinned wall. Both are from the left.
 pub data Settings {
   pieces: List<Piece>,
+  pinned_pieces: List<Piece>,
   preview: List<Piece>,
   wind: Wind,
   zoomed: Zoom,
   shown_new: F32,
+  shown_pinned: Int,
 }
 
-// What's kept from one frame to the next. `pieces` are those that `building` shows, and `drift` is
-// how far the wind has carried the clouds.
+// What's kept from one frame to the next. `drift` is how far the wind has carried the clouds.
 pub type Scene {
-  building: Elevation? = none,
-  pieces: List<Piece> = [],
+  current: Painter = Painter { layer: 0 },
+  pinned: Painter = Painter { layer: 1 },
   tick: Int? = none,
   drift: F32 = 0,
 }
+
+// What's kept of each wall. `pieces` are those that `building` shows, and its wetness is in
+// `layer`.
+type Painter { layer: Size, building: Elevation? = none, pieces: List<Piece> = [] }
+
+// The pictures of one wall, for one frame.
+data Painted { front: Facade, street_stains: g.Texture }
 
 pub fn Scene.new() -> Scene { Scene {} }
 
 // Long enough for a wall to dry, so that a new scene or a fresh start shows none of the old water.
 const drying_ticks = 1000
 
-pub fn Scene.draw(edit self, canvas: HTMLCanvasElement, world: World, settings: Settings) {
+pub fn Scene.draw(edit self, canvas: HTMLCanvasElement, walls: Walls, settings: Settings) {
   var frame = g.Frame.new(canvas)
-  camera = framing.camera(vec2(F32(frame.width), F32(frame.height)), settings.zoomed)
-  day = Daylight(world.tick, settings.wind, camera.size.y / F32(frame.height))
-  last_tick = replace(edit @tick, world.tick)
-  ticks = F32(
-    if last_tick is some(last) and last <= world.tick { world.tick - last } else { drying_ticks }
-  )
+  (width, height, tick) = (frame.width, frame.height, walls.current.tick)
+  camera = framing.camera(vec2(F32(width), F32(height)), settings.zoomed)
+  day = Daylight(tick, settings.wind, camera.size.y / F32(height))
+  last_tick = replace(edit @tick, tick)
+  ticks = F32(if last_tick is some(last) and last <= tick { tick - last } else { drying_ticks })
   @drift += ticks * day.wind * 1.2
 
-  front = Facade {
-    building: @elevation_of(settings.pieces, day.pixel),
-    stains: facade.draw_stains(edit frame, world.wall),
-    wetness: water.draw_wetness(edit frame, world.wall.films, ticks),
-    new_until: settings.shown_new * elevation.size.x,
+  current =
+    @current.paint(edit frame, walls.current.wall, settings.pieces, day, ticks, settings.shown_new)
+
+  // This is kept up while it's out of sight, so that it's as wet as it should be when it's shown.
+  pinned = if walls.pinned is some(world) {
+    some(@pinned.paint(edit frame, world.wall, settings.pinned_pieces, day, ticks, 0))
+  } else {
+    none
   }
 
-  drift = @drift
-  street_stains = street.draw_stains(edit frame, world.wall)
+  (drift, divider) = (@drift, width * settings.shown_pinned / 100)
   frame.render_to_screen(black, (edit pass) => {
     pass.camera = camera
-    pass.fill(pixel => if pixel.position_2d().y < ground {
-      in_front_of_town(front, pixel.position_2d(), day, drift)
-    } else {
-      street.color_at(pixel.position_2d(), street_stains, front, day)
-    })
+    if pinned is some(painted) and walls.pinned is some(world) {
+      pass.set_scissor(0, 0, divider, height)
+      painted.draw(edit pass, world.wall.films, day, drift)
+      pass.set_scissor(divider, 0, width - divider, height)
+    }
 
-    water.draw_drips(edit pass, world.wall.films, day)
+    current.draw(edit pass, walls.current.wall.films, day, drift)
+    pass.set_scissor(0, 0, width, height)
     people.draw(edit pass, day)
     water.draw_rain(edit pass, day)
     blueprint.draw(edit pass, settings.preview)
   })
 }
 
+fn Painter.paint(
+  edit self,
+  edit frame: g.Frame,
+  wall: Wall,
+  pieces: [Piece],
+  day: Daylight,
+  ticks: F32,
+  shown_new: F32,
+) -> Painted {
+  front = Facade {
+    building: @elevation_of(pieces, day.pixel),
+    stains: facade.draw_stains(edit frame, wall),
+    wetness: water.draw_wetness(edit frame, @layer, wall.films, ticks),
+    new_until: shown_new * elevation.size.x,
+  }
+
+  Painted { front, street_stains: street.draw_stains(edit frame, wall) }
+}
+
 // The elevation is only drawn again if the design has changed, or the screen needs other detail.
-fn Scene.elevation_of(edit self, pieces: [Piece], pixel: F32) -> Elevation {
+fn Painter.elevation_of(edit self, pieces: [Piece], pixel: F32) -> Elevation {
   detail = Detail(i32((1 / pixel).ceil().to_int_clamped(1, 4)))
   if @building is some(kept) and kept.detail == detail and @pieces == pieces { return kept }
 
   drawn = Elevation(pieces, detail)
   (@building, @pieces) = (drawn, pieces)
   drawn
+}
+
+fn Painted.draw(self, edit pass: g.RenderPass, films: [Film], day: Daylight, drift: F32) {
+  pass.fill(pixel => if pixel.position_2d().y < ground {
+    in_front_of_town(@front, pixel.position_2d(), day, drift)
+  } else {
+    street.color_at(pixel.position_2d(), @street_stains, @front, day)
+  })
+
+  water.draw_drips(edit pass, films, day)
 }
 
 // The town is only painted where the building doesn't hide it.

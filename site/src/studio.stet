@@ -29,6 +29,9 @@ pub var destination: Year? = none
 // How much of the building, from the left, is shown as it was when it was new.
 pub var shown_new: Percent = 0
 
+// How far across the picture the pinned wall gives way to the current one.
+pub var divider: Percent = 50
+
 // This counts the fresh starts, so that the world can tell when there's been another.
 pub var starts = 0
 
@@ -47,6 +50,8 @@ var scrubbed: List<Vec2> = []
 pub live is_drawing = @stroke is not none
 pub live is_comparing = drawing.pinned is not none
 pub live pieces = drawing.design.pieces()
+pub live pinned_pieces = (drawing.pinned else Design {}).pieces()
+pub live shown_pinned = if @is_comparing and not @is_drawing { @divider } else { 0 }
 pub live preview = preview_of(drawing.design, @stroke, @tool, @pointer)
 
 // The tools that change a piece show which one before they're pressed.
@@ -87,6 +92,8 @@ pub fn set_wind(chosen: Wind) { @wind = chosen }
 
 pub fn show_new(part: Percent) { @shown_new = part }
 
+pub fn move_divider(to: Percent) { @divider = to }
+
 pub fn set_pace(chosen: Pace) { (@pace, @destination) = (chosen, none) }
 
 pub fn start_clean() {
@@ -120,6 +127,7 @@ task begin_comparing {
   run while @is_comparing
   restart on drawing.pinned
 
+  @divider = 50
   start_clean()
 }
 

@@ -101,6 +101,8 @@ pub fn rebuild(tab: BrowserTab, change: fn()) {
 // This goes by hue, since a carving has its own shadows.
 pub fn is_copper(seen: TestColor) -> Bool { seen.r * 10 > seen.g * 14 and seen.g > seen.b }
 
+pub fn is_green(seen: TestColor) -> Bool { seen.g > seen.r + 20 and seen.g > seen.b }
+
 // With no GPU, a test can still feel for the town hall's plaque with the chisel. Zoomed out, that
 // covers the pixels from (302, 205) to (378, 243).
 pub fn open_with_chisel() -> BrowserTab {

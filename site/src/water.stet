@@ -28,27 +28,32 @@ fn beads(films: [Film], stage: Stage) -> gpu.Buffer<Bead> {
 }
 
 // A picture of the wall, whose red is the running water and whose green is the damp that it leaves.
-// Both fade by the `ticks` that have passed since the last one.
-pub fn draw_wetness(edit frame: g.Frame, films: [Film], ticks: F32) -> g.Texture {
+// Both fade by the `ticks` that have passed since the last one in the same `layer`.
+pub fn draw_wetness(edit frame: g.Frame, layer: Size, films: [Film], ticks: F32) -> g.Texture {
   running = beads(films, :on_wall)
   fade = rgb(0.8, 0.985, 0).map(share => share.pow(ticks))
 
   // A trail reaches back to about where its film was in the last frame, so that it has no gaps.
   trail = 3 + clamp(ticks, 1, 3) * 3
-  frame.render_to_persistent_texture(0, grid.columns * 2, grid.rows * 2, (edit pass, before) => {
-    pass.camera = elevation.camera
-    pass.fill(pixel => pixel.sample(before, pixel.uv).rgb() * fade)
-    pass.draw_quads(
-      running,
-      :max,
-      bead => Quad.rectangle(bead.at - vec2(0, trail / 2 - 1.5), vec2(3.5, trail), 0),
-      (pixel, bead) => {
-        off_center = abs(pixel.uv.x - 0.5) * 2
-        core = smoothstep(0.45, 0, off_center) * bead.fullness * (0.7 + pixel.uv.y * 0.3)
-        rgba(core, smoothstep(1, 0.1, off_center), 0, 1)
-      },
-    )
-  })
+  frame.render_to_persistent_texture(
+    layer,
+    grid.columns * 2,
+    grid.rows * 2,
+    (edit pass, before) => {
+      pass.camera = elevation.camera
+      pass.fill(pixel => pixel.sample(before, pixel.uv).rgb() * fade)
+      pass.draw_quads(
+        running,
+        :max,
+        bead => Quad.rectangle(bead.at - vec2(0, trail / 2 - 1.5), vec2(3.5, trail), 0),
+        (pixel, bead) => {
+          off_center = abs(pixel.uv.x - 0.5) * 2
+          core = smoothstep(0.45, 0, off_center) * bead.fullness * (0.7 + pixel.uv.y * 0.3)
+          rgba(core, smoothstep(1, 0.1, off_center), 0, 1)
+        },
+      )
+    },
+  )
 }
 
 const droplet = rgb(0.8, 0.88, 1)
