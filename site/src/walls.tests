@@ -2,6 +2,7 @@ import shading { vec2 }
 import ./buildings { Building }
 import ./helpers { Spot, drag, tap, total, unlike_cells }
 import ./wall { Wall }
+import ./differences { Tally }
 import ./grid
 
 fn compared(design: Design) -> Walls { Walls(design, design) }
@@ -27,6 +28,9 @@ test "equal designs get equal stains, through a change of wind and a scrubbing" 
 
   play_to(edit walls, 50, wind: -60)
   expect walls.pinned == walls.current and not walls.is_unfair
+  found = differences.between(walls.current.wall, pinned_wall(walls))
+  expect found.tints.all(tint => tint == :alike)
+    and found.tally == Tally { built: found.tally.built }
 }
 
 test "a groove in a low sill only changes the stains that its water can reach" {
@@ -38,6 +42,12 @@ test "a groove in a low sill only changes the stains that its water can reach" {
   (current, pinned) = (walls.current.wall, pinned_wall(walls))
   expect unlike_cells(current, pinned).all(((x, y)) => y >= 380 and x <= 200)
   expect soot(current, (62, 102), (388, 398)) > 2 * soot(pinned, (62, 102), (388, 398))
+
+  found = differences.between(current, pinned)
+  tinted = List.filled_by(400, k => found.tints[grid.cell_at(62 + k / 10, 388 + k % 10)])
+  expect tinted.count(tint => tint == :more) > 360
+  expect 0 < found.tally.share(found.tally.sootier) < 20
+  expect found.tally.greener == 0 and found.tally.less_green == 0
 }
 
 test "a groove under a plaque takes the green from the wall to the pavement" {

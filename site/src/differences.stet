@@ -1,0 +1,72 @@
+// Where the current wall looks different from the pinned one.
+import ./grid { Cell, cell_count }
+import ./wall { Wall }
+
+pub type Change = alike | more | less
+
+// This much of each hides half of the stone's color, as facade.stet paints it.
+const half_soot = 11_000
+const half_green = 5_400
+
+// In thousandths of the stone's color.
+const least_visible = 50
+
+// How much of the stone's color a stain hides, in thousandths. A trace hardly shows, and nor does
+// more soot on what's already black.
+fn cover(amount: Size, half: Size) -> Int {
+  require half > 0
+
+  1000 * amount * amount / (amount * amount + half * half)
+}
+
+fn change(current: Size, pinned: Size, half: Size) -> Change {
+  require half > 0
+
+  if current == pinned { return :alike }
+  gain = cover(current, half) - cover(pinned, half)
+  if gain >= least_visible { :more } else if gain <= -least_visible { :less } else { :alike }
+}
+
+// Each counts cells that are built in both walls. Soot and green are counted apart, so a cell may
+// be both sootier and less green.
+pub data Tally {
+  built: Size = 0,
+  sootier: Size = 0,
+  less_sooty: Size = 0,
+  greener: Size = 0,
+  less_green: Size = 0,
+}
+
+// There's a tint for each cell.
+pub data Differences { tints: List<Change>, tally: Tally }
+
+pub fn between(current: Wall, pinned: Wall) -> Differences {
+  var tints = List.filled(cell_count, Change.alike), tally = Tally {}
+  for cell in 0..cell_count {
+    if current.relief.surface(cell) == :air or pinned.relief.surface(cell) == :air { continue }
+    soot = change(soot_at(current, cell), soot_at(pinned, cell), half_soot)
+    green = change(current.green.at(cell), pinned.green.at(cell), half_green)
+    tints[cell] = if green == :alike { soot } else { green }
+
+    tally.built += 1
+    if soot == :more { tally.sootier += 1 }
+    if soot == :less { tally.less_sooty += 1 }
+    if green == :more { tally.greener += 1 }
+    if green == :less { tally.less_green += 1 }
+  }
+
+  Differences { tints, tally }
+}
+
+fn soot_at(wall: Wall, cell: Cell) -> Int { wall.dust.at(cell) + wall.crust.at(cell) }
+
+// A count's share of the cells, to the nearest tenth of a percent, but never rounded away.
+pub fn Tally.share(self, count: Size) -> Int {
+  require count <= @built
+  claim (result == 0) == (count == 0)
+  claim 2 * (result * @built - count * 1000).abs() <= @built
+    or (result == 1 and count * 1000 < @built)
+
+  if count == 0 { return 0 }
+  max((count * 2000 + @built) / (2 * @built), 1)
+}
