@@ -48,14 +48,21 @@ aside .years { grid-template-columns: 1fr auto auto; align-items: center; gap: 6
 .buildings { display: grid; grid-template-columns: repeat(5, auto); gap: 5px; }
 .buildings button { padding-inline: 0; }
 
+.differences { display: grid; grid-template-columns: 1fr 1fr; gap: 2px 20px; margin: 0; }
+.differences div { display: flex; align-items: baseline; justify-content: space-between; gap: 4px; }
+.differences dd { margin: 0; font-variant-numeric: tabular-nums; }
+.differences .more { --swatch: #ff5a1f; }
+.differences .less { --swatch: #1aa3ff; }
+.key { font-size: 12px; }
 .keep { display: grid; grid-template-columns: 1fr 1fr; gap: 5px; }
 
 /* This stays in sight, wherever the panel has been scrolled to. */
-aside .alert { position: sticky; bottom: 0; order: 2; padding: 6px 10px; font-size: 13px; box-shadow: 0 0 8px 8px #f3eee3; }
+aside .alert { position: sticky; bottom: -8px; order: 2; padding: 6px 10px; font-size: 13px; box-shadow: 0 0 8px 8px #f3eee3; }
 aside:has(.alert) { scroll-padding-bottom: 100px; }
 
 .ledger { margin-top: auto; }
-.ledger [role=group] { display: grid; gap: 4px; }
+.ledger [role=group] { display: grid; grid-template-columns: 4em 1fr; align-items: center; }
+.ledger [role=group] dl { grid-column: 2; }
 .ledger h3 { margin: 0; font: 400 13px/1.4 var(--font-sans); }
 .ledger .wall { --swatch: #2b2926; }
 .ledger .runoff { --swatch: #4b93c9; }
@@ -64,7 +71,7 @@ aside:has(.alert) { scroll-padding-bottom: 100px; }
 .ledger .bar span { background: var(--swatch); }
 .ledger dl { display: grid; grid-template-columns: repeat(3, 1fr); margin: 0; }
 .ledger dl div { display: block; }
-.ledger dt::before { content: ""; display: inline-block; width: 8px; height: 8px; margin-right: 6px; border-radius: 50%; background: var(--swatch); }
+.ledger dt::before, .differences dt::before { content: ""; display: inline-block; width: 8px; height: 8px; margin-right: 6px; border-radius: 50%; background: var(--swatch); }
 .ledger dd { margin: 0 0 0 14px; font-variant-numeric: tabular-nums; }
 
 /* On a phone that's held upright, the controls scroll below the picture. */

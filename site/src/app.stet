@@ -4,6 +4,7 @@ import gpu
 import graphics
 import widgets/shortcuts
 import widgets/tooltips { Tooltips }
+import ./differences { Tally }
 import ./drawing
 import ./keys
 import ./panel { Panel }
@@ -76,7 +77,8 @@ task play {
       ticks_due -= 1.0
     }
 
-    studio.report(walls)
+    differences = if studio.shows_differences { walls.differences() } else { none }
+    studio.report(walls, differences?.tally else Tally {})
     graphics.resize_to_display(canvas)
     scene.draw(canvas, walls, Settings {
       pieces: studio.pieces,
@@ -86,6 +88,7 @@ task play {
       zoomed: picture.zoomed,
       shown_new: if studio.is_comparing { 0 } else { F32(studio.shown_new) / 100 },
       shown_pinned: studio.shown_pinned,
+      differences,
     })
   }
 }

@@ -1,4 +1,4 @@
-import test_tabs { BrowserTab, css, open_tab, wait }
+import test_tabs { BrowserTab, TestColor, css, open_blank_tab, open_tab, wait }
 import ./viewer {
   color, go_to, is_copper, is_green, is_paused, open_unpainted, point, rebuild, row, set_out,
   stroke, watch, year,
@@ -93,13 +93,22 @@ test "the keyboard keeps its place as a comparison begins and ends" {
   tab = open_tab("/")
   for label in ["Keep current", "Keep pinned"] {
     tab.press_in("Compare", "enter")
-    expect tab.is_focused("Divider")
+    expect tab.is_focused("Divider") and tab.value("Divider") == "50"
+    for key in ["right", "tab", "space"] { tab.press(key) }
+    expect tab.value("Divider") == "51" and tab.is_checked("Differences")
     tab.press_in(label, "enter")
     expect tab.is_focused("Compare")
   }
 }
 
 fn labels(tab: BrowserTab) -> List<Text> { tab.texts(css(".sides p")) }
+
+// A building that was built unpainted is only painted again for a view that needs other detail.
+fn repaint(tab: BrowserTab) {
+  tab.click("Zoom in")
+  rebuild(tab, () => tab.click("Zoom out"))
+  watch(tab, 0s)
+}
 
 fn look_with_divider(tab: BrowserTab, percent: Int) {
   tab.type("Divider", "{percent}")
@@ -159,10 +168,7 @@ test "a plain sill has green trails on the pinned side, and a grooved one a shad
   for label in ["Compare", "Drip groove"] { tab.click(label) }
   stroke(tab, (300, 202), (300, 202))
   go_to(tab, 50)
-
-  // The scene's two buildings are only painted again for a screen that needs other detail.
-  tab.click("Zoom in")
-  rebuild(tab, () => tab.click("Zoom out"))
+  repaint(tab)
   look_with_divider(tab, 100)
   (trails, plain_pavement) = green_columns(tab)
   expect row(tab, 320, 360, 214).sum() > 40 * 120
@@ -172,4 +178,58 @@ test "a plain sill has green trails on the pinned side, and a grooved one a shad
   (grooved_trails, grooved_pavement) = green_columns(tab)
   expect grooved_trails == 0 and grooved_pavement >= 8
   expect row(tab, 320, 360, 214).all(brightness => brightness < 70)
+}
+
+fn is_orange(seen: TestColor) -> Bool { seen.r > seen.g + 60 and seen.r > seen.b + 60 }
+
+fn is_blue(seen: TestColor) -> Bool { seen.b > seen.r + 60 }
+
+// How many cells under the town hall's low left sill are orange, and how many are blue.
+fn tinted(tab: BrowserTab) -> (Int, Int) {
+  seen = List.filled_by(40, k => color(tab, 62 + k, 391))
+  (seen.count(is_orange), seen.count(is_blue))
+}
+
+fn four_shares(tab: BrowserTab) -> List<Text> { tab.texts(css(".differences div")) }
+
+test "Differences tints and counts what a groove changes, on all of the current wall" {
+  set_time_limit(30m)
+  tab = open_unpainted()
+  for label in ["Pause", "Compare", "Differences", "Drip groove"] { tab.click(label) }
+  go_to(tab, 1)
+  expect four_shares(tab) == ["Sootier 0.0%", "Less sooty 0.0%", "Greener 0.0%", "Less green 0.0%"]
+
+  stroke(tab, (82, 383), (82, 383))
+  go_to(tab, 16)
+  repaint(tab)
+  expect labels(tab) == ["Current"]
+
+  // The plain sill has one dark finger, which is two cells wide.
+  expect tinted(tab) == (37, 2)
+  expect [(178, 391), (82, 370), (462, 391)].all(((x, y)) => not is_orange(color(tab, x, y)))
+  expect four_shares(tab) == ["Sootier 0.8%", "Less sooty 0.2%", "Greener 0.0%", "Less green 0.0%"]
+
+  // The pinned wall's shadow under the right wing's cornice is one that this one has lost.
+  stroke(tab, (500, 96), (500, 96))
+  go_to(tab, 8)
+  repaint(tab)
+  expect List.filled_by(40, k => color(tab, 480 + k, 114)).count(is_blue) > 10
+
+  tab.click("Differences")
+  look_with_divider(tab, 0)
+  expect tinted(tab) == (0, 0) and four_shares(tab).is_empty()
+}
+
+test "a comparison fits a phone, and works by touch" {
+  set_time_limit(10m)
+  tab = open_blank_tab()
+  tab.add_touch_screen()
+  tab.resize(320, 640)
+  tab.visit("/")
+  for label in ["Compare", "Go", "Differences"] { tab.tap(label) }
+  expect tab.is_visible("Going to 50…") and four_shares(tab).size == 4
+  expect not tab.overflows_horizontally(css("html"))
+    and not tab.overflows_horizontally(css("aside"))
+  tab.tap("Keep current")
+  expect tab.is_visible("Then and now")
 }

@@ -5,6 +5,7 @@ import shading { Rgb, Vec2, black, vec2 }
 import extra/zoomable/zoom { Zoom }
 import ./blueprint
 import ./daylight { Daylight, ground }
+import ./differences { Differences }
 import ./elevation { Detail, Elevation }
 import ./facade { Facade }
 import ./film { Film, Wind }
@@ -12,6 +13,7 @@ import ./framing
 import ./people
 import ./piece { Piece }
 import ./street
+import ./tints
 import ./town
 import ./wall { Wall }
 import ./walls { Walls }
@@ -27,6 +29,7 @@ pub data Settings {
   zoomed: Zoom,
   shown_new: F32,
   shown_pinned: Int,
+  differences: Differences?,
 }
 
 // What's kept from one frame to the next. `drift` is how far the wind has carried the clouds.
@@ -79,6 +82,7 @@ pub fn Scene.draw(edit self, canvas: HTMLCanvasElement, walls: Walls, settings: 
 
     current.draw(edit pass, walls.current.wall.films, day, drift)
     pass.set_scissor(0, 0, width, height)
+    if settings.differences is some(found) { tints.draw(edit pass, found.tints) }
     people.draw(edit pass, day)
     water.draw_rain(edit pass, day)
     blueprint.draw(edit pass, settings.preview)

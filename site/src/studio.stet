@@ -2,6 +2,7 @@
 import shading { Vec2 }
 import ./buildings { Building }
 import ./design { Design }
+import ./differences { Tally }
 import ./drawing
 import ./film { Wind }
 import ./piece { Piece }
@@ -31,6 +32,7 @@ pub var shown_new: Percent = 0
 
 // How far across the picture the pinned wall gives way to the current one.
 pub var divider: Percent = 50
+pub var shows_differences = false
 
 // This counts the fresh starts, so that the world can tell when there's been another.
 pub var starts = 0
@@ -39,6 +41,7 @@ pub var year = 0
 pub var soot = Shares {}
 pub var pinned_soot = Shares {}
 pub var is_unfair = false
+pub var tally = Tally {}
 
 // The drag that's under way, and where the pointer is.
 var stroke: Stroke? = none
@@ -51,7 +54,13 @@ pub live is_drawing = @stroke is not none
 pub live is_comparing = drawing.pinned is not none
 pub live pieces = drawing.design.pieces()
 pub live pinned_pieces = (drawing.pinned else Design {}).pieces()
-pub live shown_pinned = if @is_comparing and not @is_drawing { @divider } else { 0 }
+
+pub live shown_pinned = if @is_comparing and not @is_drawing and not @shows_differences {
+  @divider
+} else {
+  0
+}
+
 pub live preview = preview_of(drawing.design, @stroke, @tool, @pointer)
 
 // The tools that change a piece show which one before they're pressed.
@@ -94,6 +103,8 @@ pub fn show_new(part: Percent) { @shown_new = part }
 
 pub fn move_divider(to: Percent) { @divider = to }
 
+pub fn show_differences(is_on: Bool) { @shows_differences = is_on }
+
 pub fn set_pace(chosen: Pace) { (@pace, @destination) = (chosen, none) }
 
 pub fn start_clean() {
@@ -127,11 +138,11 @@ task begin_comparing {
   run while @is_comparing
   restart on drawing.pinned
 
-  @divider = 50
+  (@divider, @shows_differences) = (50, false)
   start_clean()
 }
 
-pub fn report(walls: Walls) {
+pub fn report(walls: Walls, counted: Tally) {
   @year = walls.current.year()
   @soot = shares.of(walls.current.wall.ledger())
   @pinned_soot = if walls.pinned is some(pinned) {
@@ -141,4 +152,5 @@ pub fn report(walls: Walls) {
   }
 
   @is_unfair = walls.is_unfair
+  @tally = counted
 }

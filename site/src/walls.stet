@@ -2,6 +2,7 @@
 // age or wash the two together.
 import shading { Vec2 }
 import ./design { Design }
+import ./differences { Differences }
 import ./film { Wind }
 import ./weather
 import ./world { World }
@@ -24,6 +25,10 @@ pub type Walls {
 
 pub fn Walls.new(design: Design, pinned: Design?) -> Walls {
   Walls { current: World(design), pinned: pinned.map(kept => World(kept)) }
+}
+
+pub fn Walls.differences(self) -> Differences? {
+  differences.between(@current.wall, (try @pinned).wall)
 }
 
 pub fn Walls.step(edit self, wind: Wind) {
