@@ -19,9 +19,21 @@ fn cover(amount: Size, half: Size) -> Int {
   1000 * amount * amount / (amount * amount + half * half)
 }
 
+proof fn cover_grows(less: Size, more: Size, half: Size) {
+  require half > 0 and less <= more
+  claim if cover(less, half) returns low and cover(more, half) returns high { low <= high }
+
+  (small, large, rest) = (less * less, more * more, half * half)
+  prove small <= large and rest > 0
+  prove small * (large + rest) <= large * (small + rest)
+}
+
 fn change(current: Size, pinned: Size, half: Size) -> Change {
   require half > 0
+  claim if result == :more { current > pinned }
+  claim if result == :less { current < pinned }
 
+  proof cover_grows(min(current, pinned), max(current, pinned), half)
   if current == pinned { return :alike }
   gain = cover(current, half) - cover(pinned, half)
   if gain >= least_visible { :more } else if gain <= -least_visible { :less } else { :alike }
@@ -41,8 +53,26 @@ pub data Tally {
 pub data Differences { tints: List<Change>, tally: Tally }
 
 pub fn between(current: Wall, pinned: Wall) -> Differences {
+  claim result.tints.size == cell_count
+  claim every cell: Cell { result.tints[cell] == tint_at(cell, current, pinned) }
+  claim is_tally(result.tally, cell_count, current, pinned)
+
+  // A cell is only tinted for more, or for less, if that's so of its soot or its green.
+  claim every cell: Cell {
+    match result.tints[cell] {
+      :more => has_more(current, pinned, cell)
+      :less => has_more(pinned, current, cell)
+      :alike => true
+    }
+  }
+
   var tints = List.filled(cell_count, Change.alike), tally = Tally {}
   for cell in 0..cell_count {
+    invariant is_tally(tally, cell, current, pinned)
+    invariant every other: Cell {
+      tints[other] == (if other < cell { tint_at(other, current, pinned) } else { Change.alike })
+    }
+
     if current.relief.surface(cell) == :air or pinned.relief.surface(cell) == :air { continue }
     soot = change(soot_at(current, cell), soot_at(pinned, cell), half_soot)
     green = change(current.green.at(cell), pinned.green.at(cell), half_green)
@@ -59,6 +89,42 @@ pub fn between(current: Wall, pinned: Wall) -> Differences {
 }
 
 fn soot_at(wall: Wall, cell: Cell) -> Int { wall.dust.at(cell) + wall.crust.at(cell) }
+
+spec fn has_more(wall: Wall, other: Wall, cell: Cell) -> Bool {
+  wall.dust.at(cell) + wall.crust.at(cell) > other.dust.at(cell) + other.crust.at(cell)
+    or wall.green.at(cell) > other.green.at(cell)
+}
+
+// The changes in soot and in green, or none unless the cell is built in both walls.
+spec fn changes_at(cell: Cell, current: Wall, pinned: Wall) -> (Change, Change)? {
+  if current.relief.surface(cell) == :air or pinned.relief.surface(cell) == :air { return none }
+  (
+    change(soot_at(current, cell), soot_at(pinned, cell), half_soot),
+    change(current.green.at(cell), pinned.green.at(cell), half_green),
+  )
+}
+
+spec fn tint_at(cell: Cell, current: Wall, pinned: Wall) -> Change {
+  match changes_at(cell, current, pinned) {
+    none => :alike
+    some((soot, :alike)) => soot
+    some((_, green)) => green
+  }
+}
+
+// Whether a tally is that of the cells before `end`.
+spec fn is_tally(tally: Tally, end: Int, current: Wall, pinned: Wall) -> Bool {
+  require 0 <= end <= cell_count
+
+  cells = range_list(0, end)
+  tally.built == cells.count(cell => changes_at(cell, current, pinned) is not none)
+    and tally.sootier == cells.count(cell => changes_at(cell, current, pinned) is some((:more, _)))
+    and tally.less_sooty
+      == cells.count(cell => changes_at(cell, current, pinned) is some((:less, _)))
+    and tally.greener == cells.count(cell => changes_at(cell, current, pinned) is some((_, :more)))
+    and tally.less_green
+      == cells.count(cell => changes_at(cell, current, pinned) is some((_, :less)))
+}
 
 // A count's share of the cells, to the nearest tenth of a percent, but never rounded away.
 pub fn Tally.share(self, count: Size) -> Int {

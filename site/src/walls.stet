@@ -22,8 +22,43 @@ pub type Walls {
 }
   // The two walls are always the same age.
   claim if @pinned is some(pinned) { pinned.tick == @current.tick }
+  // Walls that are just alike stay so, until the drawing changes or the comparison ends.
+  claim every pub method except [follow, unpin] { not (old self).are_twins() or @are_twins() }
+  // On a trip, each wall is what playing from clean would have made of it by now.
+  claim if @trip is some(trip) {
+    @current.tick <= trip.year * weather.ticks_per_year
+      and is_played(@current, trip.wind)
+      and if @pinned is some(pinned) { is_played(pinned, trip.wind) }
+  }
+
+spec fn Walls.are_twins(self) -> Bool { @pinned is some(pinned) and identical(pinned, @current) }
+
+// What becomes of a world that's all alone. These are only for the claims.
+fn stepped(world: World, wind: Wind) -> World {
+  var next = world
+  next.step(wind)
+  next
+}
+
+fn scrubbed(world: World, at: Vec2) -> World {
+  var next = world
+  next.scrub(at)
+  next
+}
+
+spec fn played(clean: World, wind: Wind, ticks: Int) -> World {
+  if ticks <= 0 { clean } else { stepped(played(clean, wind, ticks - 1), wind) }
+}
+
+spec fn is_played(world: World, wind: Wind) -> Bool {
+  identical(world, played(world.cleaned(), wind, world.tick))
+}
 
 pub fn Walls.new(design: Design, pinned: Design?) -> Walls {
+  claim result.current.tick == 0 and not result.is_unfair
+  claim (result.pinned is none) == (pinned is none)
+  claim if identical(pinned, some(design)) { result.are_twins() }
+
   Walls { current: World(design), pinned: pinned.map(kept => World(kept)) }
 }
 
@@ -32,12 +67,19 @@ pub fn Walls.differences(self) -> Differences? {
 }
 
 pub fn Walls.step(edit self, wind: Wind) {
+  // Both get the same wind, and nothing passes between them.
+  claim identical(@current, stepped(old @current, wind))
+  claim identical(@pinned, (old @pinned).map(pinned => stepped(pinned, wind)))
+
   @trip = none
   @current.step(wind)
   if edit @pinned is some(pinned) { pinned.step(wind) }
 }
 
 pub fn Walls.scrub(edit self, at: Vec2) {
+  claim identical(@current, scrubbed(old @current, at))
+  claim identical(@pinned, (old @pinned).map(pinned => scrubbed(pinned, at)))
+
   @trip = none
   @current.scrub(at)
   if edit @pinned is some(pinned) { pinned.scrub(at) }
@@ -45,17 +87,35 @@ pub fn Walls.scrub(edit self, at: Vec2) {
 
 // Makes the current wall match the drawing, if it doesn't already.
 pub fn Walls.follow(edit self, design: Design) {
+  claim identical(@pinned, old @pinned) and @current.tick == old @current.tick
+  claim @is_unfair
+    == (old @is_unfair
+      or (@pinned is not none and @current.tick > 0 and design != old @current.design))
+
   if design == @current.design { return }
   if @pinned is not none and @current.tick > 0 { @is_unfair = true }
   @trip = none
   @current.follow(design)
 }
 
-pub fn Walls.unpin(edit self) { (@pinned, @is_unfair) = (none, false) }
+pub fn Walls.unpin(edit self) {
+  claim @pinned is none and identical(@current, old @current)
+
+  (@pinned, @is_unfair) = (none, false)
+}
 
 // Goes one tick further, and returns whether the walls are there. Unless they're on this trip
 // already, they start clean first.
 pub fn Walls.travel(edit self, trip: Trip) -> Bool {
+  spec ticks = trip.year * weather.ticks_per_year
+  claim result == (@current.tick == ticks)
+  claim @current.tick == min(if old @trip == trip { old @current.tick + 1 } else { 1 }, ticks)
+  claim identical(@current, played((old @current).cleaned(), trip.wind, @current.tick))
+  claim identical(
+    @pinned,
+    (old @pinned).map(pinned => played(pinned.cleaned(), trip.wind, @current.tick)),
+  )
+
   if @trip != trip {
     self = Walls { current: @current.cleaned(), pinned: @pinned.map(kept => kept.cleaned()) }
   }
