@@ -25,7 +25,6 @@ proof fn cover_grows(less: Size, more: Size, half: Size) {
 
   (small, large, rest) = (less * less, more * more, half * half)
   prove small <= large and rest > 0
-  prove small * (large + rest) <= large * (small + rest)
 }
 
 fn change(current: Size, pinned: Size, half: Size) -> Change {

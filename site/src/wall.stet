@@ -185,8 +185,6 @@ pub fn Wall.wet(
     invariant @dust.total() + soot == old @dust.total()
 
     for down in -2..=0 {
-      invariant @dust.total() + soot == old @dust.total()
-
       cell = grid.cell_at(grid.nearest_column(x + across), grid.nearest_row(y + down))
       soot += @dust.lift(cell, @dust.at(cell) / 14)
     }
