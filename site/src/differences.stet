@@ -1,8 +1,12 @@
 // Where the current wall looks different from the pinned one.
 import ./grid { Cell, cell_count }
+import ./stain
 import ./wall { Wall }
 
 pub type Change = alike | more | less
+
+// What one cell has of soot, which is dust and crust, or of green.
+type Amount = Int where 0 <= it <= 2 * stain.most
 
 // This much of each hides half of the stone's color, as facade.stet paints it.
 const half_soot = 11_000
@@ -13,21 +17,24 @@ const least_visible = 50
 
 // How much of the stone's color a stain hides, in thousandths. A trace hardly shows, and nor does
 // more soot on what's already black.
-fn cover(amount: Size, half: Size) -> Int {
+fn cover(amount: Amount, half: Amount) -> Int {
   require half > 0
 
   1000 * amount * amount / (amount * amount + half * half)
 }
 
-proof fn cover_grows(less: Size, more: Size, half: Size) {
+proof fn cover_grows(less: Amount, more: Amount, half: Amount) {
   require half > 0 and less <= more
   claim if cover(less, half) returns low and cover(more, half) returns high { low <= high }
 
   (small, large, rest) = (less * less, more * more, half * half)
   prove small <= large and rest > 0
+
+  // The two fractions, multiplied out.
+  prove small * (large + rest) <= large * (small + rest)
 }
 
-fn change(current: Size, pinned: Size, half: Size) -> Change {
+fn change(current: Amount, pinned: Amount, half: Amount) -> Change {
   require half > 0
   claim if result == :more { current > pinned }
   claim if result == :less { current < pinned }
@@ -87,7 +94,7 @@ pub fn between(current: Wall, pinned: Wall) -> Differences {
   Differences { tints, tally }
 }
 
-fn soot_at(wall: Wall, cell: Cell) -> Int { wall.dust.at(cell) + wall.crust.at(cell) }
+fn soot_at(wall: Wall, cell: Cell) -> Amount { wall.dust.at(cell) + wall.crust.at(cell) }
 
 spec fn has_more(wall: Wall, other: Wall, cell: Cell) -> Bool {
   wall.dust.at(cell) + wall.crust.at(cell) > other.dust.at(cell) + other.crust.at(cell)

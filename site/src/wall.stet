@@ -349,7 +349,7 @@ fn Wall.drain(edit self) {
       and @soot_below(x) == (old self).soot_below(x) + soot_ending_in(old @films, x)
   }
 
-  for k, film in @films {
+  for k in 0..@films.size {
     invariant @dust.total()
       == old @dust.total() + @films[..k].sum(done => if is_spent(done) { done.soot } else { 0 })
     invariant @green.total() + @chipped
@@ -361,12 +361,14 @@ fn Wall.drain(edit self) {
         and @soot_below(x) == (old self).soot_below(x) + soot_ending_in(@films[..k], x)
     }
 
-    if film.water == 0 {
-      @dust.add_to_street(film.x, film.soot)
-      @chipped += film.copper
-    } else if film.stage == :in_street {
-      @dust.add_to_street(film.x, film.soot)
-      @green.add_to_street(film.x, film.copper)
+    // A page copies a film to name it, so only the spent ones are named.
+    if @films[k].stage != :in_street and @films[k].water > 0 { continue }
+    spent = @films[k]
+    @dust.add_to_street(spent.x, spent.soot)
+    if spent.water > 0 {
+      @green.add_to_street(spent.x, spent.copper)
+    } else {
+      @chipped += spent.copper
     }
   }
 
