@@ -37,6 +37,10 @@ const most_ticks_per_frame = 6.25
 // A trip stops for a frame this often, so that the page responds.
 const travel_per_frame = 40ms
 
+// If a trip's frame takes longer than this, painting is holding it up. So it goes unpainted for
+// three times as long as that frame took, or for a second at most.
+const slow_frame_seconds = 0.08
+
 // Goes as far as there's time for, but never past the start of a year, so that each is counted.
 fn travel(edit walls: Walls, trip: Trip) {
   began = Clock.monotonic()
@@ -54,7 +58,7 @@ task play {
 
   // The walls are all on the CPU, so they outlast a GPU. The scene's pictures don't.
   var walls = Walls(drawing.design, drawing.pinned), scene = Scene(), gpu_number = @gpus_found
-  var last_frame = await Window.next_frame(), ticks_due = 0.25
+  var last_frame = await Window.next_frame(), ticks_due = 0.25, unpainted_until = 0.0
   loop {
     now = await Window.next_frame()
     seconds = (now - replace(edit last_frame, now)) / 1000.0
@@ -79,6 +83,11 @@ task play {
 
     differences = if studio.shows_differences { walls.differences() } else { none }
     studio.report(walls, differences?.tally else Tally {})
+    if studio.destination is not none and not studio.is_drawing {
+      if now < unpainted_until { continue }
+      if seconds > slow_frame_seconds { unpainted_until = now + min(seconds * 3.0, 1.0) * 1000.0 }
+    }
+
     graphics.resize_to_display(canvas)
     scene.draw(canvas, walls, Settings {
       pieces: studio.pieces,
