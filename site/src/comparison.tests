@@ -141,6 +141,12 @@ test "each side of the divider has its own pieces, and a stroke shows all of the
   expect labels(tab) == ["Pinned"]
   expect is_copper(color(tab, 345, 204)) and not is_copper(color(tab, 470, 262))
 
+  rebuild(tab, () => tab.reload())
+  watch(tab, 0s)
+  expect year(tab) == 0
+  expect is_copper(color(tab, 318, 204)) and is_copper(color(tab, 470, 262))
+
+  tab.type("Divider", "100")
   tab.click("Keep current")
   watch(tab, 0s)
   expect labels(tab).is_empty() and is_copper(color(tab, 70, 56))
@@ -178,6 +184,23 @@ test "a plain sill has green trails on the pinned side, and a grooved one a shad
   (grooved_trails, grooved_pavement) = green_columns(tab)
   expect grooved_trails == 0 and grooved_pavement >= 8
   expect row(tab, 320, 360, 214).all(brightness => brightness < 70)
+}
+
+test "each side has its own drips" {
+  set_time_limit(20m)
+  tab = open_unpainted()
+  for label in ["Pause", "Compare", "Drip groove"] { tab.click(label) }
+  stroke(tab, (320, 316), (320, 316))
+  go_to(tab, 4)
+  repaint(tab)
+
+  // Only the pinned canopy still has its groove, so only there do drips shine against the door.
+  bright = [100, 0].map(percent => {
+    look_with_divider(tab, percent)
+    [370, 390, 410].flat_map(y => row(tab, 300, 340, y)).count(brightness => brightness > 130)
+  })
+
+  expect bright[0] > 2 * bright[1]
 }
 
 fn is_orange(seen: TestColor) -> Bool { seen.r > seen.g + 60 and seen.r > seen.b + 60 }

@@ -54,7 +54,7 @@ pub fn pin() {
 
 pub fn unpin() { set_pinned(none) }
 
-// The design is saved as the drawing before it's unpinned, so that it's never in neither place.
+// The design becomes the drawing first, so that it's saved there before it's unpinned.
 pub fn start_from_pinned() {
   @saved_pinned.read_again()
   if @pinned is some(kept) { start_from(kept) }

@@ -213,6 +213,15 @@ test "with no room, comparing goes on, the page says so, and the next change tri
   expect saved_design(tab) == Building.blank.design() and saved_pinned(tab) == saved_design(tab)
 }
 
+test "a design that was pinned with no room can still be kept" {
+  tab = open_tab("/")
+  tab.set_storage_full(true)
+  for label in ["Chapel", "Compare", "Gallery", "Keep pinned"] { tab.click(label) }
+  tab.set_storage_full(false)
+  tab.click("Compare")
+  expect saved_design(tab) == Building.chapel.design() and saved_pinned(tab) == saved_design(tab)
+}
+
 test "a tab that has missed another's changes still pins and keeps the newest designs" {
   (chapel, gallery) = (Building.chapel.design(), Building.gallery.design())
   tab = open_tab("/")

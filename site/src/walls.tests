@@ -1,6 +1,6 @@
 import shading { vec2 }
 import ./buildings { Building }
-import ./helpers { Spot, drag, tap, total, unlike_cells }
+import ./helpers { Scribbles, Spot, drag, highest_difference, scribble, tap, total, unlike_cells }
 import ./wall { Wall }
 import ./differences { Tally }
 import ./grid
@@ -48,6 +48,27 @@ test "a groove in a low sill only changes the stains that its water can reach" {
   expect tinted.count(tint => tint == :more) > 360
   expect 0 < found.tally.share(found.tally.sootier) < 20
   expect found.tally.greener == 0 and found.tally.less_green == 0
+}
+
+test "a change in mid-shower, a new wind and the brush leave the rows well above it alike" (
+  building: Building,
+  scribbles: Scribbles,
+  winds: (Wind, Wind),
+  scrubbed: Spot,
+) {
+  set_time_limit(10m)
+  var design = building.design(), walls = compared(building.design()), highest = grid.rows
+  play_to(edit walls, 2, wind: winds.0)
+  for drawn in scribbles {
+    scribble(edit design, drawn)
+    walls.follow(design)
+    highest = min(highest, highest_difference(walls.current.wall.relief, pinned_wall(walls).relief))
+    for _ in 0..5 { walls.step(winds.1) }
+  }
+
+  walls.scrub(scrubbed.place())
+  play_to(edit walls, 3, wind: winds.1)
+  expect unlike_cells(walls.current.wall, pinned_wall(walls)).all(((_, y)) => y >= highest - 3)
 }
 
 test "a groove under a plaque takes the green from the wall to the pavement" {
