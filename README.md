@@ -3,9 +3,13 @@ A pale stone building stands in a mill town, and fifty years pass in a minute. S
 
     stet run     # serves it at http://127.0.0.1:8080, for a browser that has WebGPU
     stet prove   # proves the rules
-    stet test    # takes a few minutes, since some tests draw on a GPU in software
+    stet test    # takes about ten minutes, since some tests draw on a GPU in software
 
 `stet test --scripts` also runs test/right_drag.py, which needs Python 3.10 or later and Chromium.
+
+## Questions for the owner
+- **What should Wash do on the way to a year?** A trip has to end just as playing there from clean would, so for now the brush does nothing until the trip ends, and its hint says so.
+- **Should a cell that only one wall has be tinted?** For now it isn't, since there's nothing to compare it with.
 
 ## What you can do
 - **Draw on the wall** while it ages: sills, cornices, gutters and pipes, copper plaques and medallions, garlands, rosettes, windows and freehand vines. Drag to size one, or tap for the usual size. Each tool has a key, and Ctrl+Z undoes.
@@ -25,9 +29,10 @@ The years go on past fifty. The design and the drawing that's set aside are save
 ## Comparing
 Every design gets the same drops, so a change shows only where its water or shelter can reach. **Compare** pins a copy of the drawing, and starts both walls clean.
 - The walls share the year, the pace and the wind. Start clean, Go to year and Wash act on both. The other tools, undo, redo and "Start from" change only the drawing, and "Start from" starts both clean.
-- "Then and now" becomes a divider, with Pinned on its left and Current on its right. During a stroke you see all of the current wall.
+- "Then and now" becomes a divider, with Pinned on its left and Current on its right. It stays in its place on the screen as you zoom, so drag the view to bring any part under it. During a stroke you see all of the current wall. Each comparison begins with the divider in the middle, and Differences off.
 - If the drawing changes after any weather has fallen on it, the panel says that the comparison is unfair, until both next start clean. Undoing the change doesn't make it fair.
-- **Differences** shows the current wall, orange where it's visibly sootier or greener than the pinned one, and blue where it's visibly less so. Where soot and green disagree, green decides. The panel gives four shares of the cells that are built in both, to the nearest 0.1%, and only none at all shows as 0.0%.
+- **Differences** shows the current wall, orange where it's visibly sootier or greener than the pinned one, and blue where it's visibly less so. Where soot and green disagree, green decides. The panel gives four shares of the cells that are built in both, to the nearest 0.1%, and only none at all shows as 0.0%. The shares count soot and green apart, so a cell can be both sootier and less green.
+- **A difference is visible** if one wall's stain hides at least 5 percentage points more of the stone's color in that cell than the other's does. An amount *a* hides *a*² / (*a*² + *h*²) of it, where *h* is 11,000 for soot and 5,400 for green, which is close to how they're painted. On clean stone, that takes the soot that settles in about four and a half years. More soot on what's already black doesn't count.
 - **Keep current** ends the comparison, and leaves the drawing's stains and year alone. **Keep pinned** ends it, and starts from the pinned design by all the rules of "Start from".
 - The pinned design is saved like the drawing, and undo and redo don't touch it. A reload goes on comparing, from year 0. Tabs share it, so pinning in one starts both walls clean in the others.
 
@@ -43,7 +48,8 @@ These must always hold:
 - Water moves along a gutter one cell at a step, so a long chain of them never empties between showers.
 - A pipe is upright if it's drawn within a degree or so of that, which straightens it. One that leans further is a steep gutter, and catches drips on its upper side.
 - A cell holds only so much soot. One that no rain reaches is full after about 450 years, long after it's black.
-- Tabs share one drawing, so they can't show two designs side by side.
+- Tabs share one drawing and one pinned design, but each has its own year and wind. "Start from" in one tab is a change of drawing in the others, and not a clean start.
+- Two walls are twice the work, so a slow device may take longer over fifty years while comparing. If painting holds up a trip, the picture is painted less often on the way. A trip waits while its tab is hidden.
 
 ## The rules, and what's proved
 The wall is a grid of 640 by 432 cells, and soot, copper and water are counted in whole numbers. Every film takes three steps in a tick. These are proved of the simulation, for any design, wind and order of events. What they say of a film is proved of the whole wall's step, and not only of the code that moves one film.
@@ -71,6 +77,17 @@ The wall is a grid of 640 by 432 cells, and soot, copper and water are counted i
 - The pavement below a column only turns greener by the copper in the films that land there wet, or by green that's washed off right above it. Green that comes off dry, because it's chiseled off, built over or too thick to hold, stains nothing.
 - A film starts with no copper, and only gains some while it's on copper. So a building that has none makes no green. All that has dissolved is on the wall, in the runoff or in the street, or has come off dry.
 
+**Two walls stand in the same weather, and a trip is the same as playing.**
+- The two walls are always the same age. A tick, or a touch of the brush, does to each just what it would do to that wall alone, in the one wind. So each keeps all the rules above, and nothing passes between them.
+- A design that's compared with itself has exactly the same stains and water on both walls, until the drawing is changed.
+- Changing the drawing doesn't touch the pinned wall. It makes a comparison unfair just when a tick has passed since the walls were clean. Ending the comparison leaves the current wall as it was.
+- At each tick of a trip, each wall is exactly what that many ticks of play in that wind would make of its cells from clean, whatever was done before or on the way. A trip goes one tick at a time, and ends just at the start of its year.
+- A splash takes no soot from below, and films keep their order when others end. These help to keep a change from reaching the rows above it, but that rule as a whole is only tested.
+
+**The differences are those of the two walls.**
+- Each cell's tint and the four counts follow the rules under "Comparing", given what counts as visible. That measure is only tested, except that a cell is never tinted for more unless it has more soot or green, nor for less unless it has less.
+- A share is the nearest 0.1%, except that it's 0.0% only if there are none.
+
 The proofs start from a grid of cells that's already built, and stop at the numbers that the picture and the panel are drawn from. They don't rule out a panic: an index or a sum that the compiler can't show to be safe is checked as the page runs.
 
 ## What's only tested
@@ -82,6 +99,9 @@ The proofs start from a grid of cells that's already built, and stop at the numb
 - That a drawn ledge has its groove or its plain underside in the right cells, with no gap at any slope or wind, and that the cells follow the drawing as it's changed.
 - That a stroke only builds what's fixed to the building, and does nothing from beyond the grid.
 - Where the rain lands, what its splash lifts, what shelters from it, and that fifty years take 3,600 ticks and leave washed shoulders, black shadows and green trails. A device that can't keep up takes more than a minute.
+- That different designs get the same drops, and the same stains more than three rows above their highest difference, on designs that are drawn at random, with changes, winds and scrubbing on the way.
+- That each of the four buildings has the share of soot at year 50 that it had before the rain was made the same, to within half a point.
+- Which controls start the walls clean, and begin or end a trip or a comparison, and how the pinned design is saved and shared by tabs. A test's clock stands still during a frame, so that the page responds during a trip has only been tried by hand.
 - The tools, undo and redo, saving, setting a drawing aside, zooming and dragging the view, the keyboard, the panel and the picture. The tests open the page on a GPU, and look for the stone, the stains on the wall and the pavement, the water, the town and the people. It hasn't been run on a real GPU or a real phone.
 
 ## The code
@@ -91,8 +111,9 @@ It's all in site/src. The water is moved on the CPU, and the GPU paints it. Ther
 |-|-|
 | The rules | Start with wall.stet. film.stet moves the water, contact.stet trades soot with the stone, and stain.stet keeps the totals. laws.stet says what one step may do to a film, for the claims. |
 | The weather | world.stet steps everything, by weather.stet and rain.stet. |
+| The comparison | walls.stet ages the two worlds together and takes them on trips. differences.stet finds where they differ, and tints.stet paints that. |
 | The design | piece.stet, shapes.stet and carvings.stet give the shapes, which both the water and the picture use. design.stet builds them into cells, and stroke.stet draws them. |
 | The picture | scene.stet draws from far to near. elevation.stet lights the clean building, and facade.stet stains it. |
-| The page | app.stet runs the frames, drawing.stet keeps and saves the design and the one that's set aside, studio.stet has the rest of the state, and panel.stet, toolbox.stet and picture.stet are the views. |
+| The page | app.stet runs the frames, drawing.stet keeps and saves the design and those that are set aside and pinned, studio.stet has the rest of the state, and panel.stet, toolbox.stet, comparison.stet and picture.stet are the views. |
 
-The page uses Stet's look, icons, tooltips, shortcuts, undo and gestures, and the rules and buttons of extra/zoomable. It leaves that package's `Zoomable` view, which would take the drag that draws, and would enlarge the canvas's pixels where the camera draws more detail.
+The page uses Stet's look, icons, tooltips, shortcuts, undo and gestures, and the rules and buttons of extra/zoomable. It leaves that package's `Zoomable` view, which would take the drag that draws, and would enlarge the canvas's pixels where the camera draws more detail. It leaves extra/panes, whose divider would take the strokes that begin under it, so the divider is a slider, as "Then and now" is. It leaves extra/data_table too, since the panel's few shares are labeled figures, with nothing to sort or select.
