@@ -87,6 +87,7 @@ pub fn Walls.scrub(edit self, at: Vec2) {
 
 // Makes the current wall match the drawing, if it doesn't already.
 pub fn Walls.follow(edit self, design: Design) {
+  claim if design == old @current.design { identical(self, old self) }
   claim identical(@pinned, old @pinned) and @current.tick == old @current.tick
   claim @is_unfair
     == (old @is_unfair
@@ -108,7 +109,7 @@ pub fn Walls.unpin(edit self) {
 // already, they start clean first.
 pub fn Walls.travel(edit self, trip: Trip) -> Bool {
   spec ticks = trip.year * weather.ticks_per_year
-  claim result == (@current.tick == ticks)
+  claim @trip == trip and result == (@current.tick == ticks)
   claim @current.tick == min(if old @trip == trip { old @current.tick + 1 } else { 1 }, ticks)
   claim identical(@current, played((old @current).cleaned(), trip.wind, @current.tick))
   claim identical(

@@ -29,6 +29,9 @@ pub fn World.new(design: Design) -> World {
 
 // The same building, clean and at year 0. That's much quicker than building it again.
 pub fn World.cleaned(self) -> World {
+  claim result.tick == 0 and identical(result.design, @design)
+  claim identical(result.wall, Wall(@wall.relief))
+
   World { wall: Wall(copy @wall.relief), design: copy @design }
 }
 
