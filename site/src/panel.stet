@@ -72,8 +72,15 @@ view GoToYear() {
 
   <form on.submit={if @typed is some(year) { studio.go_to(year) }}>
     <label for="destination">"Go to year"</label>
-    <input id="destination" inputmode="numeric" required value={edit @typed}/>
+    <input
+      id="destination"
+      inputmode="numeric"
+      aria-describedby="year-range"
+      required
+      value={edit @typed}
+    />
     <button>"Go"</button>
+    <small id="year-range" class="muted" hidden={studio.destination is not none}>"0 to 100"</small>
     <p role="status" class="muted">
       if studio.destination is some(year) { "Going to {year}…" }
     </p>

@@ -23,7 +23,7 @@ test "a trip pauses at its year, one press repeats it, and anything but a year i
   for typed in ["101", "-1", "2.5", "", "ten", "1e1"] {
     set_out(tab, typed)
     tab.click("Go")
-    expect year(tab) == 3 and is_paused(tab) and soot(tab) == arrived
+    expect year(tab) == 3 and is_paused(tab) and soot(tab) == arrived and tab.is_visible("0 to 100")
   }
 
   go_to(tab, 0)

@@ -7,7 +7,7 @@ import ./film { Wind }
 import ./weather
 import ./world { World }
 
-pub type Year = Int where 0 <= it <= 100, "Type a whole year from 0 to 100."
+pub type Year = Int where 0 <= it <= 100
 
 // From clean to the start of a year, in one wind.
 pub data Trip { year: Year, wind: Wind }
