@@ -8,8 +8,7 @@ A pale stone building stands in a mill town, and fifty years pass in a minute. S
 `stet test --scripts` also runs test/right_drag.py, which needs Python 3.10 or later and Chromium.
 
 ## Questions for the owner
-- **What should Wash do on the way to a year?** A trip has to end just as playing there from clean would, so for now the brush does nothing until the trip ends, and its hint says so.
-- **Should a cell that only one wall has be tinted?** For now it isn't, since there's nothing to compare it with.
+- **What should a new Cleaning choice do on the way to a year?** Choosing cleans nothing, and missed cleanings aren't made up, but a trip has to end just as playing there from clean would. So for now it begins the trip again, as a new wind does.
 
 ## What you can do
 - **Draw on the wall** while it ages: sills, cornices, gutters and pipes, copper plaques and medallions, garlands, rosettes, windows and freehand vines. Drag to size one, or tap for the usual size. Each tool has a key, and Ctrl+Z undoes.
@@ -18,7 +17,8 @@ A pale stone building stands in a mill town, and fifty years pass in a minute. S
 - **Turn the wet wind,** and see the shadows lean and the windward corner wash clean.
 - **Chisel a piece off,** which leaves a clean ghost, or **scrub** the wall into the street.
 - **Pause, hurry or start clean,** slide between the new wall and the old, and start from a town hall, a chapel, a gallery or a blank wall.
-- **Go to a year** from 0 to 100. The drawing ages from clean, in the present wind, as fast as the device allows, and pauses at the start of that year. Pause, Play or Faster ends the trip where it has got to. A clean start ends it at year 0, paused. Changing the design or the wind begins it again.
+- **Go to a year** from 0 to 100. The drawing ages from clean, with the present wind and Cleaning choice, as fast as the device allows, and pauses at the start of that year. Pause, Play or Faster ends the trip where it has got to. A clean start ends it at year 0, paused. Changing the design, the wind or the Cleaning choice begins it again. The Wash brush does nothing on the way, and its hint says so.
+- **Have the building cleaned** every 5, 10 or 25 years, as described below.
 - **Compare two versions** at the same age and in the same rain, as described below.
 - **Come back to your own drawing.** When "Start from" replaces anything but an untouched building, that drawing is set aside, in place of any earlier one. "My drawing" starts from it, clean and at year 0, as a step to undo. If that replaces another drawing of your own, the two change places. Undo and redo don't change what's set aside.
 - **Look closer** with the wheel or two fingers. The right button drags the view.
@@ -26,14 +26,27 @@ A pale stone building stands in a mill town, and fifty years pass in a minute. S
 
 The years go on past fifty. The design and the drawing that's set aside are saved in the browser at each change, and every tab has the same ones. If the browser has no room, they last until a reload, the page says that they aren't saved, and the next change tries again. Undo restores the design but not the stains. A reload keeps both drawings, and forgets the stains and the steps to undo. It's a picture of how stone weathers, and its rates were chosen by eye.
 
+## Cleaning
+**Cleaning** is Never, or every 5, 10 or 25 years. The page opens with Never.
+- As the year turns to a multiple of that number, the whole building is cleaned at once. Year 0 has no cleaning, and they go on past fifty. A trip to such a year ends just after its cleaning.
+- Each cell loses four fifths of its soot and half of its green, rounded down. That goes to the pavement straight below, as with Wash. Water on the wall is left alone.
+- Choosing cleans nothing by itself, and missed cleanings aren't made up. The panel names the next one, as in "Next: year 20", or none with Never.
+- The choice isn't saved or a step to undo, and each tab has its own. Start clean, "Start from" and Compare leave it as it is.
+
+These must always hold:
+- With Never, every wall ages by the weather alone, exactly as it did before there was a choice.
+- Each cleaning happens exactly once, at the same moment, whatever the pace and however slow the device.
+- A cleaning leaves no cell of the wall sootier or greener than it was.
+
 ## Comparing
 Every design gets the same drops, so a change shows only where its water or shelter can reach. **Compare** pins a copy of the drawing, and starts both walls clean.
-- The walls share the year, the pace and the wind. Start clean, Go to year and Wash act on both. The other tools, undo, redo and "Start from" change only the drawing, and "Start from" starts both clean.
+- The walls share the year, the pace and the wind. Start clean, Go to year, Wash and each cleaning act on both. The other tools, undo, redo and "Start from" change only the drawing, and "Start from" starts both clean.
 - "Then and now" becomes a divider, with Pinned on its left and Current on its right. It stays in its place on the screen as you zoom, so drag the view to bring any part under it. During a stroke you see all of the current wall. Each comparison begins with the divider in the middle, and Differences off.
 - If the drawing changes after any weather has fallen on it, the panel says that the comparison is unfair, until both next start clean. Undoing the change doesn't make it fair.
-- **Differences** shows the current wall, orange where it's visibly sootier or greener than the pinned one, and blue where it's visibly less so. Where soot and green disagree, green decides. The panel gives four shares of the cells that are built in both, to the nearest 0.1%, and only none at all shows as 0.0%. The shares count soot and green apart, so a cell can be both sootier and less green.
+- **Differences** shows the current wall, orange where it's visibly sootier or greener than the pinned one, and blue where it's visibly less so. Where soot and green disagree, green decides. A cell that only one wall has isn't tinted. The panel gives four shares of the cells that are built in both, to the nearest 0.1%, and only none at all shows as 0.0%. The shares count soot and green apart, so a cell can be both sootier and less green.
 - **A difference is visible** if one wall's stain hides at least 5 percentage points more of the stone's color in that cell than the other's does. An amount *a* hides *a*² / (*a*² + *h*²) of it, where *h* is 11,000 for soot and 5,400 for green, which is close to how they're painted. On clean stone, that takes the soot that settles in about four and a half years. More soot on what's already black doesn't count.
 - **Keep current** ends the comparison, and leaves the drawing's stains and year alone. **Keep pinned** ends it, and starts from the pinned design by all the rules of "Start from".
+- In a window of 1340 by 780, the Cleaning choice and both walls' shares of soot are in sight without scrolling, so long as Differences is off and no notice shows.
 - The pinned design is saved like the drawing, and undo and redo don't touch it. A reload goes on comparing, from year 0. Tabs share it, so pinning in one starts both walls clean in the others.
 
 These must always hold:
@@ -48,7 +61,7 @@ These must always hold:
 - Water moves along a gutter one cell at a step, so a long chain of them never empties between showers.
 - A pipe is upright if it's drawn within a degree or so of that, which straightens it. One that leans further is a steep gutter, and catches drips on its upper side.
 - A cell holds only so much soot. One that no rain reaches is full after about 450 years, long after it's black.
-- Tabs share one drawing and one pinned design, but each has its own year and wind. "Start from" in one tab is a change of drawing in the others, and not a clean start.
+- Tabs share one drawing and one pinned design, but each has its own year, wind and Cleaning choice. "Start from" in one tab is a change of drawing in the others, and not a clean start.
 - Two walls are twice the work, so a slow device may take longer over fifty years while comparing. If painting holds up a trip, the picture is painted less often on the way. A trip waits while its tab is hidden.
 
 ## The rules, and what's proved
