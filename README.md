@@ -29,7 +29,7 @@ The years go on past fifty. The design and the drawing that's set aside are save
 ## Cleaning
 **Cleaning** is Never, or every 5, 10 or 25 years. The page opens with Never.
 - As the year turns to a multiple of that number, the whole building is cleaned at once. Year 0 has no cleaning, and they go on past fifty. A trip to such a year ends just after its cleaning.
-- Each cell loses four fifths of its soot and half of its green, rounded down. That goes to the pavement straight below, as with Wash. Water on the wall is left alone.
+- Each cell loses four fifths of its soot and half of its green, give or take rounding. That goes to the pavement straight below, as with Wash. Water on the wall is left alone.
 - Choosing cleans nothing by itself, and missed cleanings aren't made up. The panel names the next one, as in "Next: year 20", or none with Never.
 - The choice isn't saved or a step to undo, and each tab has its own. Start clean, "Start from" and Compare leave it as it is.
 

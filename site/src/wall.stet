@@ -48,7 +48,7 @@ pub type Wall {
     @dissolved == old @dissolved and every cell: Cell { @green.at(cell) <= old @green.at(cell) }
   }
   // The pavement only turns green under water, which is the runoff or what's used to wash the wall.
-  claim every pub method except [flow, wash] { @green.street == old @green.street }
+  claim every pub method except [flow, wash, wash_down] { @green.street == old @green.street }
   // No soot appears unless it settles, and none is written off.
   claim every pub method except [settle] { @landed == old @landed }
   // The weather doesn't change what's built.
@@ -127,6 +127,34 @@ pub fn Wall.wash(edit self, cell: Cell, percent: u8) {
   @dust.knock_off(cell, @dust.at(cell) * percent / 100)
   @crust.knock_off(cell, @crust.at(cell) * percent / 100)
   @green.knock_off(cell, @green.at(cell) * percent / 100)
+}
+
+// Cleans the whole building, which washes four fifths of its soot and half of its green down into
+// the street.
+pub fn Wall.wash_down(edit self) {
+  claim every cell: Cell {
+    @stains_at(cell)
+      == (
+        left_by(80, old @dust.at(cell)),
+        left_by(80, old @crust.at(cell)),
+        left_by(50, old @green.at(cell)),
+      )
+  }
+
+  claim every x: Column { @soot_in_column(x) == (old self).soot_in_column(x) }
+  claim every x: Column { @green.in_column(x) == (old @green).in_column(x) }
+  claim identical(@films, old @films) and identical(@damp, old @damp)
+
+  // No cell is left sootier or greener than it was.
+  claim every cell: Cell {
+    @soot_at(cell) <= (old self).soot_at(cell) and @green.at(cell) <= old @green.at(cell)
+  }
+
+  for cell in 0..cell_count {
+    @dust.knock_off(cell, @dust.at(cell) * 4 / 5)
+    @crust.knock_off(cell, @crust.at(cell) * 4 / 5)
+    @green.knock_off(cell, @green.at(cell) / 2)
+  }
 }
 
 spec fn left_by(percent: u8, amount: Int) -> Int { max(amount - amount * percent / 100, 0) }

@@ -128,6 +128,32 @@ test "washing moves soot to the street below" {
   expect wall.dust.at(cell_at(120, 300)) == 1800 and wall.dust.street[120] == 600
 }
 
+test "a cleaning takes four fifths of the soot and half of the green straight down, and no water" {
+  var wall = Wall(flat_wall())
+  (corner, full, faint) = (cell_at(100, 200), cell_at(299, 431), cell_at(200, 300))
+  wall.wet(200, 300, 1000, 1, Dice(7))
+  wall.flow(0)
+  for (cell, amount) in [(corner, 1000), (full, stain.most), (faint, 1)] {
+    wall.landed += wall.dust.add(cell, amount) + wall.crust.add(cell, amount)
+    wall.dissolved += wall.green.add(cell, amount)
+  }
+
+  before = copy wall
+  wall.wash_down()
+  for (cell, left, fallen) in [
+    (corner, (200, 200, 500), (1600, 500)),
+    (full, (50_000, 50_000, 125_000), (400_000, 125_000)),
+    (faint, (1, 1, 1), (0, 0)),
+  ] {
+    x = grid.column_of(cell)
+    expect (wall.dust.at(cell), wall.crust.at(cell), wall.green.at(cell)) == left
+    expect (wall.dust.street[x] + wall.crust.street[x], wall.green.street[x]) == fallen
+  }
+
+  expect wall.films == before.films and wall.films.size == 1
+  expect wall.damp == before.damp and wall.damp[faint] > 0
+}
+
 test "even a thin film clings under a plain ledge until it has dried there" {
   water = each(1, 30, 61, 62, 99)
   var wall = dirty(wall_with_ledge(:lip))
