@@ -69,7 +69,7 @@ task play {
     walls.follow(drawing.design)
     scrubbed = studio.take_scrubbed()
     if studio.destination is some(year) {
-      travel(edit walls, Trip { year, wind: studio.wind })
+      travel(edit walls, Trip { year, wind: studio.wind, cleaning: :off })
     } else {
       for at in scrubbed { walls.scrub(at) }
     }
@@ -77,7 +77,7 @@ task play {
     ticks_due += seconds * weather.ticks_per_second * studio.pace.speed
     ticks_due = min(ticks_due, most_ticks_per_frame)
     while ticks_due >= 1.0 {
-      walls.step(studio.wind)
+      walls.step(studio.wind, :off)
       ticks_due -= 1.0
     }
 

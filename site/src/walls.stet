@@ -1,6 +1,7 @@
 // The drawing's wall, and the pinned one that may stand in the same weather. Other modules can only
 // age or wash the two together.
 import shading { Vec2 }
+import ./cleaning { Cleaning }
 import ./design { Design }
 import ./differences { Differences }
 import ./film { Wind }
@@ -9,8 +10,8 @@ import ./world { World }
 
 pub type Year = Int where 0 <= it <= 100
 
-// From clean to the start of a year, in one wind.
-pub data Trip { year: Year, wind: Wind }
+// From clean to the start of a year, in one wind and with one choice of cleaning.
+pub data Trip { year: Year, wind: Wind, cleaning: Cleaning }
 
 // A comparison `is_unfair` once the drawing has changed with weather on it. The walls are on a
 // `trip` for as long as nothing else has happened to them since they were clean.
@@ -27,8 +28,8 @@ pub type Walls {
   // On a trip, each wall is what playing from clean would have made of it by now.
   claim if @trip is some(trip) {
     @current.tick <= trip.year * weather.ticks_per_year
-      and is_played(@current, trip.wind)
-      and if @pinned is some(pinned) { is_played(pinned, trip.wind) }
+      and is_played(@current, trip)
+      and if @pinned is some(pinned) { is_played(pinned, trip) }
   }
 
 spec fn Walls.are_twins(self) -> Bool { @pinned is some(pinned) and identical(pinned, @current) }
@@ -40,18 +41,28 @@ fn stepped(world: World, wind: Wind) -> World {
   next
 }
 
+fn aged(world: World, wind: Wind, cleaning: Cleaning) -> World {
+  var next = stepped(world, wind)
+  if cleaning.is_due(next.tick) { next.wash_down() }
+  next
+}
+
 fn scrubbed(world: World, at: Vec2) -> World {
   var next = world
   next.scrub(at)
   next
 }
 
-spec fn played(clean: World, wind: Wind, ticks: Int) -> World {
-  if ticks <= 0 { clean } else { stepped(played(clean, wind, ticks - 1), wind) }
+spec fn played(clean: World, trip: Trip, ticks: Int) -> World {
+  if ticks <= 0 {
+    clean
+  } else {
+    aged(played(clean, trip, ticks - 1), trip.wind, trip.cleaning)
+  }
 }
 
-spec fn is_played(world: World, wind: Wind) -> Bool {
-  identical(world, played(world.cleaned(), wind, world.tick))
+spec fn is_played(world: World, trip: Trip) -> Bool {
+  identical(world, played(world.cleaned(), trip, world.tick))
 }
 
 pub fn Walls.new(design: Design, pinned: Design?) -> Walls {
@@ -66,14 +77,25 @@ pub fn Walls.differences(self) -> Differences? {
   differences.between(@current.wall, (try @pinned).wall)
 }
 
-pub fn Walls.step(edit self, wind: Wind) {
-  // Both get the same wind, and nothing passes between them.
-  claim identical(@current, stepped(old @current, wind))
-  claim identical(@pinned, (old @pinned).map(pinned => stepped(pinned, wind)))
+pub fn Walls.step(edit self, wind: Wind, cleaning: Cleaning) {
+  // Both get the same wind and the same cleaning, and nothing passes between them.
+  claim identical(@current, aged(old @current, wind, cleaning))
+  claim identical(@pinned, (old @pinned).map(pinned => aged(pinned, wind, cleaning)))
+  claim @current.tick == old @current.tick + 1
+
+  // With no cleaning, only the weather acts on them.
+  claim if cleaning == :off {
+    identical(@current, stepped(old @current, wind))
+      and identical(@pinned, (old @pinned).map(pinned => stepped(pinned, wind)))
+  }
 
   @trip = none
   @current.step(wind)
   if edit @pinned is some(pinned) { pinned.step(wind) }
+  if cleaning.is_due(@current.tick) {
+    @current.wash_down()
+    if edit @pinned is some(pinned) { pinned.wash_down() }
+  }
 }
 
 pub fn Walls.scrub(edit self, at: Vec2) {
@@ -111,10 +133,10 @@ pub fn Walls.travel(edit self, trip: Trip) -> Bool {
   spec ticks = trip.year * weather.ticks_per_year
   claim @trip == trip and result == (@current.tick == ticks)
   claim @current.tick == min(if old @trip == trip { old @current.tick + 1 } else { 1 }, ticks)
-  claim identical(@current, played((old @current).cleaned(), trip.wind, @current.tick))
+  claim identical(@current, played((old @current).cleaned(), trip, @current.tick))
   claim identical(
     @pinned,
-    (old @pinned).map(pinned => played(pinned.cleaned(), trip.wind, @current.tick)),
+    (old @pinned).map(pinned => played(pinned.cleaned(), trip, @current.tick)),
   )
 
   if @trip != trip {
@@ -122,7 +144,7 @@ pub fn Walls.travel(edit self, trip: Trip) -> Bool {
   }
 
   last_tick = trip.year * weather.ticks_per_year
-  if @current.tick < last_tick { @step(trip.wind) }
+  if @current.tick < last_tick { @step(trip.wind, trip.cleaning) }
   @trip = trip
   @current.tick == last_tick
 }

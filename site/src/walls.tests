@@ -4,11 +4,12 @@ import ./helpers { Scribbles, Spot, drag, highest_difference, scribble, tap, tot
 import ./wall { Wall }
 import ./differences { Tally }
 import ./grid
+import ./shares { Shares }
 
 fn compared(design: Design) -> Walls { Walls(design, design) }
 
-fn play_to(edit walls: Walls, year: Int, wind: Wind = 35) {
-  while walls.current.year() < year { walls.step(wind) }
+fn play_to(edit walls: Walls, year: Int, wind: Wind = 35, cleaning: Cleaning = :off) {
+  while walls.current.year() < year { walls.step(wind, cleaning) }
 }
 
 fn pinned_wall(walls: Walls) -> Wall { (walls.pinned else panic("nothing is pinned")).wall }
@@ -63,7 +64,7 @@ test "a change in mid-shower, a new wind and the brush leave the rows well above
     scribble(edit design, drawn)
     walls.follow(design)
     highest = min(highest, highest_difference(walls.current.wall.relief, pinned_wall(walls).relief))
-    for _ in 0..5 { walls.step(winds.1) }
+    for _ in 0..5 { walls.step(winds.1, :off) }
   }
 
   walls.scrub(scrubbed.place())
@@ -103,7 +104,7 @@ test "a comparison is unfair once the drawing changes with weather on it, even i
   (blank, chapel) = (Building.blank.design(), Building.chapel.design())
   var walls = compared(blank)
   walls.follow(chapel)
-  walls.step(35)
+  walls.step(35, :off)
   walls.follow(chapel)
   expect not walls.is_unfair
 
@@ -113,14 +114,78 @@ test "a comparison is unfair once the drawing changes with weather on it, even i
   expect walls.is_unfair and pinned_wall(walls).relief == blank.build()
 }
 
-fn go_to(edit walls: Walls, year: Year, wind: Wind = 35) {
-  while not walls.travel(Trip { year, wind }) {}
+fn soot_shares(walls: Walls) -> Shares { shares.of(walls.current.wall.ledger()) }
+
+test "cleaning every 10 years changes nothing until year 10, and then moves only the stains" {
+  set_time_limit(10m)
+  var cleaned = Walls(Building.town_hall.design(), none), left = copy cleaned
+  play_to(edit cleaned, 9, cleaning: :every_10)
+  play_to(edit left, 9)
+  expect cleaned == left and soot_shares(cleaned).on_wall == 739
+
+  play_to(edit cleaned, 10, cleaning: :every_10)
+  play_to(edit left, 10)
+  expect soot_shares(cleaned) == Shares { on_wall: 148, in_runoff: 16, in_street: 836 }
+  expect soot_shares(left) == Shares { on_wall: 743, in_runoff: 16, in_street: 241 }
+  (now, was) = (cleaned.current.wall, left.current.wall)
+  expect every cell in 0..grid.cell_count { now.green.at(cell) == was.green.at(cell).ceil_div(2) }
+  expect now.green.in_street > 20 * was.green.in_street > 0
+  expect now.films == was.films and now.films.size > 1000
+
+  for (year, share) in [(19, 363), (50, 32)] {
+    play_to(edit cleaned, year, cleaning: :every_10)
+    expect soot_shares(cleaned).on_wall == share
+  }
+}
+
+test "the chapel's stains come back after its cleaning in year 25" {
+  set_time_limit(10m)
+  var walls = Walls(Building.chapel.design(), none)
+  for (year, share) in [(24, 453), (25, 93), (49, 265)] {
+    play_to(edit walls, year, cleaning: :every_25)
+    expect soot_shares(walls).on_wall == share
+  }
+}
+
+test "a missed cleaning isn't made up, and one that's called off doesn't happen" {
+  set_time_limit(10m)
+  var walls = Walls(Building.town_hall.design(), none)
+  play_to(edit walls, 12)
+  for (year, share) in [(19, 535), (20, 98)] {
+    play_to(edit walls, year, cleaning: :every_10)
+    expect soot_shares(walls).on_wall == share
+  }
+
+  var alone = copy walls.current
+  while alone.year() < 26 { alone.step(35) }
+  play_to(edit walls, 24, cleaning: :every_25)
+  play_to(edit walls, 26)
+  expect walls.current == alone
+}
+
+test "two walls are cleaned together, and the comparison stays fair" {
+  set_time_limit(10m)
+  var walls = compared(Building.town_hall.design())
+  play_to(edit walls, 10, cleaning: :every_5)
+  expect soot_shares(walls).on_wall == 104
+  expect walls.pinned == walls.current and not walls.is_unfair
+}
+
+fn go_to(edit walls: Walls, year: Year, wind: Wind = 35, cleaning: Cleaning = :off) {
+  while not walls.travel(Trip { year, wind, cleaning }) {}
 }
 
 // Whether the walls are just what they'd be if these designs had played from clean to a year.
-fn have_played(walls: Walls, design: Design, pinned: Design?, year: Year, wind: Wind = 35) -> Bool {
+fn have_played(
+  walls: Walls,
+  design: Design,
+  pinned: Design?,
+  year: Year,
+  wind: Wind = 35,
+  cleaning: Cleaning = :off,
+) -> Bool {
   var played = Walls(design, pinned)
-  play_to(edit played, year, wind: wind)
+  play_to(edit played, year, wind: wind, cleaning: cleaning)
   walls.current == played.current and walls.pinned == played.pinned and not walls.is_unfair
 }
 
@@ -140,11 +205,26 @@ test "going back to a year gives the stains and the water of playing there from 
 test "a sill that's added on the way to year 100 might as well have been there first" {
   set_time_limit(10m)
   var design = Building.town_hall.design(), walls = Walls(Building.town_hall.design(), none)
-  while walls.current.year() < 7 { expect not walls.travel(Trip { year: 100, wind: 35 }) }
+  while walls.current.year() < 7 {
+    expect not walls.travel(Trip { year: 100, wind: 35, cleaning: :off })
+  }
+
   tap(edit design, :sill, vec2(320, 250))
   walls.follow(design)
   go_to(edit walls, 100)
   expect have_played(walls, design, none, 100)
+}
+
+test "a trip has its cleanings, and begins again if the choice changes on the way" {
+  set_time_limit(10m)
+  (gallery, hall) = (Building.gallery.design(), Building.town_hall.design())
+  var walls = Walls(gallery, hall)
+  while walls.current.year() < 7 {
+    expect not walls.travel(Trip { year: 10, wind: 35, cleaning: :every_10 })
+  }
+
+  go_to(edit walls, 10, cleaning: :every_5)
+  expect have_played(walls, gallery, hall, 10, cleaning: :every_5)
 }
 
 type Detour = draw(Spot) | scrub(Spot) | play(Wind) | set_out(Trip)
@@ -158,11 +238,11 @@ test "whatever happens on the way, a trip ends with both walls as playing would 
   gallery = Building.gallery.design()
   var design = copy gallery, walls = compared(gallery)
   for detour in detours {
-    for _ in 0..30 { _ = walls.travel(Trip { year: 2, wind }) }
+    for _ in 0..30 { _ = walls.travel(Trip { year: 2, wind, cleaning: :off }) }
     match detour {
       :draw(spot) => tap(edit design, :plaque, spot.place())
       :scrub(spot) => walls.scrub(spot.place())
-      :play(other) => walls.step(other)
+      :play(other) => walls.step(other, :off)
       :set_out(other) => _ = walls.travel(other)
     }
 

@@ -62,6 +62,8 @@ pub fn World.follow(edit self, design: Design) {
   @design = design
 }
 
+pub fn World.wash_down(edit self) { @wall.wash_down() }
+
 // One touch of a round brush, which is gentler toward its edge.
 pub fn World.scrub(edit self, at: Vec2) {
   (center_x, center_y) = (at.x.to_int_clamped(-999, 999), at.y.to_int_clamped(-999, 999))
