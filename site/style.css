@@ -29,9 +29,11 @@ h2 { margin: 0; display: flex; justify-content: space-between; font: 600 13px/1.
 h2 small { font: inherit; font-weight: 400; color: var(--muted-foreground); }
 
 aside .years { grid-template-columns: 1fr auto auto; align-items: center; gap: 6px; }
-.years form { grid-column: 1 / -1; display: flex; flex-direction: row; align-items: center; gap: 6px; }
+.years form, .cleaning { grid-column: 1 / -1; display: flex; flex-direction: row; align-items: center; gap: 6px; }
 .years label { font-size: 13px; font-weight: 600; white-space: nowrap; }
 .years input { width: 4em; }
+.cleaning select { width: auto; }
+.cleaning small { white-space: nowrap; }
 .years [role=status] { flex: 1; text-align: end; font-size: 13px; white-space: nowrap; }
 [role=timer] { font: 24px/1 var(--font-heading); font-variant-numeric: lining-nums tabular-nums; white-space: nowrap; }
 

@@ -69,7 +69,7 @@ task play {
     walls.follow(drawing.design)
     scrubbed = studio.take_scrubbed()
     if studio.destination is some(year) {
-      travel(edit walls, Trip { year, wind: studio.wind, cleaning: :off })
+      travel(edit walls, Trip { year, wind: studio.wind, cleaning: studio.cleaning })
     } else {
       for at in scrubbed { walls.scrub(at) }
     }
@@ -77,7 +77,7 @@ task play {
     ticks_due += seconds * weather.ticks_per_second * studio.pace.speed
     ticks_due = min(ticks_due, most_ticks_per_frame)
     while ticks_due >= 1.0 {
-      walls.step(studio.wind, :off)
+      walls.step(studio.wind, studio.cleaning)
       ticks_due -= 1.0
     }
 

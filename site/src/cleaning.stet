@@ -22,3 +22,16 @@ pub fn Cleaning.is_due(self, tick: Size) -> Bool {
   years = @years_apart else return false
   tick > 0 and tick % (years * ticks_per_year) == 0
 }
+
+// The year of the first cleaning that's still to come. Any in this year was at its start.
+pub fn Cleaning.next_after(self, year: Size) -> Int? {
+  claim (result is none) == (self == :off)
+  claim if result is some(next) {
+    next > year
+      and @is_due(next * ticks_per_year)
+      and every tick in year * ticks_per_year + 1..next * ticks_per_year { not @is_due(tick) }
+  }
+
+  years = try @years_apart
+  (year / years + 1) * years
+}

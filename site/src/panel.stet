@@ -2,6 +2,7 @@
 import icons { Icon }
 import math { pi }
 import ./buildings { Building }
+import ./cleaning { Cleaning }
 import ./comparison { Comparison }
 import ./drawing
 import ./film { Wind }
@@ -64,6 +65,7 @@ view Years() {
       <Icon name={icons.rotate_ccw}/>
     </button>
     <GoToYear/>
+    <CleaningChoice/>
   </section>
 }
 
@@ -85,6 +87,25 @@ view GoToYear() {
       if studio.destination is some(year) { "Going to {year}…" }
     </p>
   </form>
+}
+
+view CleaningChoice() {
+  <div class="cleaning">
+    <label for="cleaning">"Cleaning"</label>
+    <select
+      id="cleaning"
+      aria-describedby="next-cleaning"
+      value={studio.cleaning}
+      on.change={studio.set_cleaning(value)}
+    >
+      for choice in Cleaning.all {
+        <option value={choice.name}>{choice.label}</option>
+      }
+    </select>
+    <small id="next-cleaning" class="muted">
+      if studio.cleaning.next_after(studio.year) is some(year) { "Next: year {year}" }
+    </small>
+  </div>
 }
 
 fn describe(wind: Wind) -> Text {

@@ -1,6 +1,7 @@
 // What the person has chosen, and what the page tells them. The world follows these on each frame.
 import shading { Vec2 }
 import ./buildings { Building }
+import ./cleaning { Cleaning }
 import ./design { Design }
 import ./differences { Tally }
 import ./drawing
@@ -22,6 +23,7 @@ pub type Percent = Int where 0 <= it <= 100
 pub var tool = Tool.sill
 pub var wind: Wind = 35
 pub var pace = Pace.playing
+pub var cleaning = Cleaning.off
 
 // The year that the walls are on their way to. The pace is paused meanwhile, so however the trip
 // ends, they stay where they are unless another pace is chosen.
@@ -98,6 +100,8 @@ pub fn take_scrubbed() -> List<Vec2> { replace(edit @scrubbed, []) }
 pub fn pick(chosen: Tool) { @tool = chosen }
 
 pub fn set_wind(chosen: Wind) { @wind = chosen }
+
+pub fn set_cleaning(chosen: Cleaning) { @cleaning = chosen }
 
 pub fn show_new(part: Percent) { @shown_new = part }
 
