@@ -20,8 +20,8 @@ main { display: grid; grid-template: 100dvh / minmax(0, 1fr) 320px; background: 
 .sides span { margin: 8px; padding: 2px 10px; border-radius: var(--radius); background: #f3eee3; font-weight: 600; }
 .picture .alert { position: absolute; inset: 1rem 1rem auto; }
 
-aside { display: flex; flex-direction: column; gap: clamp(10px, 4dvh - 16px, 26px); padding: 16px; overflow-y: auto; }
-aside section { display: grid; gap: 6px; }
+aside { display: flex; flex-direction: column; gap: clamp(10px, 8dvh - 52px, 26px); padding: 12px 16px; overflow-y: auto; }
+aside section { display: grid; gap: 4px; }
 aside p { margin: 0; }
 aside input[type=range] { width: 100%; }
 h1 { font-size: 26px; font-weight: 500; }
@@ -32,15 +32,16 @@ aside .years { grid-template-columns: 1fr auto auto; align-items: center; gap: 6
 .years form, .cleaning { grid-column: 1 / -1; display: flex; flex-direction: row; align-items: center; gap: 6px; }
 .years label { font-size: 13px; font-weight: 600; white-space: nowrap; }
 .years input { width: 4em; }
-.cleaning select { width: auto; }
-.cleaning small { white-space: nowrap; }
+.cleaning > * { margin: 0; }
+.cleaning select { width: auto; min-width: 0; padding-inline-start: 6px; }
+.cleaning small { font-size: 12px; white-space: nowrap; }
 .years [role=status] { flex: 1; text-align: end; font-size: 13px; white-space: nowrap; }
 [role=timer] { font: 24px/1 var(--font-heading); font-variant-numeric: lining-nums tabular-nums; white-space: nowrap; }
 
 .tools { display: grid; grid-template-columns: repeat(4, 1fr); gap: 5px; }
 .tools button, .buildings button { font-size: 11.5px; letter-spacing: -0.01em; font-weight: 400; background: #fffdf8; box-shadow: 0 0 0 1px #ddd4c1; }
 .tools button:hover, .buildings button:enabled:hover { box-shadow: 0 0 0 1px var(--primary); }
-.tools button { display: grid; justify-items: center; gap: 2px; height: auto; padding: 6px 0 4px; }
+.tools button { display: grid; justify-items: center; gap: 0; height: auto; padding: 4px 0 2px; }
 .tools button[aria-pressed=true] { background: var(--primary); color: var(--primary-foreground); }
 .tools svg { width: 36px; height: 24px; fill: none; stroke: currentColor; stroke-width: 1.4; stroke-linecap: round; stroke-linejoin: round; }
 .toolbox header { display: flex; align-items: center; }
@@ -63,8 +64,6 @@ aside .alert { position: sticky; bottom: -8px; order: 2; padding: 6px 10px; font
 aside:has(.alert) { scroll-padding-bottom: 100px; }
 
 .ledger { margin-top: auto; }
-.ledger [role=group] { display: grid; grid-template-columns: 4em 1fr; align-items: center; }
-.ledger [role=group] dl { grid-column: 2; }
 .ledger h3 { margin: 0; font: 400 13px/1.4 var(--font-sans); }
 .ledger .wall { --swatch: #2b2926; }
 .ledger .runoff { --swatch: #4b93c9; }
@@ -76,9 +75,15 @@ aside:has(.alert) { scroll-padding-bottom: 100px; }
 .ledger dt::before, .differences dt::before { content: ""; display: inline-block; width: 8px; height: 8px; margin-right: 6px; border-radius: 50%; background: var(--swatch); }
 .ledger dd { margin: 0 0 0 14px; font-variant-numeric: tabular-nums; }
 
+/* Two walls' shares are in rows, each over its bar, and only the first row shows the headings. */
+.ledger [role=group] { display: grid; grid-template-columns: 4em 1fr; align-items: end; }
+.ledger [role=group] .bar { grid-area: 2 / 2; height: 6px; }
+.ledger [role=group] + [role=group] dt { height: 0; overflow: hidden; }
+
 /* On a phone that's held upright, the controls scroll below the picture. */
 @media (max-aspect-ratio: 1) {
   main { grid-template: min(90vw, 60dvh) minmax(0, 1fr) / minmax(0, 1fr); height: 100dvh; }
   aside { gap: 14px; padding: 14px 16px; }
   aside hgroup { order: 1; }
+  .cleaning { flex-wrap: wrap; }
 }

@@ -1,4 +1,5 @@
 import test_tabs { css, open_tab, role, wait }
+import ./tool { Tool }
 import ./viewer
 
 with test_tabs
@@ -38,6 +39,25 @@ test "the wind is named by where it comes from" {
   expect tab.texts(css("#wind")) == ["45° from the right"]
   tab.type("Wet wind", "0")
   expect tab.texts(css("#wind")) == ["head-on"]
+}
+
+test "while comparing, the Cleaning choice and all six shares fit a window of 1340 by 780" {
+  set_time_limit(10m)
+  tab = open_tab("/")
+  tab.resize(1340, 780)
+  tab.type("Cleaning", "Every 5 years")
+  tab.click("Compare")
+
+  // Each tool has its own hint, and Wash has a longer one during a trip.
+  for label in Tool.all.map(tool => tool.label) + ["Go"] {
+    tab.click(label)
+    boxes = tab.bounding_boxes(css("h1, #cleaning, #next-cleaning, .ledger dd"))
+    expect boxes.size == 9
+    expect boxes.all(box => box.height > 10.0 and box.y >= 0.0 and box.y + box.height <= 780.0)
+    expect not tab.overflows_horizontally(css("aside"))
+  }
+
+  expect tab.has_text(css(".hint"), "can't be washed")
 }
 
 test "a browser with no GPU is told so" {
