@@ -1,5 +1,5 @@
-import test_tabs { BrowserTab, css, open_blank_tab, open_tab, wait }
-import ./viewer { arrive, go_to, open_unpainted, set_out, year }
+import test_tabs { BrowserTab, becomes_true, css, open_blank_tab, open_tab, wait }
+import ./viewer { arrive, go_to, open_unpainted, set_out, tenths, year }
 
 fn due_ticks(cleaning: Cleaning) -> List<Int> {
   List.filled_by(80 * 72 + 1, tick => tick).filter(tick => cleaning.is_due(tick))
@@ -44,6 +44,37 @@ test "the panel names the next cleaning, and a trip ends just after one" with te
   expect next(tab) == ["Next: year 25"]
   choose(tab, "Never")
   expect soot(tab) == ["14.8%", "1.6%", "83.6%"] and not tab.screen().contains("Next")
+}
+
+// Waits for a year, and expects the wall's share in tenths of a percent. The year's first frame may
+// be a few ticks into it, so the exact shares are in walls.tests.
+fn expect_share_at(tab: BrowserTab, awaited: Int, share: Int) {
+  var seen = 0
+  expect becomes_true(2m, () => {
+    seen = tenths(soot(tab)[0])
+    year(tab) == awaited
+  })
+
+  expect (seen - share).abs() <= 3
+}
+
+test "a cleaning happens once at any pace, on a slow device and through a pause" with test_tabs {
+  set_time_limit(30m)
+  (pace, frame_rate) = each(("Play", 60), ("Faster", 60), ("Play", 10))
+  tab = open_unpainted()
+  for label in ["Pause", "Chapel"] { tab.click(label) }
+  choose(tab, "Every 25 years")
+  tab.set_frame_rate(frame_rate)
+  tab.click(pace)
+  expect_share_at(tab, 24, 453)
+  expect_share_at(tab, 25, 93)
+
+  tab.click("Pause")
+  paused = soot(tab)
+  wait(2s)
+  expect year(tab) == 25 and soot(tab) == paused and next(tab) == ["Next: year 50"]
+  tab.click(pace)
+  expect_share_at(tab, 49, 265)
 }
 
 test "a new choice begins a trip again, and both walls are cleaned on the way" with test_tabs {

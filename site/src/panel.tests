@@ -1,12 +1,8 @@
 import test_tabs { css, open_tab, role, wait }
 import ./tool { Tool }
-import ./viewer
+import ./viewer { tenths }
 
 with test_tabs
-
-fn tenths(percentage: Str) -> Int {
-  percentage.replace(".", "").replace("%", "").to_int() else panic("not a percentage")
-}
 
 test "the years pass at the chosen pace, and the soot is all accounted for" {
   set_time_limit(20m)

@@ -27,6 +27,10 @@ pub fn year(tab: BrowserTab) -> Int {
   tab.texts(role(:timer))[0].replace("Year ", "").to_int() else panic("not a year")
 }
 
+pub fn tenths(percentage: Str) -> Int {
+  percentage.replace(".", "").replace("%", "").to_int() else panic("not a percentage")
+}
+
 pub fn is_paused(tab: BrowserTab) -> Bool { tab.attribute("Pause", "aria-pressed") == "true" }
 
 pub fn set_out(tab: BrowserTab, typed: Str) {

@@ -136,6 +136,9 @@ test "cleaning every 10 years changes nothing until year 10, and then moves only
     play_to(edit cleaned, year, cleaning: :every_10)
     expect soot_shares(cleaned).on_wall == share
   }
+
+  play_to(edit left, 50)
+  expect soot_shares(left).on_wall == 350
 }
 
 test "the chapel's stains come back after its cleaning in year 25" {
