@@ -10,7 +10,7 @@ pub table Cleaning | label: Str       | years_apart: Int? {
 }
 
 // Whether a wall is cleaned as it reaches this tick.
-pub fn Cleaning.is_due(self, tick: Size) -> Bool {
+pub fn Cleaning.is_due(self, tick: Int) -> Bool {
   // That's just as the year turns to a multiple, so each such year has one cleaning.
   spec year = tick / ticks_per_year
   claim result

@@ -62,7 +62,18 @@ pub fn World.follow(edit self, design: Design) {
   @design = design
 }
 
-pub fn World.wash_down(edit self) { @wall.wash_down() }
+pub fn World.wash_down(edit self) {
+  claim identical(self, World { ..old self, wall: washed_down(old @wall) })
+
+  @wall.wash_down()
+}
+
+// This is only for the claim.
+fn washed_down(wall: Wall) -> Wall {
+  var next = wall
+  next.wash_down()
+  next
+}
 
 // One touch of a round brush, which is gentler toward its edge.
 pub fn World.scrub(edit self, at: Vec2) {
