@@ -3,7 +3,7 @@ A pale stone building stands in a mill town, and fifty years pass in a minute. S
 
     stet run     # serves it at http://127.0.0.1:8080, for a browser that has WebGPU
     stet prove   # proves the rules
-    stet test    # takes about ten minutes, since some tests draw on a GPU in software
+    stet test    # takes about fifteen minutes, since some tests draw on a GPU in software
 
 `stet test --scripts` also runs test/right_drag.py, which needs Python 3.10 or later and Chromium.
 
@@ -11,7 +11,7 @@ A pale stone building stands in a mill town, and fifty years pass in a minute. S
 - **What should a new Cleaning choice do on the way to a year?** Choosing cleans nothing, and missed cleanings aren't made up, but a trip has to end just as playing there from clean would. So for now it begins the trip again, as a new wind does.
 
 ## What you can do
-- **Draw on the wall** while it ages: sills, cornices, gutters and pipes, copper plaques and medallions, garlands, rosettes, windows and freehand vines. Drag to size one, or tap for the usual size. Each tool has a key, and Ctrl+Z undoes.
+- **Draw on the wall** while it ages: sills, cornices, gutters and pipes, copper plaques and medallions, garlands, rosettes, windows and freehand vines. Drag to size one, or tap for the usual size. Each tool has a key, except while "Go to year" or Cleaning has the focus, and Ctrl+Z undoes.
 - **Cut a drip groove** under any ledge. The town hall's left wing has plain ledges and its right wing has grooves, so you can compare them.
 - **Lead the water away** in gutters. One pours from its lower end, and brims over where two meet in a dip. It catches the drips that come down onto it, even where it sticks out beyond the wall. An upright pipe catches what falls into its top, and a drip that's blown across its side passes in front. Nothing else catches a drip, not even a deeper cornice.
 - **Turn the wet wind,** and see the shadows lean and the windward corner wash clean.
@@ -57,7 +57,7 @@ These must always hold:
 ## Limits
 - Water runs off the ends of a grooved ledge, as on real ones. Of what comes down on top, about a third goes around a ledge 60 cells wide, and a tenth around one of 200.
 - The street is as wide as the grid, so drips that are blown to its edge land there. In a strong wind they leave one dark blot.
-- Washing counts as water carrying copper, so scrubbing a trail greens the pavement below. Green that comes off dry stains nothing.
+- Washing counts as water carrying copper, so scrubbing or cleaning a trail greens the pavement below. Green that comes off dry stains nothing.
 - Water moves along a gutter one cell at a step, so a long chain of them never empties between showers.
 - A pipe is upright if it's drawn within a degree or so of that, which straightens it. One that leans further is a steep gutter, and catches drips on its upper side.
 - A cell holds only so much soot. One that no rain reaches is full after about 450 years, long after it's black.
@@ -68,12 +68,12 @@ These must always hold:
 The wall is a grid of 640 by 432 cells, and soot, copper and water are counted in whole numbers. Every film takes three steps in a tick. These are proved of the simulation, for any design, wind and order of events. What they say of a film is proved of the whole wall's step, and not only of the code that moves one film.
 
 **Soot that has landed is always on the wall, in the runoff or in the street.**
-- The three add up exactly to all that has landed, through rain, scrubbing and rebuilding. None of the wall's share is on a cell of open air.
+- The three add up exactly to all that has landed, through rain, scrubbing, cleaning and rebuilding. None of the wall's share is on a cell of open air.
 - The three percentages that are worked out for the panel add up to 100 once any soot has landed, and each is within 0.1 of the truth.
 - When its turn comes, each built cell gets its share of soot, up to a limit.
 - A film lifts some of the dust that it's on, unless there's only a trace of either, or it can carry no more.
 - As water runs, soot only passes between a cell and the films that are on it. A film that dries up leaves all its soot there, unless that cell is full. If several are on one cell at once, that's proved of the last.
-- The street below a column gets just the soot that's carried by the films that land or dry up in that column. Soot that flakes, or is scrubbed or built over, falls straight down, and none ever leaves the street.
+- The street below a column gets just the soot that's carried by the films that land or dry up in that column. Soot that flakes, or is scrubbed, cleaned off or built over, falls straight down, and none ever leaves the street.
 - Rebuilding cleans the cells that it changes, and leaves the stains on all the others as they were.
 
 **Water leaves the wall at a drip groove, and clings around a plain ledge.**
@@ -90,11 +90,16 @@ The wall is a grid of 640 by 432 cells, and soot, copper and water are counted i
 - The pavement below a column only turns greener by the copper in the films that land there wet, or by green that's washed off right above it. Green that comes off dry, because it's chiseled off, built over or too thick to hold, stains nothing.
 - A film starts with no copper, and only gains some while it's on copper. So a building that has none makes no green. All that has dissolved is on the wall, in the runoff or in the street, or has come off dry.
 
+**The building is cleaned once as each chosen year turns.**
+- A tick is the weather, and then one cleaning of each wall if the year has just turned to a multiple of the chosen number. At any other tick, and always with Never, it's the weather alone.
+- A cleaning takes four fifths of each cell's soot and half of its green to the street below its column, give or take rounding. It leaves no cell sootier or greener, and leaves the water as it was.
+- The year that's worked out as the next is that of the first cleaning after this year's start. There's none just when the choice is Never.
+
 **Two walls stand in the same weather, and a trip is the same as playing.**
-- The two walls are always the same age. A tick, or a touch of the brush, does to each just what it would do to that wall alone, in the one wind. So each keeps all the rules above, and nothing passes between them.
+- The two walls are always the same age. A tick, or a touch of the brush, does to each just what it would do to that wall alone, with the one wind and Cleaning choice. So each keeps all the rules above, and nothing passes between them.
 - A design that's compared with itself has exactly the same stains and water on both walls, until the drawing is changed.
 - Changing the drawing doesn't touch the pinned wall. It makes a comparison unfair just when a tick has passed since the walls were clean. Ending the comparison leaves the current wall as it was.
-- At each tick of a trip, each wall is exactly what that many ticks of play in that wind would make of its cells from clean, whatever was done before or on the way. A trip goes one tick at a time, and ends just at the start of its year.
+- At each tick of a trip, each wall is exactly what that many ticks of play with that wind and Cleaning choice would make of its cells from clean, whatever was done before or on the way. A trip goes one tick at a time, and ends just at the start of its year.
 - A splash takes no soot from below, and films keep their order when others end. These help to keep a change from reaching the rows above it, but that rule as a whole is only tested.
 
 **The differences are those of the two walls.**
@@ -114,6 +119,7 @@ The proofs start from a grid of cells that's already built, and stop at the numb
 - Where the rain lands, what its splash lifts, what shelters from it, and that fifty years take 3,600 ticks and leave washed shoulders, black shadows and green trails. A device that can't keep up takes more than a minute.
 - That different designs get the same drops, and the same stains more than three rows above their highest difference, on designs that are drawn at random, with changes, winds and scrubbing on the way.
 - That each of the four buildings has the share of soot at year 50 that it had before the rain was made the same, to within half a point.
+- That the page takes whole ticks with the chosen cleaning, so that a pace, a pause or a slow device changes nothing. The tests read the wall's share of soot for that, and not every cell. That the choice belongs to its tab, and that the panel fits a window of 1340 by 780 in the tests' fonts.
 - Which controls start the walls clean, and begin or end a trip or a comparison, and how the pinned design is saved and shared by tabs. A test's clock stands still during a frame, so that the page responds during a trip has only been tried by hand.
 - The tools, undo and redo, saving, setting a drawing aside, zooming and dragging the view, the keyboard, the panel and the picture. The tests open the page on a GPU, and look for the stone, the stains on the wall and the pavement, the water, the town and the people. It hasn't been run on a real GPU or a real phone.
 
@@ -124,9 +130,10 @@ It's all in site/src. The water is moved on the CPU, and the GPU paints it. Ther
 |-|-|
 | The rules | Start with wall.stet. film.stet moves the water, contact.stet trades soot with the stone, and stain.stet keeps the totals. laws.stet says what one step may do to a film, for the claims. |
 | The weather | world.stet steps everything, by weather.stet and rain.stet. |
+| The cleaning | cleaning.stet says when it's due, walls.stet does it at that tick, and wall.stet says what it takes off. |
 | The comparison | walls.stet ages the two worlds together and takes them on trips. differences.stet finds where they differ, and tints.stet paints that. |
 | The design | piece.stet, shapes.stet and carvings.stet give the shapes, which both the water and the picture use. design.stet builds them into cells, and stroke.stet draws them. |
 | The picture | scene.stet draws from far to near. elevation.stet lights the clean building, and facade.stet stains it. |
 | The page | app.stet runs the frames, drawing.stet keeps and saves the design and those that are set aside and pinned, studio.stet has the rest of the state, and panel.stet, toolbox.stet, comparison.stet and picture.stet are the views. |
 
-The page uses Stet's look, icons, tooltips, shortcuts, undo and gestures, and the rules and buttons of extra/zoomable. It leaves that package's `Zoomable` view, which would take the drag that draws, and would enlarge the canvas's pixels where the camera draws more detail. It leaves extra/panes, whose divider would take the strokes that begin under it, so the divider is a slider, as "Then and now" is. It leaves extra/data_table too, since the panel's few shares are labeled figures, with nothing to sort or select.
+The page uses Stet's look, icons, tooltips, shortcuts, undo and gestures, and the rules and buttons of extra/zoomable. It leaves that package's `Zoomable` view, which would take the drag that draws, and would enlarge the canvas's pixels where the camera draws more detail. It leaves extra/panes, whose divider would take the strokes that begin under it, so the divider is a slider, as "Then and now" is. It leaves extra/data_table too, since the panel's few shares are labeled figures, with nothing to sort or select. Cleaning is the browser's own select, since its options are plain text.
