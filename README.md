@@ -65,52 +65,54 @@ These must always hold:
 - Two walls are twice the work, so a slow device may take longer over fifty years while comparing. If painting holds up a trip, the picture is painted less often on the way. A trip waits while its tab is hidden.
 
 ## The rules, and what's proved
-The wall is a grid of 640 by 432 cells, and soot, copper and water are counted in whole numbers. Every film takes three steps in a tick. These are proved of the simulation, for any design, wind and order of events. What they say of a film is proved of the whole wall's step, and not only of the code that moves one film.
+The wall is a grid of 640 by 432 cells, and soot, copper and water are counted in whole numbers. A *film* is the water from one raindrop. A year is 72 *ticks*, and in each tick some soot settles, any rain falls, and every film takes three steps.
+
+The rules below are proved for any design, wind and order of events. They say what happens when soot settles or water takes a step. That each tick really brings the soot, the rain and the three steps is only tested.
 
 **Soot that has landed is always on the wall, in the runoff or in the street.**
 - The three add up exactly to all that has landed, through rain, scrubbing, cleaning and rebuilding. None of the wall's share is on a cell of open air.
 - The three percentages that are worked out for the panel add up to 100 once any soot has landed, and each is within 0.1 of the truth.
-- When its turn comes, each built cell gets its share of soot, up to a limit.
-- A film lifts some of the dust that it's on, unless there's only a trace of either, or it can carry no more.
-- As water runs, soot only passes between a cell and the films that are on it. A film that dries up leaves all its soot there, unless that cell is full. If several are on one cell at once, that's proved of the last.
-- The street below a column gets just the soot that's carried by the films that land or dry up in that column. Soot that flakes, or is scrubbed, cleaned off or built over, falls straight down, and none ever leaves the street.
+- Soot settles on the built cells in turn, and each gets its share unless it's full.
+- A film lifts some of the loose soot that it's on, unless there's only a trace of either, or it can carry no more.
+- As water runs, soot only passes between a cell and the films that are on it. A film that dries up leaves all its soot there, unless that cell is full. Where several films share a cell, that's only proved of the last of them.
+- Running water gives the street below a column just the soot of the films that land or dry up in that column. Soot that flakes, or is scrubbed, cleaned off or built over, falls straight down, and none ever leaves the street.
 - Rebuilding cleans the cells that it changes, and leaves the stains on all the others as they were.
 
 **Water leaves the wall at a drip groove, and clings around a plain ledge.**
 - A film that's on the wall starts to fall if it's on a groove or has run off into the air, and at no other time.
 - It's only taken away when it reaches the street, which from the wall is only from the last row, or when it has dried up. At each step on the building it loses some water, but no more than that surface can drink.
 - On the wall, it never jumps a cell or climbs. Under a plain ledge it creeps along the underside or goes on down. On stone, glass and copper it runs down, unless what's below stands further out.
-- No gutter holds it still, or sends it to and fro forever.
+- No gutter holds it still, or sends it to and fro forever. It isn't proved that a gutter keeps its water until the lower end, and one that leads into a gentler one often leaks at the joint (see REVIEWS.md).
 - Once it has left, it drops steadily with all that it carries, and marks no cell on the way.
-- It lands in the first gutter that it comes down onto, and never comes back in any other way. That's at a cell of gutter that has none right above it, or that the drip enters from a gutter's mouth, which is the strip just over its upper side. Where the mouths are is only tested.
+- It lands in the first gutter that it comes down onto, and never comes back in any other way. Coming down onto a gutter means meeting its top edge, or entering from its *mouth*, the strip of cells just over its upper side. Where the mouths are is only tested.
 
 **Green appears only where water has carried copper.**
 - A cell only turns greener while a film is on it that has copper in it, or is taking some up.
 - A film that crosses copper takes some along. While it has more than a trace, each cell that it wets turns greener, up to a limit. Running water never takes green off.
-- The pavement below a column only turns greener by the copper in the films that land there wet, or by green that's washed off right above it. Green that comes off dry, because it's chiseled off, built over or too thick to hold, stains nothing.
+- The pavement below a column only turns greener by the copper in the films that land there wet, or by green that's scrubbed or cleaned off right above it. Green that comes off dry, because it's chiseled off, built over or too thick to hold, stains nothing.
 - A film starts with no copper, and only gains some while it's on copper. So a building that has none makes no green. All that has dissolved is on the wall, in the runoff or in the street, or has come off dry.
 
 **The building is cleaned once as each chosen year turns.**
 - A tick is the weather, and then one cleaning of each wall if the year has just turned to a multiple of the chosen number. At any other tick, and always with Never, it's the weather alone.
 - A cleaning takes four fifths of each cell's soot and half of its green to the street below its column, give or take rounding. It leaves no cell sootier or greener, and leaves the water as it was.
-- The year that's worked out as the next is that of the first cleaning after this year's start. There's none just when the choice is Never.
+- The year that's worked out for "Next" is that of the first cleaning still to come. There is always one, unless the choice is Never.
 
 **Two walls stand in the same weather, and a trip is the same as playing.**
 - The two walls are always the same age. A tick, or a touch of the brush, does to each just what it would do to that wall alone, with the one wind and Cleaning choice. So each keeps all the rules above, and nothing passes between them.
 - A design that's compared with itself has exactly the same stains and water on both walls, until the drawing is changed.
-- Changing the drawing doesn't touch the pinned wall. It makes a comparison unfair just when a tick has passed since the walls were clean. Ending the comparison leaves the current wall as it was.
-- At each tick of a trip, each wall is exactly what that many ticks of play with that wind and Cleaning choice would make of its cells from clean, whatever was done before or on the way. A trip goes one tick at a time, and ends just at the start of its year.
-- A splash takes no soot from below, and films keep their order when others end. These help to keep a change from reaching the rows above it, but that rule as a whole is only tested.
+- Changing the drawing doesn't touch the pinned wall. It makes the comparison unfair if, and only if, a tick has passed since the walls started clean. That nothing else makes it unfair, and that it stays so until a clean start, is only tested. Ending the comparison leaves the current wall as it was.
+- All the way to a year, each wall is exactly as if it had been played from clean with that wind and Cleaning choice, whatever was done before or on the way. A trip goes one tick at a time, and ends just at the start of its year.
+- A raindrop's splash takes no soot from below it. But the wider rule, that a change leaves the stains alone more than three rows above it, is only tested.
 
 **The differences are those of the two walls.**
-- Each cell's tint and the four counts follow the rules under "Comparing", given what counts as visible. That measure is only tested, except that a cell is never tinted for more unless it has more soot or green, nor for less unless it has less.
-- A share is the nearest 0.1%, except that it's 0.0% only if there are none.
+- Each cell's tint and the four counts follow the rules under "Comparing", given what counts as visible. A cell is never orange unless it has more soot or green, nor blue unless it has less. Beyond that, what counts as visible is only tested, and it isn't always what the picture shows: green on glass counts, but isn't painted.
+- Each share is rounded to the nearest 0.1%, but even a single cell shows as 0.1%.
 
 The proofs start from a grid of cells that's already built, and stop at the numbers that the picture and the panel are drawn from. They don't rule out a panic: an index or a sum that the compiler can't show to be safe is checked as the page runs.
 
 ## What's only tested
 - How much soot and copper water lifts.
-- That it gets past obstacles and leans with the wind, and that a gutter takes it to its lower end, or brims over in a dip or at the grid's edge.
+- That it gets past obstacles and leans with the wind, and that a single gutter takes it to its lower end, or brims over in a dip or at the grid's edge.
 - That a drawn gutter has its mouth in the right cells. So it catches drips at any slope or wind, even where a pipe crosses it, and an upright pipe's side catches none.
 - That it finds its way to the street from all over the wall, on designs that are drawn at random.
 - That it's gone soon after a shower, on the four buildings and with gutters that dip or reach the grid's edge. Water moves one cell at a step, so a gutter across the whole wall, or a chain of them, can still be draining when the next shower begins.
