@@ -7,9 +7,6 @@ A pale stone building stands in a mill town, and fifty years pass in a minute. S
 
 `stet test --scripts` also runs test/right_drag.py, which needs Python 3.10 or later and Chromium.
 
-## Questions for the owner
-- **What should a new Cleaning choice do on the way to a year?** Choosing cleans nothing, and missed cleanings aren't made up, but a trip has to end just as playing there from clean would. So for now it begins the trip again, as a new wind does.
-
 ## What you can do
 - **Draw on the wall** while it ages: sills, cornices, gutters and pipes, copper plaques and medallions, garlands, rosettes, windows and freehand vines. Drag to size one, or tap for the usual size. Each tool has a key, except while "Go to year" or Cleaning has the focus, and Ctrl+Z undoes.
 - **Cut a drip groove** under any ledge. The town hall's left wing has plain ledges and its right wing has grooves, so you can compare them.
@@ -31,6 +28,7 @@ The years go on past fifty. The design and the drawing that's set aside are save
 - As the year turns to a multiple of that number, the whole building is cleaned at once. Year 0 has no cleaning, and they go on past fifty. A trip to such a year ends just after its cleaning.
 - Each cell loses four fifths of its soot and half of its green, give or take rounding. That goes to the pavement straight below, as with Wash. Water on the wall is left alone.
 - Choosing cleans nothing by itself, and missed cleanings aren't made up. The panel names the next one, as in "Next: year 20", or none with Never.
+- A new choice on the way to a year begins the trip again.
 - The choice isn't saved or a step to undo, and each tab has its own. Start clean, "Start from" and Compare leave it as it is.
 
 These must always hold:
@@ -45,7 +43,7 @@ Every design gets the same drops, so a change shows only where its water or shel
 - If the drawing changes after any weather has fallen on it, the panel says that the comparison is unfair, until both next start clean. Undoing the change doesn't make it fair.
 - **Differences** shows the current wall, orange where it's visibly sootier or greener than the pinned one, and blue where it's visibly less so. Where soot and green disagree, green decides. A cell that only one wall has isn't tinted. The panel gives four shares of the cells that are built in both, to the nearest 0.1%, and only none at all shows as 0.0%. The shares count soot and green apart, so a cell can be both sootier and less green.
 - **A difference is visible** if one wall's stain hides at least 5 percentage points more of the stone's color in that cell than the other's does. An amount *a* hides *a*² / (*a*² + *h*²) of it, where *h* is 11,000 for soot and 5,400 for green, which is close to how they're painted. On clean stone, that takes the soot that settles in about four and a half years. More soot on what's already black doesn't count.
-- **Keep current** ends the comparison, and leaves the drawing's stains and year alone. **Keep pinned** ends it, and starts from the pinned design by all the rules of "Start from".
+- **Keep current** ends the comparison and discards the pinned design. It leaves "My drawing" alone, and the drawing's stains and year too. **Keep pinned** ends it, and starts from the pinned design by all the rules of "Start from".
 - In a window of 1340 by 780, the Cleaning choice and both walls' shares of soot are in sight without scrolling, so long as Differences is off and no notice shows.
 - The pinned design is saved like the drawing, and undo and redo don't touch it. A reload goes on comparing, from year 0. Tabs share it, so pinning in one starts both walls clean in the others.
 
@@ -60,6 +58,9 @@ These must always hold:
 - Washing counts as water carrying copper, so scrubbing or cleaning a trail greens the pavement below. Green that comes off dry stains nothing.
 - Water moves along a gutter one cell at a step, so a long chain of them never empties between showers.
 - A pipe is upright if it's drawn within a degree or so of that, which straightens it. One that leans further is a steep gutter, and catches drips on its upper side.
+- A pipe that's drawn on past the center line of a gutter, away from its ends, may pour through it.
+- A piece stays where it is when what held it is chiseled off.
+- A piece can be wholly hidden behind another, and Remove takes the one in front.
 - A cell holds only so much soot. One that no rain reaches is full after about 450 years, long after it's black.
 - Tabs share one drawing and one pinned design, but each has its own year, wind and Cleaning choice. "Start from" in one tab is a change of drawing in the others, and not a clean start.
 - Two walls are twice the work, so a slow device may take longer over fifty years while comparing. If painting holds up a trip, the picture is painted less often on the way. A trip waits while its tab is hidden.

@@ -20,7 +20,6 @@ I drove the built page in Chromium with a software GPU, and ran the rules from t
 ### For the owner to decide
 - **Should green on glass count as a visible difference?** On Blank, drag a window from (240, 170) to (400, 330), press Compare, drag a plaque from (270, 120) to (370, 160), and go to year 50. Differences paints broad orange trails down the panes and counts them as Greener, but the picture shows no green on glass, only on the thin bars. That follows README.md's measure, which takes every cell for stone.
 - **With no room in the browser, should "Start from" overwrite a drawing that's already saved?** I filled the storage and pressed Blank. The blank wall was small enough to be saved over my drawing, and there was no room to set mine aside. The page said that changes couldn't be saved, but after a reload even the version from before the storage filled was gone.
-- **Should "Keep current" set the pinned design aside?** Press Compare on a drawing of your own, change it, reload, and press "Keep current". The pinned version is gone for good, with nothing to undo. "Keep pinned" does keep the version that it turns down.
 
 ## 2027-01-09, a second look, of 59fd9ea
 The code is the same as above, so that review's bugs and questions still stand. I looked where it didn't, by the same means. Places and the wind are as above.
@@ -33,8 +32,3 @@ The code is the same as above, so that review's bugs and questions still stand. 
 - **Right answer:** Both gutters drain into the pipe. Its top covers the point where they meet, and the three are painted as one fork. The left gutter does drain into this very pipe if the right one isn't drawn, and also if the pipe is at column 300.
 - **What it did:** The left gutter pours out just short of the pipe, and leaves a green and black streak down the stone beside it. From row 210 down, the wall left of the pipe has 6,550,063 of green, and the pipe has none. Without the right gutter, that wall has none, and the pipe has 6,352,756.
 - **How often:** Of 300 forks whose ends were each off by up to two cells, 22 leaked. None leaked where the ends met exactly, or with only one gutter.
-
-### For the owner to decide
-- **Should a pipe that ends in a gutter always empty into it?** On Blank, drag a pipe from (300, 50) to (300, 201), and a level gutter from (250, 200) to (350, 200). In the rules, all the pipe's water goes through the gutter and out below it. If the pipe ends at row 200, the gutter takes it all. The longer pipe does poke out by one cell, so this may be meant.
-- **Should a piece stay when what held it is chiseled off?** On the chapel, drag a plaque from the end of the right cornice, at (480, 96), to (560, 150), and remove that cornice. The plaque hangs in the sky, clear of the building. README.md only says that a stroke builds what's fixed to it.
-- **Should a stroke build a piece that's wholly hidden?** On Blank, drag a cornice from (200, 330) to (400, 330), and a rosette from (300, 338) to (308, 338). The rosette is saved, but it's behind the cornice, so nothing shows and nothing says why. Remove, tapped there, takes the cornice.
