@@ -2,8 +2,11 @@
 import shading { Vec2, vec2 }
 import ./buildings { Building }
 import ./design { Design }
+import ./dice { Dice }
+import ./film { Film }
 import ./grid { cell_at }
 import ./helpers { drag }
+import ./piece { Piece }
 import ./relief { Surface }
 import ./wall { Wall }
 import ./world { World }
@@ -70,4 +73,106 @@ test "with no pipe, two gutters brim over where they meet, and green the stone b
   set_time_limit(10m)
   wall = aged([230, 130, 280, 170], [[200, 188, 300, 200], [400, 188, 300, 200]])
   expect green_on(wall, :stone, 210) == 6_555_545
+}
+
+data Line { from: Vec2, to: Vec2 }
+
+// Draws gutters on a wall that fills the grid, in any order and from either end.
+fn drawn(lines: [Line], edit dice: Dice) -> Design {
+  var design = Design.of([Piece { kind: :block, from: vec2(0, 0), to: vec2(640, 432) }])
+  var left: List<Line> = lines
+  while not left.is_empty() {
+    line = left.remove(dice.below(left.size))
+    (from, to) = if dice.percent(50) { (line.from, line.to) } else { (line.to, line.from) }
+    drag(edit design, :gutter, from, to)
+  }
+
+  design
+}
+
+// Every place where water leaves the gutters, from any of their cells and heading either way.
+fn exits(design: Design) -> List<Vec2> {
+  relief = Design { parts: design.parts[1..] }.build()
+  var found = Set<(Int, Int)>(), seen = Set<(Int, Int, Bool)>()
+  for cell in 0..grid.cell_count {
+    if relief.surface(cell) != :gutter { continue }
+    for heading in [-1, 1] {
+      var film = Film { x: grid.column_of(cell), y: cell % grid.rows, water: 100, heading }
+      while not seen.has((film.cell(), film.heading, film.has_turned)) {
+        seen.add((film.cell(), film.heading, film.has_turned))
+        film.advance(relief, 0)
+        if relief.surface(film.cell()) != :gutter {
+          found.add((film.x, film.y))
+          break
+        }
+      }
+    }
+  }
+
+  found.keys().map(((x, y)) => vec2(F32(x), F32(y)))
+}
+
+// It's level, nearly level, gentle, steep, nearly upright or upright.
+fn downhill_span(side: F32, edit dice: Dice) -> Vec2 {
+  (long, short) = (F32(30 + dice.below(40)), F32(dice.below(5)))
+  span = match dice.below(6) {
+    0 => vec2(long, 0)
+    1 => vec2(long, short)
+    2 => vec2(long, short + 5)
+    3 => vec2(long, F32(10 + dice.below(60)))
+    4 => vec2(short * 2, long)
+    else => vec2(0, long)
+  }
+
+  span * vec2(side, 1)
+}
+
+fn either_side(edit dice: Dice) -> F32 {
+  if dice.percent(50) { 1 } else { -1 }
+}
+
+fn near(point: Vec2, edit dice: Dice) -> Vec2 {
+  point + vec2(F32(dice.within(2)), F32(dice.within(2)))
+}
+
+// Whether there's a way out, and only at the end that was drawn at a point. That allows for the
+// gutter's width, and for straightening.
+fn drains_only_at(design: Design, end: Vec2) -> Bool {
+  found = exits(design)
+  not found.is_empty() and found.all(exit => (exit.x - end.x).abs() <= 8 and exit.y >= end.y - 4)
+}
+
+test "water leaves a run that goes downhill all the way only at its lower end" (seed: u32) {
+  set_time_limit(5m)
+  var dice = Dice(seed)
+  for _ in 0..10 {
+    var side = either_side(edit dice)
+    var last = Line { from: vec2(320 - side * 20, 60), to: vec2(320, F32(70 + dice.below(20))) }
+    var lines: List<Line> = [last]
+    for _ in 0..=dice.below(4) {
+      // It only turns back where that won't bury one piece in another.
+      if last.to.y - last.from.y >= 30 { side = either_side(edit dice) }
+      from = near(last.to, edit dice)
+      last = Line { from, to: from + downhill_span(side, edit dice) }
+      lines.push(last)
+    }
+
+    expect drains_only_at(drawn(lines, edit dice), last.to)
+  }
+}
+
+test "where several gutters meet one that leads down, all their water goes that way" (seed: u32) {
+  set_time_limit(5m)
+  var dice = Dice(seed)
+  for _ in 0..10 {
+    fork = vec2(320, 200)
+    outlet = fork + downhill_span(either_side(edit dice), edit dice) * 2 + vec2(0, 8)
+    var lines: List<Line> = [Line { from: fork, to: outlet }]
+    for _ in 0..=dice.below(3) {
+      to = near(fork, edit dice)
+      lines.push(Line { from: to - downhill_span(either_side(edit dice), edit dice), to })
+    }
+
+    expect drains_only_at(drawn(lines, edit dice), outlet)
+  }
 }
