@@ -10,7 +10,7 @@ A pale stone building stands in a mill town, and fifty years pass in a minute. S
 ## What you can do
 - **Draw on the wall** while it ages: sills, cornices, gutters and pipes, copper plaques and medallions, garlands, rosettes, windows and freehand vines. Drag to size one, or tap for the usual size. Each tool has a key, except while "Go to year" or Cleaning has the focus, and Ctrl+Z undoes.
 - **Cut a drip groove** under any ledge. The town hall's left wing has plain ledges and its right wing has grooves, so you can compare them.
-- **Lead the water away** in gutters. One pours from its lower end, and brims over where two meet in a dip. It catches the drips that come down onto it, even where it sticks out beyond the wall. An upright pipe catches what falls into its top, and a drip that's blown across its side passes in front. Nothing else catches a drip, not even a deeper cornice.
+- **Lead the water away** in gutters. One pours from its lower end, and several can be joined, as described below. It catches the drips that come down onto it, even where it sticks out beyond the wall. An upright pipe catches what falls into its top, and a drip that's blown across its side passes in front. Nothing else catches a drip, not even a deeper cornice.
 - **Turn the wet wind,** and see the shadows lean and the windward corner wash clean.
 - **Chisel a piece off,** which leaves a clean ghost, or **scrub** the wall into the street.
 - **Pause, hurry or start clean,** slide between the new wall and the old, and start from a town hall, a chapel, a gallery or a blank wall.
@@ -22,6 +22,14 @@ A pale stone building stands in a mill town, and fifty years pass in a minute. S
 - **Use the keyboard alone.** Tab to the picture, move the cursor with the arrows, and press Enter to begin and to end a stroke. At an edge, the cursor pushes the view along.
 
 The years go on past fifty. The design and the drawing that's set aside are saved in the browser at each change, and every tab has the same ones. If the browser has no room, they last until a reload, the page says that they aren't saved, and the next change tries again. Undo restores the design but not the stains. A reload keeps both drawings, and forgets the stains and the steps to undo. It's a picture of how stone weathers, and its rates were chosen by eye.
+
+## Joining gutters
+- Ends of gutters and pipes that are drawn within two cells of each other, across and down, are joined, in whatever order and direction they're drawn. An end that was straightened counts both where it was drawn and where it shows.
+- Water goes on through a joint if any piece leads away level or downhill. Otherwise it's a dip, and brims over.
+- No piece moves to meet another. An end that brings water to a joint is rounded off, and a piece that leads away from a little too high is deepened, since water never climbs.
+
+This must always hold:
+- Water in a run of joined gutters that goes downhill all the way leaves it only at the lower end.
 
 ## Cleaning
 **Cleaning** is Never, or every 5, 10 or 25 years. The page opens with Never.
@@ -58,6 +66,8 @@ These must always hold:
 - Washing counts as water carrying copper, so scrubbing or cleaning a trail greens the pavement below. Green that comes off dry stains nothing.
 - Water moves along a gutter one cell at a step, so a long chain of them never empties between showers.
 - A pipe is upright if it's drawn within a degree or so of that, which straightens it. One that leans further is a steep gutter, and catches drips on its upper side.
+- Ends that are more than two cells apart, across or down, aren't joined, and may leak even if they touch.
+- A level gutter that doubles back and ends inside another has no open end, so it brims over as a dip does.
 - A pipe that's drawn on past the center line of a gutter, away from its ends, may pour through it.
 - A piece stays where it is when what held it is chiseled off.
 - A piece can be wholly hidden behind another, and Remove takes the one in front.
@@ -83,7 +93,7 @@ The rules below are proved for any design, wind and order of events. They say wh
 - A film that's on the wall starts to fall if it's on a groove or has run off into the air, and at no other time.
 - It's only taken away when it reaches the street, which from the wall is only from the last row, or when it has dried up. At each step on the building it loses some water, but no more than that surface can drink.
 - On the wall, it never jumps a cell or climbs. Under a plain ledge it creeps along the underside or goes on down. On stone, glass and copper it runs down, unless what's below stands further out.
-- No gutter holds it still, or sends it to and fro forever. It isn't proved that a gutter keeps its water until the lower end, and one that leads into a gentler one often leaks at the joint (see REVIEWS.md).
+- No gutter holds it still, or sends it to and fro forever. That a gutter keeps its water until the lower end is only tested.
 - Once it has left, it drops steadily with all that it carries, and marks no cell on the way.
 - It lands in the first gutter that it comes down onto, and never comes back in any other way. Coming down onto a gutter means meeting its top edge, or entering from its *mouth*, the strip of cells just over its upper side. Where the mouths are is only tested.
 
@@ -114,6 +124,7 @@ The proofs start from a grid of cells that's already built, and stop at the numb
 ## What's only tested
 - How much soot and copper water lifts.
 - That it gets past obstacles and leans with the wind, and that a single gutter takes it to its lower end, or brims over in a dip or at the grid's edge.
+- That runs and forks of joined gutters let water out only at the lower end, from every cell of them, on ones that are drawn at random.
 - That a drawn gutter has its mouth in the right cells. So it catches drips at any slope or wind, even where a pipe crosses it, and an upright pipe's side catches none.
 - That it finds its way to the street from all over the wall, on designs that are drawn at random.
 - That it's gone soon after a shower, on the four buildings and with gutters that dip or reach the grid's edge. Water moves one cell at a step, so a gutter across the whole wall, or a chain of them, can still be draining when the next shower begins.
@@ -135,7 +146,7 @@ It's all in site/src. The water is moved on the CPU, and the GPU paints it. Ther
 | The weather | world.stet steps everything, by weather.stet and rain.stet. |
 | The cleaning | cleaning.stet says when it's due, walls.stet does it at that tick, and wall.stet says what it takes off. |
 | The comparison | walls.stet ages the two worlds together and takes them on trips. differences.stet finds where they differ, and tints.stet paints that. |
-| The design | piece.stet, shapes.stet and carvings.stet give the shapes, which both the water and the picture use. design.stet builds them into cells, and stroke.stet draws them. |
+| The design | piece.stet, shapes.stet and carvings.stet give the shapes, which both the water and the picture use. joints.stet joins the gutters, design.stet builds them into cells, and stroke.stet draws them. |
 | The picture | scene.stet draws from far to near. elevation.stet lights the clean building, and facade.stet stains it. |
 | The page | app.stet runs the frames, drawing.stet keeps and saves the design and those that are set aside and pinned, studio.stet has the rest of the state, and panel.stet, toolbox.stet, comparison.stet and picture.stet are the views. |
 

@@ -2,6 +2,7 @@
 import json { Json }
 import shading { Vec2, vec2 }
 import ./grid { Column, Row }
+import ./joints
 import ./piece { Kind, Piece }
 import ./relief { Relief }
 import ./shapes
@@ -20,9 +21,11 @@ pub fn Design.of(pieces: [Piece]) -> Design {
   Design { parts: pieces.map(piece => Part { pieces: [piece] }) }
 }
 
-// All the pieces, in the order that they're built in.
+// All the pieces, with the gutters joined, in the order that they're built in.
 pub fn Design.pieces(self) -> List<Piece> {
-  @parts.flat_map(part => part.pieces).sorted_by(piece => piece.kind.layer)
+  drawn = @parts.flat_map(part => part.pieces)
+  gutters = joints.joined(drawn.filter(piece => piece.kind == :gutter))
+  (drawn.filter(piece => piece.kind != :gutter) + gutters).sorted_by(piece => piece.kind.layer)
 }
 
 // The position of the frontmost part that covers a point, among those whose kind is wanted.
@@ -77,18 +80,19 @@ pub fn Design.build(self) -> Relief { @rebuild(Design {}, Relief()) }
 // again, since the whole facade takes long enough to make the page stutter.
 pub fn Design.rebuild(self, earlier: Design, take built: Relief) -> Relief {
   var relief = built
-  area = area_around(differing_pieces(self, earlier))
+  pieces = @pieces()
+  area = area_around(differing_pieces(pieces, earlier.pieces()))
   for x in area.left..=area.right {
     for y in area.top..=area.bottom { relief.clear(grid.cell_at(x, y)) }
   }
 
-  for piece in @pieces() { build_piece(edit relief, piece, area) }
+  for piece in pieces { build_piece(edit relief, piece, area) }
   relief
 }
 
-// The pieces of both designs, apart from those of the parts that they both begin or end with.
-fn differing_pieces(one: Design, other: Design) -> List<Piece> {
-  var ours = one.parts[..], theirs = other.parts[..]
+// The pieces of both lists, apart from those that they both begin or end with.
+fn differing_pieces(one: [Piece], other: [Piece]) -> List<Piece> {
+  var ours = one, theirs = other
   while not ours.is_empty() and ours.first() == theirs.first() {
     (ours, theirs) = (ours[1..], theirs[1..])
   }
@@ -97,7 +101,7 @@ fn differing_pieces(one: Design, other: Design) -> List<Piece> {
     (ours, theirs) = (ours[..ours.size - 1], theirs[..theirs.size - 1])
   }
 
-  (ours + theirs).flat_map(part => part.pieces)
+  ours + theirs
 }
 
 // A rectangle of cells, including its edges. It's empty if `right` is less than `left`.

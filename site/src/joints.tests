@@ -1,4 +1,5 @@
 // Where water leaves gutters and pipes that are drawn end to end, with the real tools.
+import json
 import shading { Vec2, vec2 }
 import ./buildings { Building }
 import ./design { Design }
@@ -175,4 +176,56 @@ test "where several gutters meet one that leads down, all their water goes that 
 
     expect drains_only_at(drawn(lines, edit dice), outlet)
   }
+}
+
+fn line(from_x: F32, from_y: F32, to_x: F32, to_y: F32) -> Line {
+  Line { from: vec2(from_x, from_y), to: vec2(to_x, to_y) }
+}
+
+test "ends that are three cells apart aren't joined, and nor are those that meet in a dip" {
+  second = each(line(303, 200, 420, 208), line(300, 197, 420, 208), line(302, 198, 420, 180))
+  var dice = Dice(1)
+  design = drawn([line(180, 180, 300, 200), second], edit dice)
+  expect design.pieces() == design.parts.flat_map(part => part.pieces)
+  expect exits(design).any(exit => (exit - vec2(300, 200)).length() < 8)
+}
+
+test "a run of level gutters that steps up at each joint still drains into its pipe" {
+  var dice = Dice(1), lines: List<Line> = [line(100, 150, 120, 200), line(420, 188, 420, 400)]
+  for k in 0..5 {
+    (x, y) = (F32(120 + k * 60), F32(198 - k * 2))
+    lines.push(line(x, y, x + 60, y))
+  }
+
+  expect drains_only_at(drawn(lines, edit dice), vec2(420, 400))
+}
+
+test "a straightened gutter is joined where it was drawn to and where it shows, through a save" {
+  var dice = Dice(1), design = drawn([], edit dice)
+  drag(edit design, :gutter, vec2(500, 209), vec2(100, 200))
+  expect design.parts[1].pieces[0].to == vec2(100, 209)
+
+  design = json.decode<Design>(json.encode(design))
+  drag(edit design, :gutter, vec2(100, each(200, 209)), vec2(40, 220))
+  expect drains_only_at(design, vec2(40, 220))
+}
+
+test "the gutters of a drawing that was saved before there were joints are joined too" {
+  text = """
+    \{"parts":[
+    \{"pieces":[\{"kind":"block","from":\{"x":0,"y":0},"to":\{"x":640,"y":432}}]},
+    \{"pieces":[\{"kind":"gutter","from":\{"x":180,"y":180},"to":\{"x":300,"y":200}}]},
+    \{"pieces":[\{"kind":"gutter","from":\{"x":302,"y":198},"to":\{"x":420,"y":208}}]}]}
+    """
+  expect drains_only_at(json.decode<Design>(text), vec2(420, 208))
+}
+
+test "adding or removing one gutter rebuilds all that its joints change" {
+  var dice = Dice(1)
+  run = [line(100, 150, 120, 200), line(120, 198, 300, 198), line(302, 196, 500, 210)]
+  whole = drawn(run, edit dice)
+  var broken = copy whole
+  _ = broken.parts.remove(each(1..=3))
+  expect broken.rebuild(whole, whole.build()) == broken.build()
+  expect whole.rebuild(broken, broken.build()) == whole.build()
 }

@@ -101,15 +101,22 @@ fn cornice(piece: Piece, at: Vec2) -> Profile? {
 
 const gutter_radius: F32 = 3.2
 
-// A gutter's ends are cut square to the grid, since a round end would hold the water in.
+// A round end holds the water in, so one that it should pour from is cut square to the grid.
 fn gutter(piece: Piece, at: Vec2) -> Profile? {
   (span, offset) = (piece.to - piece.from, at - piece.center())
   along = if abs(span.x) > abs(span.y) { abs(offset.x) } else { abs(offset.y) }
-  across = abs(span.normalize_or_zero().cross(offset)) / gutter_radius
+  across = from_center_line(piece, at) / gutter_radius
   if across > 1 or along > piece.half_size().max_abs_component() + gutter_radius { return none }
 
   bracket = step(0.94, fract(along / 44 + 0.47))
   Profile { height: 6 + sqrt(1 - across * across) * 3 + bracket * 0.8, surface: :gutter }
+}
+
+fn from_center_line(piece: Piece, at: Vec2) -> F32 {
+  span = piece.to - piece.from
+  if piece.is_round_from and (at - piece.from).dot(span) < 0 { return (at - piece.from).length() }
+  if piece.is_round_to and (at - piece.to).dot(span) > 0 { return (at - piece.to).length() }
+  abs(span.normalize_or_zero().cross(at - piece.center()))
 }
 
 // Whether a point is just over a sloping or level gutter, so that a drip there could be in it one

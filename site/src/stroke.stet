@@ -120,7 +120,15 @@ fn dragged(kind: Kind, start: Vec2, span: Vec2) -> Piece {
       to: start + span.map(side => at_least(14, side)),
     }
     :sill | :cornice | :garland => Piece { kind, from: start, to: start + ledge_span(span) }
-    else => Piece { kind, from: start, to: start + straightened(span) }
+    else => {
+      to = start + straightened(span)
+      Piece {
+        kind,
+        from: start,
+        to,
+        drawn_to: if to != start + span { start + span } else { none },
+      }
+    }
   }
 }
 
