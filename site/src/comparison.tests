@@ -71,6 +71,15 @@ test "the wind and the brush act on both walls, and a late change is unfair unti
   expect is_clean(tab) and tab.is_visible("Then and now")
 }
 
+test "keeping a pinned design that's just like the drawing still starts clean" {
+  set_time_limit(10m)
+  tab = open_unpainted()
+  tab.click("Compare")
+  go_to(tab, 1)
+  tab.click("Keep pinned")
+  expect is_clean(tab) and tab.is_visible("Compare")
+}
+
 test "pinning in one tab starts another clean, even on a trip, and either can end the comparison" {
   set_time_limit(20m)
   (first, second) = (open_unpainted(), open_unpainted())

@@ -188,6 +188,20 @@ test "a pinned design outlasts undo, redo and a reload, and keeping it sets the 
   expect saved_design(tab) == with_sill
 }
 
+test "keeping a pinned design that's just like the drawing sets nothing aside" {
+  set_time_limit(5m)
+  tab = open_with_chisel()
+  tab.click("Blank")
+  blank = add_piece(tab, Building.blank.design(), :plaque)
+  tab.click("Gallery")
+  gallery = add_piece(tab, Building.gallery.design(), :sill)
+  tab.reload()
+  for label in ["Compare", "Keep pinned"] { tab.click(label) }
+  expect tab.is_visible("Compare") and saved_design(tab) == gallery
+  tab.click("My drawing")
+  expect saved_design(tab) == blank
+}
+
 test "with no room, comparing goes on, the page says so, and the next change tries again" {
   tab = open_tab("/")
   tab.set_storage_full(true)
