@@ -267,10 +267,25 @@ table Place  | x: Int | y: Int {
   low_window | 100    | 350
 }
 
-type Step = chisel | add_plaque | start_from | my_drawing | undo | redo | reload
+type Step =
+  | chisel
+  | add_plaque
+  | start_from
+  | my_drawing
+  | compare
+  | keep_pinned
+  | keep_current
+  | undo
+  | redo
+  | reload
+
+// The long visits in Chromium leave out comparing, which needs no pointer.
+fn steps_alone() -> List<Step> {
+  Step.all.filter(step => step is not :compare | :keep_pinned | :keep_current)
+}
 
 // What the person should have, as a plain list of versions of which one is shown.
-data Model { versions: List<Design>, shown: Int = 0, aside: Design? = none }
+data Model { versions: List<Design>, shown: Int = 0, aside: Design? = none, pinned: Design? = none }
 
 fn Model.design(self) -> Design { @versions[@shown] }
 
@@ -281,9 +296,15 @@ fn Model.change_to(edit self, design: Design) {
   @shown += 1
 }
 
+fn is_own(design: Design) -> Bool {
+  every building in Building.all { building.design() != design }
+}
+
+// A drawing of the person's own is set aside if it has left the wall, and not otherwise.
 fn Model.start_from(edit self, design: Design) {
-  if every building in Building.all { building.design() != @design() } { @aside = @design() }
+  was = copy @design()
   @change_to(design)
+  if is_own(was) and was != @design() { @aside = was }
 }
 
 fn Model.after_tap(self, tool: Tool, place: Place) -> Design {
@@ -312,6 +333,15 @@ fn take_step(tab: BrowserTab, edit model: Model, step: Step, edit dice: Dice) {
       tab.click("My drawing")
       model.start_from(mine)
     }
+    :compare => if model.pinned is none {
+      tab.click("Compare")
+      model.pinned = model.design()
+    }
+    :keep_pinned => if model.pinned.take() is some(kept) {
+      tab.click("Keep pinned")
+      model.start_from(kept)
+    }
+    :keep_current => if model.pinned.take() is not none { tab.click("Keep current") }
     :undo => {
       tab.press("ctrl+z")
       model.shown = max(model.shown - 1, 0)
@@ -322,7 +352,7 @@ fn take_step(tab: BrowserTab, edit model: Model, step: Step, edit dice: Dice) {
     }
     :reload => {
       tab.reload()
-      model = Model { versions: [model.design()], aside: model.aside }
+      model = Model { versions: [model.design()], aside: model.aside, pinned: model.pinned }
     }
   }
 }
@@ -332,8 +362,8 @@ test "however the drawing is changed, it's saved at once, and a reload brings it
   set_time_limit(10m)
   tab = open_with_chisel()
   var model = Model { versions: [Building.town_hall.design()] }, dice = Dice(1)
-  for first in Step.all {
-    for second in Step.all {
+  for first in steps_alone() {
+    for second in steps_alone() {
       for step in [Step.add_plaque, first, second] {
         take_step(tab, edit model, step, edit dice)
         expect saved_design(tab) == model.design()
@@ -354,7 +384,7 @@ test "whatever was done last, looking at the four buildings doesn't lose the dra
   set_time_limit(10m)
   tab = open_with_chisel()
   var model = Model { versions: [Building.town_hall.design()] }, dice = Dice(2)
-  for last in Step.all.filter(step => step != :start_from) {
+  for last in steps_alone().filter(step => step != :start_from) {
     for step in [Step.add_plaque, Step.add_plaque, Step.add_plaque, Step.undo, last] {
       take_step(tab, edit model, step, edit dice)
     }
@@ -367,5 +397,51 @@ test "whatever was done last, looking at the four buildings doesn't lose the dra
 
     for step in [Step.reload, Step.my_drawing] { take_step(tab, edit model, step, edit dice) }
     expect saved_design(tab) == worked_on
+  }
+}
+
+// There are few, so that two places often hold the same one.
+type Sample = untouched | with_plaque | with_sill
+
+fn Sample.design(self) -> Design {
+  var drawn = Building.blank.design()
+  if self != :untouched {
+    helpers.tap(edit drawn, if self == :with_sill { :sill } else { :plaque }, vec2(320, 250))
+  }
+
+  drawn
+}
+
+type Press = Step where it is not :chisel | :add_plaque
+type Presses = List<Press> where it.size <= 6
+
+test "whatever is saved and pressed, only a drawing that leaves the wall is set aside" (
+  samples: (Sample, Sample, Sample?),
+  presses: Presses,
+  seed: u32,
+) {
+  set_time_limit(5m)
+  var dice = Dice(seed)
+  var model = Model {
+    versions: [samples.0.design()],
+    aside: samples.1.design(),
+    pinned: samples.2.map(sample => sample.design()),
+  }
+
+  tab = open_tab("/")
+  for (key, held) in [
+    ("design", some(model.design())),
+    ("aside", model.aside),
+    ("pinned", model.pinned),
+  ] {
+    tab.store(:unsent, key, json.encode(held))
+  }
+
+  tab.reload()
+  tab.click("Remove")
+  for step in presses {
+    take_step(tab, edit model, step, edit dice)
+    expect saved_design(tab) == model.design()
+    expect saved_aside(tab) == model.aside and saved_pinned(tab) == model.pinned
   }
 }
