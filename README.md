@@ -17,7 +17,7 @@ A pale stone building stands in a mill town, and fifty years pass in a minute. S
 - **Go to a year** from 0 to 100. The drawing ages from clean, with the present wind and Cleaning choice, as fast as the device allows, and pauses at the start of that year. Pause, Play or Faster ends the trip where it has got to. A clean start ends it at year 0, paused. Changing the design, the wind or the Cleaning choice begins it again. The Wash brush does nothing on the way, and its hint says so.
 - **Have the building cleaned** every 5, 10 or 25 years, as described below.
 - **Compare two versions** at the same age and in the same rain, as described below.
-- **Come back to your own drawing.** When "Start from" replaces anything but an untouched building, that drawing is set aside, in place of any earlier one. "My drawing" starts from it, clean and at year 0, as a step to undo. If that replaces another drawing of your own, the two change places. Undo and redo don't change what's set aside.
+- **Come back to your own drawing.** When "Start from" replaces anything but an untouched building, that drawing is set aside, in place of any earlier one. Replacing a drawing by an identical one sets nothing aside. "My drawing" starts from it, clean and at year 0, as a step to undo. If that replaces another drawing of your own, the two change places. Undo and redo don't change what's set aside.
 - **Look closer** with the wheel or two fingers. The right button drags the view.
 - **Use the keyboard alone.** Tab to the picture, move the cursor with the arrows, and press Enter to begin and to end a stroke. At an edge, the cursor pushes the view along.
 

@@ -34,7 +34,7 @@ pub fn change_to(changed: Design) {
 // A drawing of the person's own is set aside first, so that it's saved before it's replaced.
 pub fn start_from(fresh: Design) {
   @saved.read_again()  // A tab that was frozen may have missed what another has drawn.
-  if not Building.all.any(building => building.design() == @design) {
+  if fresh != @design and not Building.all.any(building => building.design() == @design) {
     @aside = @design
     @saved_aside.set(@design)
   }
