@@ -1,9 +1,11 @@
 // What's saved when the browser is really full, so that it refuses a save that needs more room but
 // takes one that needs less. `set_storage_full` refuses both.
+import json
 import shading { vec2 }
 import test_tabs { BrowserTab }
 import ./buildings { Building }
 import ./design { Design }
+import ./dice { Dice }
 import ./helpers
 import ./tool { Tool }
 import ./viewer { open_with_chisel, saved_aside, saved_design, saved_pinned, stroke }
@@ -30,11 +32,11 @@ fn all_saved(tab: BrowserTab) -> List<Design?> {
 }
 
 // Taps with a tool on the page, and returns what that should make of the design that it `shows`.
-fn tap(tab: BrowserTab, shows: Design, tool: Tool, x: Int = 320) -> Design {
+fn tap(tab: BrowserTab, shows: Design, tool: Tool) -> Design {
   tab.click(tool.label)
-  stroke(tab, (x, 250), (x, 250))
+  stroke(tab, (320, 250), (320, 250))
   var drawn = shows
-  helpers.tap(edit drawn, tool, vec2(F32(x), 250))
+  helpers.tap(edit drawn, tool, vec2(320, 250))
   drawn
 }
 
@@ -67,4 +69,111 @@ test "with no room, keeping the pinned design loses neither version" {
   expect says_unsaved(tab) and tab.is_visible("Compare")
   tab.reload()
   expect all_saved(tab).has(with_plaque) and all_saved(tab).has(with_sill)
+}
+
+// A drawing that the person can get at, and the last version of it that was saved.
+data Held { design: Design, saved_as: Design? = none }
+
+data Hands { drawing: Held, aside: Held?, pinned: Held? }
+
+fn Hands.designs(self) -> List<Design?> { [@drawing.design, @aside?.design, @pinned?.design] }
+
+fn is_own(design: Design) -> Bool {
+  not Building.all.any(building => building.design() == design)
+}
+
+fn Hands.start_from(edit self, fresh: Held) {
+  if fresh.design == @drawing.design {
+    if @drawing.saved_as is none { @drawing = fresh }
+    return
+  }
+
+  if is_own(@drawing.design) { @aside = @drawing }
+  @drawing = fresh
+}
+
+fn expect_kept(edit held: Held, in_its_place: Design?, saved: [Design?]) {
+  if in_its_place == held.design { held.saved_as = held.design }
+  if held.saved_as is some(version) and is_own(version) and is_own(held.design) {
+    expect saved.has(version) or saved.has(held.design)
+  }
+}
+
+// Whatever has been saved of each drawing still is, and the page owns up to anything that isn't.
+fn Hands.expect_none_lost(edit self, tab: BrowserTab) {
+  saved = all_saved(tab)
+  expect_kept(edit @drawing, saved[0], saved)
+  if edit @aside is some(aside) { expect_kept(edit aside, saved[1], saved) }
+  if edit @pinned is some(pinned) { expect_kept(edit pinned, saved[2], saved) }
+  expect saved == @designs() or says_unsaved(tab)
+}
+
+// Each adds to the drawing, takes from it, or presses a button.
+fn Hands.take_any_step(edit self, tab: BrowserTab, edit dice: Dice) {
+  match dice.below(6) {
+    0 => @drawing.design =
+      tap(tab, @drawing.design, if dice.percent(50) { :plaque } else { :remove })
+    1 => {
+      building = if dice.percent(50) { Building.blank } else { Building.gallery }
+      tab.click(building.label)
+      @start_from(Held { design: building.design() })
+    }
+    2 | 3 => if copy @aside is some(mine) {
+      tab.click("My drawing")
+      @start_from(mine)
+    }
+    else => if @pinned.take() is some(kept) {
+      is_kept = dice.percent(75)
+      tab.click(if is_kept { "Keep pinned" } else { "Keep current" })
+      if is_kept { @start_from(kept) }
+    } else {
+      tab.click("Compare")
+      @pinned = Held { design: copy @drawing.design }
+    }
+  }
+}
+
+// The blank wall with a few pieces, which are unlike those of any other number.
+fn any_drawing(number: Int, edit dice: Dice) -> Held {
+  var design = Building.blank.design()
+  for _ in 0..dice.below(4) {
+    helpers.tap(edit design, :rosette, vec2(F32(320 + number), 250))
+  }
+
+  Held { design }
+}
+
+// One long visit has many rounds, since opening a browser for each would take too long.
+test "whatever is done with no room, a reload would lose only what was never saved" {
+  set_time_limit(15m)
+  tab = open_with_chisel()
+  var dice = Dice(1)
+  for _ in 0..50 {
+    var hands = Hands {
+      drawing: any_drawing(0, edit dice),
+      aside: if dice.percent(75) { any_drawing(1, edit dice) } else { none },
+      pinned: if dice.percent(60) { any_drawing(2, edit dice) } else { none },
+    }
+
+    for k, key in ["design", "aside", "pinned"] {
+      tab.store(
+        :unsent,
+        key,
+        hands.designs()[k].map(design => json.encode(design)),
+        is_heard: false,
+      )
+    }
+
+    tab.reload()
+    hands.expect_none_lost(tab)
+    fill_storage(tab)
+    for _ in 0..5 {
+      hands.take_any_step(tab, edit dice)
+      hands.expect_none_lost(tab)
+    }
+
+    make_room(tab)
+    hands.drawing.design = tap(tab, hands.drawing.design, :sill)
+    expect all_saved(tab) == hands.designs() and not says_unsaved(tab)
+  }
 }
