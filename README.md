@@ -21,7 +21,15 @@ A pale stone building stands in a mill town, and fifty years pass in a minute. S
 - **Look closer** with the wheel or two fingers. The right button drags the view.
 - **Use the keyboard alone.** Tab to the picture, move the cursor with the arrows, and press Enter to begin and to end a stroke. At an edge, the cursor pushes the view along.
 
-The years go on past fifty. The design and the drawing that's set aside are saved in the browser at each change, and every tab has the same ones. If the browser has no room, they last until a reload, the page says that they aren't saved, and the next change tries again. Undo restores the design but not the stains. A reload keeps both drawings, and forgets the stains and the steps to undo. It's a picture of how stone weathers, and its rates were chosen by eye.
+The years go on past fifty. Undo restores the design but not the stains. It's a picture of how stone weathers, and its rates were chosen by eye.
+
+## Saving
+- The design and the drawing that's set aside are saved in the browser at each change, and every tab has the same ones. A reload keeps both drawings, and forgets the stains and the steps to undo.
+- If the browser has no room, the page goes on working, says that changes aren't saved, and tries again at each change. They last until a reload, or until another tab saves a change to the drawing.
+- A drawing that's set aside and the one that replaces it are saved together or not at all. "Keep pinned" leaves the pinned design saved until they are. So with no room, a reload goes back to before the press.
+
+This must always hold:
+- No "Start from", "My drawing" or "Keep pinned" loses a saved drawing of your own, even with no room and a reload. The one exception is that the drawing that's set aside gives way to a newer one that really was replaced.
 
 ## Joining gutters
 - Ends of gutters and pipes that are drawn within two cells of each other, across and down, are joined, in whatever order and direction they're drawn. An end that was straightened counts both where it was drawn and where it shows.
@@ -135,6 +143,7 @@ The proofs start from a grid of cells that's already built, and stop at the numb
 - That each of the four buildings has the share of soot at year 50 that it had before the rain was made the same, to within half a point.
 - That the page takes whole ticks with the chosen cleaning, so that a pace, a pause or a slow device changes nothing. The tests read the wall's share of soot for that, and not every cell. That the choice belongs to its tab, and that the panel fits a window of 1340 by 780 in the tests' fonts.
 - Which controls start the walls clean, and begin or end a trip or a comparison, and how the pinned design is saved and shared by tabs. A test's clock stands still during a frame, so that the page responds during a trip has only been tried by hand.
+- That no saved drawing is lost, through presses and strokes that are chosen at random, with Chromium's own storage filled.
 - The tools, undo and redo, saving, setting a drawing aside, zooming and dragging the view, the keyboard, the panel and the picture. The tests open the page on a GPU, and look for the stone, the stains on the wall and the pavement, the water, the town and the people. It hasn't been run on a real GPU or a real phone.
 
 ## The code

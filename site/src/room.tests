@@ -177,3 +177,22 @@ test "whatever is done with no room, a reload would lose only what was never sav
     expect all_saved(tab) == hands.designs() and not says_unsaved(tab)
   }
 }
+
+test "another tab's change doesn't cost a drawing that there was no room to move" {
+  set_time_limit(5m)
+  (key, label) = each(("aside", "My drawing"), ("pinned", "Keep pinned"))
+  var mine = Building.blank.design(), other = Building.gallery.design()
+  helpers.tap(edit mine, :plaque, vec2(320, 250))
+  helpers.tap(edit other, :plaque, vec2(320, 250))
+  tab = open_with_chisel()
+  tab.store(:unsent, "design", json.encode(other))
+  tab.store(:unsent, key, json.encode(mine))
+  fill_storage(tab)
+  tab.click(label)
+  expect says_unsaved(tab)
+
+  make_room(tab)
+  tab.store(:unsent, "design", json.encode(Building.chapel.design()))
+  chapel = tap(tab, Building.chapel.design(), :sill)
+  expect saved_design(tab) == chapel and all_saved(tab).has(mine) and not says_unsaved(tab)
+}
