@@ -5,6 +5,7 @@ import ./wall { Wall }
 import ./differences { Tally }
 import ./grid
 import ./shares { Shares }
+import ./tool { Tool }
 
 fn compared(design: Design) -> Walls { Walls(design, design) }
 
@@ -86,6 +87,57 @@ test "a groove under a plaque takes the green from the wall to the pavement" {
   down = (211, grid.rows)
   expect total(current, across, down) * 20 < total(pinned, across, down)
   expect current.in_street > 20 * pinned.in_street
+}
+
+// In tenths of a percent: sootier, less sooty, greener and less green.
+fn four_shares(tally: Tally) -> List<Int> {
+  [tally.sootier, tally.less_sooty, tally.greener, tally.less_green].map(
+    count => tally.share(count)
+  )
+}
+
+// The blank wall at year 50 with a plaque over a window, compared with just one of those.
+fn plaque_and_window_against(pinned_tool: Tool) -> Walls {
+  var both = Building.blank.design(), pinned = Building.blank.design()
+  for (tool, from, to) in [
+    (Tool.window, vec2(240, 170), vec2(400, 330)),
+    (Tool.plaque, vec2(270, 120), vec2(370, 160)),
+  ] {
+    drag(edit both, tool, from, to)
+    if tool == pinned_tool { drag(edit pinned, tool, from, to) }
+  }
+
+  var walls = Walls(both, pinned)
+  play_to(edit walls, 50)
+  walls
+}
+
+test "a plaque over a window is greener only on the stone" {
+  set_time_limit(10m)
+  walls = plaque_and_window_against(:window)
+  (current, pinned) = (walls.current.wall, pinned_wall(walls))
+  found = differences.between(current, pinned)
+  expect four_shares(found.tally) == [12, 12, 21, 0]
+
+  // The panes do hold green, and they're tinted only where their soot differs.
+  expect total(current.green, (240, 400), (170, 330)) > 10_000_000
+  for x in 240..400 {
+    for y in 170..330 {
+      more_soot = soot(current, (x, x + 1), (y, y + 1)) - soot(pinned, (x, x + 1), (y, y + 1))
+      match found.tints[grid.cell_at(x, y)] {
+        :more => expect more_soot > 0
+        :less => expect more_soot < 0
+        :alike => {}
+      }
+    }
+  }
+}
+
+test "where glass takes the place of green stone, there's less green" {
+  set_time_limit(10m)
+  walls = plaque_and_window_against(:plaque)
+  found = differences.between(walls.current.wall, pinned_wall(walls))
+  expect four_shares(found.tally)[2..] == [1, 34]
 }
 
 test "each wall ages as it would alone, and the current one goes on when the other is unpinned" {

@@ -27,6 +27,7 @@ test "fifty years leave washed shoulders, black shadows and green trails beneath
   world = aged(Building.town_hall.design(), 50)
   expect world.tick == 60 * weather.ticks_per_second
   expect shares.of(world.wall.ledger()) == Shares { on_wall: 350, in_runoff: 0, in_street: 650 }
+  expect world.wall.ledger().on_wall == 2_028_778_763 and world.wall.green.on_wall == 136_887_087
 
   (shoulder, shadow) =
     (mean_soot(world, (440, 600), (58, 61)), mean_soot(world, (440, 600), (110, 118)))
