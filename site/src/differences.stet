@@ -63,7 +63,7 @@ pub fn between(current: Wall, pinned: Wall) -> Differences {
   claim every cell: Cell { result.tints[cell] == tint_at(cell, current, pinned) }
   claim is_tally(result.tally, cell_count, current, pinned)
 
-  // A cell is only tinted for more, or for less, if that's so of its soot or its green.
+  // A cell is only tinted for more, or for less, if that's so of its soot, or of green that shows.
   claim every cell: Cell {
     match result.tints[cell] {
       :more => has_more(current, pinned, cell)
@@ -71,6 +71,12 @@ pub fn between(current: Wall, pinned: Wall) -> Differences {
       :alike => true
     }
   }
+
+  // And only green that shows is counted.
+  claim result.tally.greener
+    <= range_list(0, cell_count).count(cell => shows_more_green(current, pinned, cell))
+  claim result.tally.less_green
+    <= range_list(0, cell_count).count(cell => shows_more_green(pinned, current, cell))
 
   var tints = List.filled(cell_count, Change.alike), tally = Tally {}
   for cell in 0..cell_count {
@@ -98,7 +104,14 @@ fn soot_at(wall: Wall, cell: Cell) -> Amount { wall.dust.at(cell) + wall.crust.a
 
 spec fn has_more(wall: Wall, other: Wall, cell: Cell) -> Bool {
   wall.dust.at(cell) + wall.crust.at(cell) > other.dust.at(cell) + other.crust.at(cell)
-    or wall.green.at(cell) > other.green.at(cell)
+    or shows_more_green(wall, other, cell)
+}
+
+// The picture paints no green on glass.
+spec fn shows_more_green(wall: Wall, other: Wall, cell: Cell) -> Bool {
+  wall.relief.surface(cell) != :glass
+    and wall.green.at(cell)
+      > (if other.relief.surface(cell) == :glass { 0 } else { other.green.at(cell) })
 }
 
 // The changes in soot and in green, or none unless the cell is built in both walls.
