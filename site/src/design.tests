@@ -150,6 +150,11 @@ test "a window is set back, a plaque is copper, and a sill covers both" {
   expect relief.surface_at(99, 300) == :air and relief.depth_at(100, 300) == wall_depth
 }
 
+test "a door is wood, under a fanlight of glass" {
+  relief = wall_with([Piece { kind: :door, from: vec2(174, 338), to: vec2(226, 432) }])
+  expect relief.surface_at(200, 361) == :glass and relief.surface_at(200, 362) == :wood
+}
+
 test "no piece reaches beyond its bounds, which would cut it off" {
   for kind in Kind.all {
     size = match kind {

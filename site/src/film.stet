@@ -54,7 +54,7 @@ pub fn Film.advance(edit self, relief: Relief, wind: Wind) {
     :air | :groove => @stage = :falling
     :gutter => @follow_gutter(relief)
     :lip => @cling(relief)
-    :stone | :glass | :copper => @run_down(relief, wind)
+    :stone | :glass | :wood | :copper => @run_down(relief, wind)
   }
 }
 

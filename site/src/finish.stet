@@ -16,7 +16,7 @@ pub data Finish { color: Rgb, height: F32, glass: F32 = 0, copper: F32 = 0, lamp
 pub fn at(piece: Piece, point: Vec2) -> Finish? {
   Profile { height, surface } = try shapes.profile(piece, point)
   match surface {
-    :glass => if piece.kind == :door { door(piece, point) } else { window(piece, point) }
+    :glass | :wood => if piece.kind == :door { door(piece, point) } else { window(piece, point) }
     :copper => Finish { color: rgb(0.5, 0.16, 0.06), height, copper: 1 }
     :gutter => Finish { color: lead, height }
     :groove => Finish { color: carving_stone * groove_shade(piece, point), height }

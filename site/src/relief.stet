@@ -10,6 +10,7 @@ pub table Surface | thirst: Size | grip: Size {
   lip             | 40           | 300
   groove          | 4            | 300
   glass           | 1            | 60
+  wood            | 1            | 60
   copper          | 4            | 240
   gutter          | 0            | 240
 }

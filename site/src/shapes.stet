@@ -53,10 +53,14 @@ pub fn inside_opening(piece: Piece, at: Vec2) -> F32 {
   min(radius - from_spring.length(), piece.inset(at))
 }
 
-// A recess, with a molding up its sides and over its head.
+// A recess, with a molding up its sides and over its head. A door is wood below its fanlight.
 fn opening(piece: Piece, at: Vec2) -> Profile? {
   inside = inside_opening(piece, at)
-  if inside >= 0 { return Profile { height: -5, surface: :glass } }
+  is_wood = piece.kind == :door and at.y >= piece.top_left().y + piece.half_size().x - 2
+  if inside >= 0 {
+    return Profile { height: -5, surface: if is_wood { :wood } else { :glass } }
+  }
+
   if inside < -5 or at.y > piece.bottom_right().y { return none }
   Profile { height: 0.7 + smoothstep(-2.8, -3.6, inside) * 0.7 }
 }
