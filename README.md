@@ -59,6 +59,7 @@ Every design gets the same drops, so a change shows only where its water or shel
 - If the drawing changes after any weather has fallen on it, the panel says that the comparison is unfair, until both next start clean. Undoing the change doesn't make it fair.
 - **Differences** shows the current wall, orange where it's visibly sootier or greener than the pinned one, and blue where it's visibly less so. Where soot and green disagree, green decides. A cell that only one wall has isn't tinted. The panel gives four shares of the cells that are built in both, to the nearest 0.1%, and only none at all shows as 0.0%. The shares count soot and green apart, so a cell can be both sootier and less green.
 - **A difference is visible** if one wall's stain hides at least 5 percentage points more of the stone's color in that cell than the other's does. An amount *a* hides *a*² / (*a*² + *h*²) of it, where *h* is 11,000 for soot and 5,400 for green, which is close to how they're painted. On clean stone, that takes the soot that settles in about four and a half years. More soot on what's already black doesn't count.
+- **Green on glass counts as none,** on either wall, since the picture shows none there. A window is glass all over, bars and all, and so is a door's fanlight. Green on a door's wood does count.
 - **Keep current** ends the comparison and discards the pinned design. It leaves "My drawing" alone, and the drawing's stains and year too. **Keep pinned** ends it, and starts from the pinned design by all the rules of "Start from".
 - In a window of 1340 by 780, the Cleaning choice and both walls' shares of soot are in sight without scrolling, so long as Differences is off and no notice shows.
 - The pinned design is saved like the drawing, and undo and redo don't touch it. A reload goes on comparing, from year 0. Tabs share it, so pinning in one starts both walls clean in the others.
@@ -67,6 +68,7 @@ These must always hold:
 - The two walls have the same age and the same weather. Equal designs get exactly equal stains. So do different ones, more than three rows above the highest cell in which they've differed since they were clean.
 - Going to a year gives exactly the walls that playing there from clean would.
 - Each wall keeps the rules of soot, water and green by itself. Nothing passes between them.
+- Green on glass never makes a tint or counts in a share.
 
 ## Limits
 - Water runs off the ends of a grooved ledge, as on real ones. Of what comes down on top, about a third goes around a ledge 60 cells wide, and a tenth around one of 200.
@@ -100,7 +102,7 @@ The rules below are proved for any design, wind and order of events. They say wh
 **Water leaves the wall at a drip groove, and clings around a plain ledge.**
 - A film that's on the wall starts to fall if it's on a groove or has run off into the air, and at no other time.
 - It's only taken away when it reaches the street, which from the wall is only from the last row, or when it has dried up. At each step on the building it loses some water, but no more than that surface can drink.
-- On the wall, it never jumps a cell or climbs. Under a plain ledge it creeps along the underside or goes on down. On stone, glass and copper it runs down, unless what's below stands further out.
+- On the wall, it never jumps a cell or climbs. Under a plain ledge it creeps along the underside or goes on down. On stone, glass, wood and copper it runs down, unless what's below stands further out.
 - No gutter holds it still, or sends it to and fro forever. That a gutter keeps its water until the lower end is only tested.
 - Once it has left, it drops steadily with all that it carries, and marks no cell on the way.
 - It lands in the first gutter that it comes down onto, and never comes back in any other way. Coming down onto a gutter means meeting its top edge, or entering from its *mouth*, the strip of cells just over its upper side. Where the mouths are is only tested.
@@ -124,7 +126,7 @@ The rules below are proved for any design, wind and order of events. They say wh
 - A raindrop's splash takes no soot from below it. But the wider rule, that a change leaves the stains alone more than three rows above it, is only tested.
 
 **The differences are those of the two walls.**
-- Each cell's tint and the four counts follow the rules under "Comparing", given what counts as visible. A cell is never orange unless it has more soot or green, nor blue unless it has less. Beyond that, what counts as visible is only tested, and it isn't always what the picture shows: green on glass counts, but isn't painted.
+- Each cell's tint and the four counts follow the rules under "Comparing", given what counts as visible. Taking green on glass as none, a cell is never orange unless it has more soot or green, nor blue unless it has less, and no more cells are counted as greener or less green than really are. Beyond that, what counts as visible is only tested.
 - Each share is rounded to the nearest 0.1%, but even a single cell shows as 0.1%.
 
 The proofs start from a grid of cells that's already built, and stop at the numbers that the picture and the panel are drawn from. They don't rule out a panic: an index or a sum that the compiler can't show to be safe is checked as the page runs.

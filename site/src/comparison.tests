@@ -252,6 +252,22 @@ test "Differences tints and counts what a groove changes, on all of the current 
   expect tinted(tab) == (0, 0) and four_shares(tab).is_empty()
 }
 
+test "Differences tints a plaque's trails on the stone, and not on the panes below" {
+  set_time_limit(30m)
+  tab = open_unpainted()
+  for label in ["Pause", "Blank", "Window"] { tab.click(label) }
+  stroke(tab, (240, 170), (400, 330))
+  for label in ["Compare", "Plaque"] { tab.click(label) }
+  stroke(tab, (270, 120), (370, 160))
+  go_to(tab, 50)
+  tab.click("Differences")
+  repaint(tab)
+  expect four_shares(tab) == ["Sootier 1.2%", "Less sooty 1.2%", "Greener 2.1%", "Less green 0.0%"]
+
+  orange = [163, 260].map(y => List.filled_by(100, k => color(tab, 270 + k, y)).count(is_orange))
+  expect orange[0] > 50 and orange[1] == 0
+}
+
 test "a comparison fits a phone, and works by touch" {
   set_time_limit(10m)
   tab = open_blank_tab()

@@ -87,7 +87,7 @@ pub fn between(current: Wall, pinned: Wall) -> Differences {
 
     if current.relief.surface(cell) == :air or pinned.relief.surface(cell) == :air { continue }
     soot = change(soot_at(current, cell), soot_at(pinned, cell), half_soot)
-    green = change(current.green.at(cell), pinned.green.at(cell), half_green)
+    green = change(green_at(current, cell), green_at(pinned, cell), half_green)
     tints[cell] = if green == :alike { soot } else { green }
 
     tally.built += 1
@@ -102,16 +102,23 @@ pub fn between(current: Wall, pinned: Wall) -> Differences {
 
 fn soot_at(wall: Wall, cell: Cell) -> Amount { wall.dust.at(cell) + wall.crust.at(cell) }
 
+// Glass holds green as stone does, but none of it shows.
+fn green_at(wall: Wall, cell: Cell) -> Amount {
+  if wall.relief.surface(cell) == :glass { 0 } else { wall.green.at(cell) }
+}
+
 spec fn has_more(wall: Wall, other: Wall, cell: Cell) -> Bool {
   wall.dust.at(cell) + wall.crust.at(cell) > other.dust.at(cell) + other.crust.at(cell)
     or shows_more_green(wall, other, cell)
 }
 
-// The picture paints no green on glass.
 spec fn shows_more_green(wall: Wall, other: Wall, cell: Cell) -> Bool {
-  wall.relief.surface(cell) != :glass
-    and wall.green.at(cell)
-      > (if other.relief.surface(cell) == :glass { 0 } else { other.green.at(cell) })
+  shown_green(wall, cell) > shown_green(other, cell)
+}
+
+// The picture paints green on everything but glass.
+spec fn shown_green(wall: Wall, cell: Cell) -> Amount {
+  if wall.relief.surface(cell) != :glass { wall.green.at(cell) } else { 0 }
 }
 
 // The changes in soot and in green, or none unless the cell is built in both walls.
@@ -119,7 +126,7 @@ spec fn changes_at(cell: Cell, current: Wall, pinned: Wall) -> (Change, Change)?
   if current.relief.surface(cell) == :air or pinned.relief.surface(cell) == :air { return none }
   (
     change(soot_at(current, cell), soot_at(pinned, cell), half_soot),
-    change(current.green.at(cell), pinned.green.at(cell), half_green),
+    change(shown_green(current, cell), shown_green(pinned, cell), half_green),
   )
 }
 

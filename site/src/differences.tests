@@ -1,7 +1,7 @@
 import ./dice { Dice }
 import ./grid { cell_at }
 import ./helpers { fill, flat_wall }
-import ./relief { Relief }
+import ./relief { Relief, Surface }
 
 test "a visible difference hides a twentieth more of the stone, so it takes more on dark stone" {
   (half, least, enough) = each(
@@ -50,6 +50,29 @@ test "green decides the tint where it disagrees with soot, and both are counted"
   reversed = between(pinned, current)
   expect reversed.tally == Tally { built: 200 * 232, sootier: 9, less_green: 1 }
   expect reversed.tints[cell_at(200, 431)] == :less and reversed.tints[cell_at(200, 430)] == :more
+}
+
+// A wall whose one cell of a surface has turned green, under one of copper.
+fn greened(surface: Surface) -> Wall {
+  var relief = Relief()
+  fill(edit relief, (200, 201), (430, 431), :copper, 8)
+  fill(edit relief, (200, 201), (431, 432), surface, 8)
+  var wall = Wall(relief)
+  for _ in 0..1000 {
+    wall.wet(200, 430, 5000, 1, Dice(1))
+    wall.flow(0)
+  }
+
+  expect wall.green.at(cell_at(200, 431)) > half_green
+  wall
+}
+
+test "green counts as none on glass, on either wall, but it does count on a door" {
+  (glass, other) = (greened(:glass), greened(each(Surface.stone, Surface.wood)))
+  expect between(glass, Wall(copy glass.relief)).tints[cell_at(200, 431)] == :alike
+  expect between(Wall(copy glass.relief), glass).tints[cell_at(200, 431)] == :alike
+  expect between(other, glass).tally == Tally { built: 2, greener: 1 }
+  expect between(glass, other).tally == Tally { built: 2, less_green: 1 }
 }
 
 test "a cell that only one wall has is neither tinted nor counted" {
