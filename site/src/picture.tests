@@ -21,6 +21,20 @@ test "zooming in enlarges the building, and the tools still work under the point
   expect is_copper(color(tab, 320, 330)) and not is_copper(color(tab, 320, 356))
 }
 
+test "a gutter that's deepened at a joint is painted as deep as its water runs" {
+  set_time_limit(20m)
+  tab = open()
+  for label in ["Pause", "Blank"] { tab.click(label) }
+  drag(tab, "Gutter", (302, 198), (420, 198))
+  watch(tab, 0s)
+  expect color(tab, 370, 202).r > 120
+
+  // Lead is darker than stone that's in the shade.
+  drag(tab, "Gutter", (180, 180), (300, 200))
+  watch(tab, 0s)
+  expect color(tab, 370, 202).r < 90
+}
+
 test "a second finger zooms, and gives up the first one's stroke" {
   tab = open_blank_tab()
   tab.add_touch_screen()
