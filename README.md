@@ -3,7 +3,7 @@ A pale stone building stands in a mill town, and fifty years pass in a minute. S
 
     stet run     # serves it at http://127.0.0.1:8080, for a browser that has WebGPU
     stet prove   # proves the rules
-    stet test    # takes about ten minutes, since some tests draw on a GPU in software
+    stet test    # takes up to twenty minutes, since some tests draw on a GPU in software
 
 `stet test --scripts` also runs test/right_drag.py, which needs Python 3.10 or later and Chromium.
 
