@@ -252,6 +252,26 @@ test "Differences tints and counts what a groove changes, on all of the current 
   expect tinted(tab) == (0, 0) and four_shares(tab).is_empty()
 }
 
+// This is README.md's example.
+test "a groove in one low sill makes 0.9% of the town hall sootier in fifty years" {
+  set_time_limit(20m)
+  tab = open_unpainted()
+  for label in ["Compare", "Drip groove"] { tab.click(label) }
+  wait(100ms)
+  stroke(tab, (82, 383), (82, 383))
+  expect says_unfair(tab) and tab.value("Go to year") == "50"
+  tab.click("Go")
+  viewer.arrive(tab)
+  expect year(tab) == 50 and not says_unfair(tab) and tab.is_enabled("Divider")
+
+  tab.click("Differences")
+  expect four_shares(tab) == ["Sootier 0.9%", "Less sooty 0.1%", "Greener 0.0%", "Less green 0.0%"]
+  expect soot(tab, "Pinned")[0] == "35.0%" and soot(tab, "Current")[0] == "35.1%"
+  expect tab.is_disabled("Divider")
+  tab.click("Differences")
+  expect tab.is_enabled("Divider")
+}
+
 test "Differences tints a plaque's trails on the stone, and not on the panes below" {
   set_time_limit(30m)
   tab = open_unpainted()

@@ -1,11 +1,12 @@
 import json
 import shading { vec2 }
-import test_tabs { BrowserTab, open_tab, wait }
+import test_tabs { BrowserTab, css, open_tab, wait }
 import ./dice { Dice }
 import ./helpers { Scribbles, scribble }
 import ./tool { Tool }
 import ./viewer {
-  drag, has_piece_at, open_with_chisel, pixel_of, saved_aside, saved_design, saved_pinned,
+  drag, go_to, has_piece_at, open_unpainted, open_with_chisel, pixel_of, saved_aside, saved_design,
+  saved_pinned, year,
 }
 
 with test_tabs
@@ -66,6 +67,17 @@ test "a second tab shows the same drawing, and the first can undo what the secon
   first.click("Undo")
   third = open_with_chisel()
   expect has_piece_at(third, 340.0, 285.0)
+}
+
+test "starting from a building in one tab changes the drawing in another, but not its year" {
+  set_time_limit(10m)
+  (first, second) = (open_unpainted(), open_unpainted())
+  for tab in [first, second] { go_to(tab, 3) }
+  expect first.texts(css("dd")) == ["80.2%", "12.2%", "7.6%"]
+  second.click("Chapel")
+  wait(100ms)
+  expect year(second) == 0 and second.texts(css("dd")) == ["0.0%", "0.0%", "0.0%"]
+  expect year(first) == 3 and first.texts(css("dd")) == ["44.8%", "12.1%", "43.1%"]
 }
 
 test "drawing goes on when the browser has no room, and the page says that it isn't saved" {

@@ -6,7 +6,7 @@ import ./design { Design }
 import ./dice { Dice }
 import ./film { Film }
 import ./grid { cell_at }
-import ./helpers { drag }
+import ./helpers { drag, tap }
 import ./piece { Piece }
 import ./relief { Surface }
 import ./wall { Wall }
@@ -58,6 +58,27 @@ test "a gutter that leads into a gentler one takes the green on to the pipe" {
     is_mirrored: is_mirrored,
   )
   expect green_on(wall, :stone, 215) == 0 and green_on(wall, :gutter, 215) > 0
+}
+
+test "chiseling off the middle of a run is as if it had never been drawn" {
+  set_time_limit(10m)
+  var design = Building.blank.design()
+  drag(edit design, :plaque, vec2(200, 120), vec2(260, 160))
+  drag(edit design, :gutter, vec2(180, 180), vec2(300, 200))
+  var never_drawn = copy design
+  drag(edit design, :gutter, vec2(302, 198), vec2(420, 208))
+  drag(edit design, :gutter, vec2(420, 208), vec2(420, 440))
+  drag(edit never_drawn, :gutter, vec2(420, 208), vec2(420, 440))
+  var world = World(design)
+  while world.year() < 50 { world.step(35) }
+  expect (green_on(world.wall, :stone, 215), green_on(world.wall, :gutter, 215)) == (0, 274_919)
+
+  tap(edit design, :remove, vec2(360, 203))
+  world.follow(design)
+  world = world.cleaned()
+  expect world == World(never_drawn)
+  while world.year() < 50 { world.step(35) }
+  expect (green_on(world.wall, :stone, 215), green_on(world.wall, :gutter, 215)) == (3_333_706, 0)
 }
 
 test "two gutters both drain into a pipe that's two cells off center" {

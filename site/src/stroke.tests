@@ -38,6 +38,13 @@ test "a vine follows the pointer, and is removed as a whole" {
   expect design == wall()
 }
 
+test "a vine that's too short for a second joint is one length, straightened as a gutter is" {
+  (from, to) = (vec2(200, 200), vec2(209, 201))
+  for (tool, kind) in [(Tool.vine, Kind.vine), (Tool.gutter, Kind.gutter)] {
+    expect drawn(tool, from, to) == [Piece { kind, from, to: vec2(209, 200), drawn_to: to }]
+  }
+}
+
 test "nothing is built in the sky or the street, but a cornice may start in the sky" {
   expect drawn(:rosette, vec2(200, 460), vec2(200, 460)).is_empty()
   expect drawn(:cornice, vec2(20, 50), vec2(300, 50)).is_empty()
@@ -76,6 +83,41 @@ test "a tap removes only what's in front, and a drag removes all but the wall" {
 
   drag(edit design, :remove, vec2(110, 200), vec2(400, 200))
   expect design == wall()
+}
+
+test "a rosette needs something to hold it, but stays in the air when that's chiseled off" {
+  gallery = Building.gallery.design()
+  var design = copy gallery
+  tap(edit design, :rosette, vec2(380, 66))
+  expect design == gallery
+
+  drag(edit design, :cornice, vec2(230, 60), vec2(400, 60))
+  tap(edit design, :rosette, vec2(380, 66))
+  tap(edit design, :remove, vec2(300, 63))
+  rosette = Piece { kind: :rosette, from: vec2(365, 51), to: vec2(395, 81) }
+  expect design.parts == gallery.parts + [Part { pieces: [rosette] }]
+  relief = design.build()
+  expect relief.surface_at(300, 63) == :air and relief.surface_at(380, 66) == :stone
+}
+
+test "a window that's wholly behind a plaque changes no cell, until the plaque is chiseled off" {
+  var design = Building.blank.design()
+  drag(edit design, :plaque, vec2(200, 150), vec2(400, 300))
+  with_plaque = design.build()
+  tap(edit design, :window, vec2(300, 225))
+  expect design.build() == with_plaque
+
+  tap(edit design, :remove, vec2(300, 225))
+  relief = design.build()
+  for x in 0..grid.columns {
+    for y in 0..grid.rows {
+      expect relief.surface_at(x, y) != :copper
+      expect (relief.surface_at(x, y) == :glass) == (282 <= x <= 317 and 193 <= y <= 256)
+    }
+  }
+
+  tap(edit design, :remove, vec2(300, 225))
+  expect design == Building.blank.design()
 }
 
 test "the brush is used once on each point of its path, and no other tool scrubs" {

@@ -1,5 +1,8 @@
 import test_tabs { css, role, wait }
-import ./viewer { color, drag, is_copper, open, open_with_chisel, point, rebuild, watch }
+import ./buildings { Building }
+import ./viewer {
+  color, drag, is_copper, open, open_with_chisel, point, rebuild, saved_design, watch,
+}
 
 with test_tabs
 
@@ -116,4 +119,30 @@ test "a key picks a tool, and a stroke that changes nothing isn't a step to undo
 
   drag(tab, "Remove", (320, 250), (320, 190))
   expect tab.is_enabled("Undo")
+}
+
+test "a key picks no tool while the year or the cleaning has the focus, but does on a slider" {
+  tab = test_tabs.open_tab("/")
+  for field in ["Go to year", "Cleaning"] {
+    tab.press_in(field, "g")
+    expect tab.attribute("Sill", "aria-pressed") == "true"
+  }
+
+  tab.press_in("Wet wind", "g")
+  expect tab.attribute("Gutter", "aria-pressed") == "true"
+}
+
+test "undo goes back 200 steps, and no further" {
+  set_time_limit(5m)
+  tab = test_tabs.open_tab("/")
+  for k in 0..205 {
+    tab.click(if k % 2 == 0 { "Blank" } else { "Chapel" })
+  }
+
+  for _ in 0..200 {
+    expect tab.is_enabled("Undo")
+    tab.click("Undo")
+  }
+
+  expect tab.is_disabled("Undo") and saved_design(tab) == Building.blank.design()
 }

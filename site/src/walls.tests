@@ -230,6 +230,18 @@ fn go_to(edit walls: Walls, year: Year, wind: Wind = 35, cleaning: Cleaning = :o
   while not walls.travel(Trip { year, wind, cleaning }) {}
 }
 
+test "in the strongest wind, the gallery is cleaned a fourth time as year 100 turns" {
+  set_time_limit(10m)
+  var walls = Walls(Building.gallery.design(), none)
+  go_to(edit walls, 99, wind: -100, cleaning: :every_25)
+  expect soot_shares(walls) == Shares { on_wall: 108, in_runoff: 1, in_street: 891 }
+
+  go_to(edit walls, 100, wind: -100, cleaning: :every_25)
+  expect soot_shares(walls) == Shares { on_wall: 22, in_runoff: 0, in_street: 978 }
+  wall = walls.current.wall
+  expect (wall.ledger().on_wall, wall.green.on_wall) == (231_703_752, 40_162_667)
+}
+
 // Whether the walls are just what they'd be if these designs had played from clean to a year.
 fn have_played(
   walls: Walls,

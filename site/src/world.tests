@@ -50,6 +50,19 @@ test "fifty years leave washed shoulders, black shadows and green trails beneath
   expect world.wall.green.street[250..390].sum() == world.wall.green.in_street > 0
 }
 
+test "at year 50, each of the other buildings has its own exact soot and green" {
+  set_time_limit(10m)
+  (building, soot, green, share) = each(
+    (Building.chapel, 1_684_975_791, 99_889_228, 351),
+    (Building.gallery, 1_543_556_756, 89_347_502, 305),
+    (Building.blank, 1_846_871_599, 0, 288),
+  )
+
+  wall = aged(building.design(), 50).wall
+  expect (wall.ledger().on_wall, wall.green.on_wall) == (soot, green)
+  expect shares.of(wall.ledger()).on_wall == share
+}
+
 // The shares are in hundredths of a percent, and were measured when all the drops shared their
 // dice.
 test "each building keeps the share of soot that its wall had before the rain was made the same" {
