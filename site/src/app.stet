@@ -90,8 +90,8 @@ task play {
 
     graphics.resize_to_display(canvas)
     scene.draw(canvas, walls, Settings {
-      pieces: studio.pieces,
-      pinned_pieces: studio.pinned_pieces,
+      built: studio.built,
+      pinned_built: studio.pinned_built,
       preview: studio.preview,
       wind: studio.wind,
       zoomed: picture.zoomed,

@@ -1,6 +1,7 @@
 // A drawing of a facade, and the relief that's built from it.
 import json { Json }
 import shading { Vec2, vec2 }
+import ./built { Built }
 import ./grid { Column, Row }
 import ./joints
 import ./piece { Kind, Piece }
@@ -21,11 +22,13 @@ pub fn Design.of(pieces: [Piece]) -> Design {
   Design { parts: pieces.map(piece => Part { pieces: [piece] }) }
 }
 
-// All the pieces, with the gutters joined, in the order that they're built in.
-pub fn Design.pieces(self) -> List<Piece> {
+// All that there is to build, in order, with the gutters last since theirs is the top layer. Each
+// call joins them afresh, which is slow if there are hundreds.
+pub fn Design.assemble(self) -> List<Built> {
   drawn = @parts.flat_map(part => part.pieces)
+  others = drawn.filter(piece => piece.kind != :gutter).sorted_by(piece => piece.kind.layer)
   gutters = joints.joined(drawn.filter(piece => piece.kind == :gutter))
-  (drawn.filter(piece => piece.kind != :gutter) + gutters).sorted_by(piece => piece.kind.layer)
+  others.map(piece => Built.as_drawn(piece)) + gutters.map(length => Built.gutter(length))
 }
 
 // The position of the frontmost part that covers a point, among those whose kind is wanted.
@@ -74,24 +77,29 @@ fn share_a_cell(one: Piece, other: Piece) -> Bool {
   false
 }
 
-pub fn Design.build(self) -> Relief { @rebuild(Design {}, Relief()) }
+pub fn Design.build(self) -> Relief { relief_of(@assemble()) }
+
+pub fn relief_of(items: [Built]) -> Relief { build_changes(items, [], Relief()) }
 
 // Builds this design from the relief of an `earlier` one. Only the area that differs is worked out
 // again, since the whole facade takes long enough to make the page stutter.
-pub fn Design.rebuild(self, earlier: Design, take built: Relief) -> Relief {
-  var relief = built
-  pieces = @pieces()
-  area = area_around(differing_pieces(pieces, earlier.pieces()))
+pub fn Design.rebuild(self, earlier: Design, take earlier_relief: Relief) -> Relief {
+  build_changes(@assemble(), earlier.assemble(), earlier_relief)
+}
+
+fn build_changes(items: [Built], earlier: [Built], take earlier_relief: Relief) -> Relief {
+  var relief = earlier_relief
+  area = area_around(differing(items, earlier).map(item => item.outline()))
   for x in area.left..=area.right {
     for y in area.top..=area.bottom { relief.clear(grid.cell_at(x, y)) }
   }
 
-  for piece in pieces { build_piece(edit relief, piece, area) }
+  for item in items { build_item(edit relief, item, area) }
   relief
 }
 
-// The pieces of both lists, apart from those that they both begin or end with.
-fn differing_pieces(one: [Piece], other: [Piece]) -> List<Piece> {
+// The items of both lists, apart from those that they both begin or end with.
+fn differing(one: [Built], other: [Built]) -> List<Built> {
   var ours = one, theirs = other
   while not ours.is_empty() and ours.first() == theirs.first() {
     (ours, theirs) = (ours[1..], theirs[1..])
@@ -127,15 +135,15 @@ fn Area.overlap(self, other: Area) -> Area {
   }
 }
 
-fn build_piece(edit relief: Relief, piece: Piece, within: Area) {
-  area = area_around([piece]).overlap(within)
+fn build_item(edit relief: Relief, item: Built, within: Area) {
+  area = area_around([item.outline()]).overlap(within)
   for x in area.left..=area.right {
     for y in area.top..=area.bottom {
-      if piece.kind == :gutter and shapes.is_in_mouth(piece, middle_of(x, y)) {
+      if item is :gutter(length) and length.has_in_mouth(middle_of(x, y)) {
         relief.add_mouth(grid.cell_at(x, y))
       }
 
-      profile = shapes.profile(piece, middle_of(x, y)) else continue
+      profile = item.profile(middle_of(x, y)) else continue
       depth = (profile.height + wall_depth).round().to_int_clamped(0, 255)
       relief.set(grid.cell_at(x, y), profile.surface, u8(depth))
     }

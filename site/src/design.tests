@@ -177,13 +177,15 @@ test "no stroke in any direction makes a piece that reaches beyond its bounds" (
   set_time_limit(5m)
   var design = Design.of([Piece { kind: :block, from: vec2(0, 0), to: vec2(640, 432) }])
   scribble(edit design, drawn)
-  for piece in design.pieces().filter(piece => piece.kind != :block) {
+  for item in design.assemble().filter(item => item.outline().kind != :block) {
+    piece = item.outline()
+
     // A shape that was cut off would show along the frame just outside its bounds.
     bounds = piece.half_size() + piece.kind.margin + 0.5
     for step in -200..=200 {
       along = F32(step) / 200
       for side in [vec2(along, -1), vec2(along, 1), vec2(-1, along), vec2(1, along)] {
-        expect shapes.profile(piece, piece.center() + side * bounds) is none
+        expect item.profile(piece.center() + side * bounds) is none
       }
     }
   }

@@ -1,7 +1,7 @@
 // What catches falling water, among pieces that are drawn with the real tools.
 import shading { vec2 }
 import ./buildings { Building }
-import ./design { Design }
+import ./design { Design, relief_of }
 import ./film { Film, Wind }
 import ./grid { Column, Row }
 import ./helpers { drag, drained_plaque, grooved_sill }
@@ -59,8 +59,9 @@ test "at any slope and wind, no drip falls through a gutter, even where another 
   for (across, down) in [spans.0, spans.1] { add_gutter(edit crossed, across, down) }
 
   (relief, air) = (crossed.build(), Relief())
-  for gutter in crossed.pieces().filter(piece => piece.kind == :gutter) {
-    alone = Design.of([gutter]).build()
+  for item in crossed.assemble() {
+    :gutter(gutter) = item else continue
+    alone = relief_of([item])
     for x in 500..grid.columns {
       path = free_path(x, air, wind)
       row = meeting_row(path, alone) else continue

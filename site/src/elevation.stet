@@ -5,9 +5,9 @@ import graphics as g
 import shading {
   Camera2d, Rgba, Vec2, Vec3, direction, rgba, saturate, smoothstep, transparent, vec2, vec3,
 }
+import ./built { Built }
 import ./finish
 import ./grid
-import ./piece { Piece }
 
 pub const size = vec2(F32(grid.columns), F32(grid.rows))
 pub const camera = Camera2d { top_left: vec2(0, 0), size }
@@ -29,8 +29,8 @@ pub data Elevation {
   light: g.Texture,
 }
 
-pub fn Elevation.new(pieces: [Piece], detail: Detail) -> Elevation {
-  items = gpu.Buffer.of(pieces)
+pub fn Elevation.new(built: [Built], detail: Detail) -> Elevation {
+  items = gpu.Buffer.of(built)
   (width, height) = (grid.columns * Int(detail), grid.rows * Int(detail))
   sampler = g.Sampler { repeats: false, most_mipmaps: 2 }
   color = g.create_texture_by_drawing(
@@ -44,8 +44,8 @@ pub fn Elevation.new(pieces: [Piece], detail: Detail) -> Elevation {
       pass.draw_quads(
         items,
         :replace,
-        piece => piece.bounds(),
-        (pixel, piece) => { (try finish.at(piece, pixel.position_2d())).color.opaque() },
+        item => item.outline().bounds(),
+        (pixel, item) => { (try finish.at(item, pixel.position_2d())).color.opaque() },
       )
     },
   )
@@ -55,9 +55,9 @@ pub fn Elevation.new(pieces: [Piece], detail: Detail) -> Elevation {
     pass.draw_quads(
       items,
       :replace,
-      piece => piece.bounds(),
-      (pixel, piece) => {
-        found = try finish.at(piece, pixel.position_2d())
+      item => item.outline().bounds(),
+      (pixel, item) => {
+        found = try finish.at(item, pixel.position_2d())
         rgba(found.height, found.glass, found.copper, found.lamp)
       },
     )

@@ -1,5 +1,6 @@
 // What each piece looks like when it's new, down to details that are too fine for water to notice.
 import shading { Rgb, Vec2, abs, floor, fract, noise, random, rgb, smoothstep, step, vec2 }
+import ./built { Built }
 import ./piece { Piece, Profile }
 import ./shapes
 
@@ -13,8 +14,9 @@ const oak = rgb(0.1, 0.022, 0.016)
 // behind.
 pub data Finish { color: Rgb, height: F32, glass: F32 = 0, copper: F32 = 0, lamp: F32 = 0 }
 
-pub fn at(piece: Piece, point: Vec2) -> Finish? {
-  Profile { height, surface } = try shapes.profile(piece, point)
+pub fn at(item: Built, point: Vec2) -> Finish? {
+  Profile { height, surface } = try item.profile(point)
+  piece = item.outline()
   match surface {
     :glass | :wood => if piece.kind == :door { door(piece, point) } else { window(piece, point) }
     :copper => Finish { color: rgb(0.5, 0.16, 0.06), height, copper: 1 }

@@ -2,6 +2,7 @@
 // joint may hang lower than the way on. An end that leads into one is rounded off, since a square
 // corner would be a pocket, and short lengths of gutter make up for the ends that miss.
 import shading { Vec2, abs, vec2 }
+import ./gutter { Gutter }
 import ./piece { Piece }
 
 // Ends are joined if they're within this many cells of each other, across and down.
@@ -17,7 +18,7 @@ data Joint { inlets: List<Size>, outlets: List<Size> }
 fn opposite(end: Size) -> Size { end ^ 1 }
 
 // The lengths that the joints add, and then the gutters themselves, none of which has moved.
-pub fn joined(gutters: [Piece]) -> List<Piece> {
+pub fn joined(gutters: [Piece]) -> List<Gutter> {
   ends = gutters.flat_map(gutter => [
     End { at: gutter.from, drawn_at: gutter.from, far: gutter.to },
     End { at: gutter.to, drawn_at: gutter.drawn_to else gutter.to, far: gutter.from },
@@ -25,12 +26,12 @@ pub fn joined(gutters: [Piece]) -> List<Piece> {
 
   joints = joints_of(ends)
   floors = floors_of(ends, joints)
-  var is_round = gutters.flat_map(gutter => [gutter.is_round_from, gutter.is_round_to])
+  var is_round = List.filled(ends.size, false)
   for joint in joints {
     for k in joint.inlets { is_round[k] = true }
   }
 
-  var links = List<Piece>()
+  var links = List<Gutter>()
   for joint in joints {
     bottom = joint.bottom(floors)
     for k in joint.inlets {
@@ -39,17 +40,21 @@ pub fn joined(gutters: [Piece]) -> List<Piece> {
 
     for k in joint.outlets {
       is_open = bottom.y > ends[k].far.y and not is_round[opposite(k)]
-      links.push(Piece { ..link(bottom, ends[k].place_at(bottom.y)), is_round_to: not is_open })
+      links.push(Gutter { ..link(bottom, ends[k].place_at(bottom.y)), is_round_to: not is_open })
     }
   }
 
   links.filter(piece => piece.from != piece.to) + List.filled_by(gutters.size, k => {
-    Piece { ..gutters[k], is_round_from: is_round[2 * k], is_round_to: is_round[2 * k + 1] }
+    Gutter {
+      ..Gutter.of(gutters[k]),
+      is_round_from: is_round[2 * k],
+      is_round_to: is_round[2 * k + 1],
+    }
   })
 }
 
-fn link(from: Vec2, to: Vec2) -> Piece {
-  Piece { kind: :gutter, from, to, is_round_from: true, is_round_to: true }
+fn link(from: Vec2, to: Vec2) -> Gutter {
+  Gutter { from, to, is_round_from: true, is_round_to: true }
 }
 
 // The places where ends meet, and water both comes in and has a way on.

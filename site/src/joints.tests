@@ -2,6 +2,7 @@
 import json
 import shading { Vec2, vec2 }
 import ./buildings { Building }
+import ./built { Built }
 import ./design { Design }
 import ./dice { Dice }
 import ./film { Film }
@@ -207,7 +208,8 @@ test "ends that are three cells apart aren't joined, and nor are those that meet
   second = each(line(303, 200, 420, 208), line(300, 197, 420, 208), line(302, 198, 420, 180))
   var dice = Dice(1)
   design = drawn([line(180, 180, 300, 200), second], edit dice)
-  expect design.pieces() == design.parts.flat_map(part => part.pieces)
+  expect design.assemble()[1..]
+    == design.parts[1..].map(part => Built.gutter(Gutter.of(part.pieces[0])))
   expect exits(design).any(exit => (exit - vec2(300, 200)).length() < 8)
 }
 

@@ -1,4 +1,4 @@
-// The things that a facade is built from. Their places and sizes are measured in cells.
+// The things that a facade is drawn with. Their places and sizes are measured in cells.
 import json { Json }
 import shading { Quad, Vec2, vec2 }
 import ./relief { Surface }
@@ -23,23 +23,20 @@ pub table Kind | layer: Int | margin: F32 {
   gutter       | 9          | 8
 }
 
+// Design.assemble relies on this.
+claim every kind: Kind { kind == :gutter or kind.layer < Kind.gutter.layer }
+
 // A piece runs from one point to the other, or fills the box between them. If a gutter was
-// straightened, `drawn_to` is where its stroke ended. Which of its ends are round follows from the
-// other gutters, so joints.stet works that out, and it isn't saved.
+// straightened, `drawn_to` is where its stroke ended.
 pub data Piece {
   kind: Kind,
   from: Vec2,
   to: Vec2,
   has_groove: Bool = false,
   drawn_to: Vec2? = none,
-  is_round_from: Bool = false,
-  is_round_to: Bool = false,
 }
 
-pub Piece is Json {
-  skip is_round_from
-  skip is_round_to
-}
+pub Piece is Json
 
 // What a piece is like at one point. `height` is how far it stands out from the face of the wall,
 // and is negative in a recess.

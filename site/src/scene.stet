@@ -4,6 +4,7 @@ import graphics as g
 import shading { Rgb, Vec2, black, vec2 }
 import extra/zoomable/zoom { Zoom }
 import ./blueprint
+import ./built { Built }
 import ./daylight { Daylight, ground }
 import ./differences { Differences }
 import ./elevation { Detail, Elevation }
@@ -22,8 +23,8 @@ import ./water
 // `preview` is drawn in blue. `shown_new` is the share of the wall whose stains are hidden, and
 // `shown_pinned` is the percentage of the canvas that has the pinned wall. Both are from the left.
 pub data Settings {
-  pieces: List<Piece>,
-  pinned_pieces: List<Piece>,
+  built: List<Built>,
+  pinned_built: List<Built>,
   preview: List<Piece>,
   wind: Wind,
   zoomed: Zoom,
@@ -40,9 +41,9 @@ pub type Scene {
   drift: F32 = 0,
 }
 
-// What's kept of each wall. `pieces` are those that `building` shows, and its wetness is in
+// What's kept of each wall. `built` is what `building` shows, and its wetness is in
 // `layer`.
-type Painter { layer: Size, building: Elevation? = none, pieces: List<Piece> = [] }
+type Painter { layer: Size, building: Elevation? = none, built: List<Built> = [] }
 
 // The pictures of one wall, for one frame.
 data Painted { front: Facade, street_stains: g.Texture }
@@ -62,11 +63,11 @@ pub fn Scene.draw(edit self, canvas: HTMLCanvasElement, walls: Walls, settings: 
   @drift += ticks * day.wind * 1.2
 
   current =
-    @current.paint(edit frame, walls.current.wall, settings.pieces, day, ticks, settings.shown_new)
+    @current.paint(edit frame, walls.current.wall, settings.built, day, ticks, settings.shown_new)
 
   // This is kept up while it's out of sight, so that it's as wet as it should be when it's shown.
   pinned = if walls.pinned is some(world) {
-    some(@pinned.paint(edit frame, world.wall, settings.pinned_pieces, day, ticks, 0))
+    some(@pinned.paint(edit frame, world.wall, settings.pinned_built, day, ticks, 0))
   } else {
     none
   }
@@ -93,13 +94,13 @@ fn Painter.paint(
   edit self,
   edit frame: g.Frame,
   wall: Wall,
-  pieces: [Piece],
+  built: [Built],
   day: Daylight,
   ticks: F32,
   shown_new: F32,
 ) -> Painted {
   front = Facade {
-    building: @elevation_of(pieces, day.pixel),
+    building: @elevation_of(built, day.pixel),
     stains: facade.draw_stains(edit frame, wall),
     wetness: water.draw_wetness(edit frame, @layer, wall.films, ticks),
     new_until: shown_new * elevation.size.x,
@@ -109,12 +110,12 @@ fn Painter.paint(
 }
 
 // The elevation is only drawn again if the design has changed, or the screen needs other detail.
-fn Painter.elevation_of(edit self, pieces: [Piece], pixel: F32) -> Elevation {
+fn Painter.elevation_of(edit self, built: [Built], pixel: F32) -> Elevation {
   detail = Detail(i32((1 / pixel).ceil().to_int_clamped(1, 4)))
-  if @building is some(kept) and kept.detail == detail and @pieces == pieces { return kept }
+  if @building is some(kept) and kept.detail == detail and @built == built { return kept }
 
-  drawn = Elevation(pieces, detail)
-  (@building, @pieces) = (drawn, pieces)
+  drawn = Elevation(built, detail)
+  (@building, @built) = (drawn, built)
   drawn
 }
 

@@ -1,7 +1,8 @@
 // The shape of each kind of piece. The water and the picture both take their shapes from here, so
 // rain runs around just what's drawn.
-import shading { Vec2, abs, cos, fract, smoothstep, sqrt, step, vec2 }
+import shading { Vec2, abs, cos, fract, smoothstep, step, vec2 }
 import ./carvings
+import ./gutter { Gutter }
 import ./piece { Piece, Profile }
 
 // What a piece is like at a point, or none if it doesn't cover that point.
@@ -17,7 +18,7 @@ pub fn profile(piece: Piece, at: Vec2) -> Profile? {
     :rosette | :medallion => carvings.rosette(piece, at)
     :sill => sill(piece, at)
     :cornice => cornice(piece, at)
-    :gutter => gutter(piece, at)
+    :gutter => Gutter.of(piece).profile(at)
   }
 }
 
@@ -101,38 +102,4 @@ fn cornice(piece: Piece, at: Vec2) -> Profile? {
   }
 
   Profile { height: 3 - (down - 15) }
-}
-
-const gutter_radius: F32 = 3.2
-
-// A round end holds the water in, so one that it should pour from is cut square to the grid.
-fn gutter(piece: Piece, at: Vec2) -> Profile? {
-  (span, offset) = (piece.to - piece.from, at - piece.center())
-  along = if abs(span.x) > abs(span.y) { abs(offset.x) } else { abs(offset.y) }
-  across = from_center_line(piece, at) / gutter_radius
-  if across > 1 or along > piece.half_size().max_abs_component() + gutter_radius { return none }
-
-  bracket = step(0.94, fract(along / 44 + 0.47))
-  Profile { height: 6 + sqrt(1 - across * across) * 3 + bracket * 0.8, surface: :gutter }
-}
-
-fn from_center_line(piece: Piece, at: Vec2) -> F32 {
-  span = piece.to - piece.from
-  if piece.is_round_from and (at - piece.from).dot(span) < 0 { return (at - piece.from).length() }
-  if piece.is_round_to and (at - piece.to).dot(span) > 0 { return (at - piece.to).length() }
-  abs(span.normalize_or_zero().cross(at - piece.center()))
-}
-
-// Whether a point is just over a sloping or level gutter, so that a drip there could be in it one
-// row later. An upright pipe has no upper side.
-pub fn is_in_mouth(piece: Piece, at: Vec2) -> Bool {
-  span = if piece.from.x < piece.to.x { piece.to - piece.from } else { piece.from - piece.to }
-  above_middle = (at - piece.from).cross(span) / span.length()
-  is_near = abs(above_middle) < gutter_radius + 2
-  if span.x == 0 or not is_near or gutter(piece, at) is not none { return false }
-
-  [-1, 0, 1].any(across => {
-    (across == 0 or above_middle > gutter_radius)
-      and gutter(piece, at + vec2(F32(across), 1)) is not none
-  })
 }

@@ -6,10 +6,12 @@ fn wall() -> Design {
   Design.of([Piece { kind: :block, from: vec2(100, 100), to: vec2(500, 432) }])
 }
 
+fn pieces_of(design: Design) -> List<Piece> { design.parts.flat_map(part => part.pieces) }
+
 fn drawn(tool: Tool, from: Vec2, to: Vec2) -> List<Piece> {
   var design = wall()
   drag(edit design, tool, from, to)
-  design.pieces().filter(piece => piece.kind != :block)
+  pieces_of(design).filter(piece => piece.kind != :block)
 }
 
 test "a sill that's nearly level is made level, and a steep one is limited" {
@@ -31,7 +33,7 @@ test "a vine follows the pointer, and is removed as a whole" {
   stroke.extend(vec2(256, 200))
   stroke.extend(vec2(255, 256))
   stroke.apply(edit design)
-  expect design.pieces().size == 11
+  expect pieces_of(design).size == 11
   expect design.build().depth_at(255, 240) > design.build().depth_at(230, 230)
 
   tap(edit design, :remove, vec2(230, 200))
@@ -79,7 +81,7 @@ test "a tap removes only what's in front, and a drag removes all but the wall" {
   for tool in [Tool.sill, Tool.plaque] { tap(edit design, tool, vec2(200, 200)) }
   tap(edit design, :rosette, vec2(300, 200))
   tap(edit design, :remove, vec2(200, 203))
-  expect design.pieces().map(piece => piece.kind) == [:block, :plaque, :rosette]
+  expect pieces_of(design).map(piece => piece.kind) == [:block, :plaque, :rosette]
 
   drag(edit design, :remove, vec2(110, 200), vec2(400, 200))
   expect design == wall()

@@ -54,8 +54,8 @@ var scrubbed: List<Vec2> = []
 
 pub live is_drawing = @stroke is not none
 pub live is_comparing = drawing.pinned is not none
-pub live pieces = drawing.design.pieces()
-pub live pinned_pieces = (drawing.pinned else Design {}).pieces()
+pub live built = drawing.design.assemble()
+pub live pinned_built = (drawing.pinned else Design {}).assemble()
 
 pub live shown_pinned = if @is_comparing and not @is_drawing and not @shows_differences {
   @divider
