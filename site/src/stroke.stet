@@ -120,16 +120,16 @@ fn dragged(kind: Kind, start: Vec2, span: Vec2) -> Piece {
       to: start + span.map(side => at_least(14, side)),
     }
     :sill | :cornice | :garland => Piece { kind, from: start, to: start + ledge_span(span) }
-    else => {
-      to = start + straightened(span)
-      Piece {
-        kind,
-        from: start,
-        to,
-        drawn_to: if to != start + span { start + span } else { none },
-      }
-    }
+    // A vine only gets here if it's too short to have a second joint.
+    :gutter | :vine => straight_length(kind, start, span)
+    :block | :gable | :plinth | :pilaster | :arch | :door => panic("no tool draws this kind")
   }
+}
+
+// If straightening moves the end, a gutter can still be joined where that was drawn.
+fn straight_length(kind: Kind, from: Vec2, span: Vec2) -> Piece {
+  (to, drawn_to) = (from + straightened(span), from + span)
+  Piece { kind, from, to, drawn_to: if to != drawn_to { drawn_to } else { none } }
 }
 
 fn at_least(least: F32, length: F32) -> F32 {
