@@ -2,6 +2,9 @@
 import shading { Camera2d, Vec2, vec2 }
 import extra/zoomable/zoom { Zoom }
 
+// How far across something is, from the left.
+pub type Percent = Int where 0 <= it <= 100
+
 // The building, with some sky above it and some street below. Zoomed out, this much is in view.
 const whole = Camera2d { top_left: vec2(-20, -35), size: vec2(680, 520) }
 

@@ -143,8 +143,8 @@ view ThenAndNow() {
       aria-label="Then and now"
       min="0"
       max="100"
-      value={studio.shown_new}
-      on.input={studio.show_new(value)}
+      value={studio.then_and_now}
+      on.input={studio.move_then_and_now(value)}
     />
   </section>
 }

@@ -10,7 +10,7 @@ import ./differences { Differences }
 import ./elevation { Detail, Elevation }
 import ./facade { Facade }
 import ./film { Film, Wind }
-import ./framing
+import ./framing { Percent }
 import ./people
 import ./piece { Piece }
 import ./street
@@ -20,16 +20,16 @@ import ./wall { Wall }
 import ./walls { Walls }
 import ./water
 
-// `preview` is drawn in blue. `shown_new` is the share of the wall whose stains are hidden, and
-// `shown_pinned` is the percentage of the canvas that has the pinned wall. Both are from the left.
+// `preview` is drawn in blue. `shown_new` is how much of the wall has its stains hidden, and
+// `shown_pinned` is how much of the canvas has the pinned wall.
 pub data Settings {
   built: List<Built>,
   pinned_built: List<Built>,
   preview: List<Piece>,
   wind: Wind,
   zoomed: Zoom,
-  shown_new: F32,
-  shown_pinned: Int,
+  shown_new: Percent,
+  shown_pinned: Percent,
   differences: Differences?,
 }
 
@@ -41,8 +41,7 @@ pub type Scene {
   drift: F32 = 0,
 }
 
-// What's kept of each wall. `built` is what `building` shows, and its wetness is in
-// `layer`.
+// What's kept of each wall. `built` is what `building` shows, and its wetness is in `layer`.
 type Painter { layer: Size, building: Elevation? = none, built: List<Built> = [] }
 
 // The pictures of one wall, for one frame.
@@ -97,13 +96,13 @@ fn Painter.paint(
   built: [Built],
   day: Daylight,
   ticks: F32,
-  shown_new: F32,
+  shown_new: Percent,
 ) -> Painted {
   front = Facade {
     building: @elevation_of(built, day.pixel),
     stains: facade.draw_stains(edit frame, wall),
     wetness: water.draw_wetness(edit frame, @layer, wall.films, ticks),
-    new_until: shown_new * elevation.size.x,
+    new_until: F32(shown_new) / 100 * elevation.size.x,
   }
 
   Painted { front, street_stains: street.draw_stains(edit frame, wall) }

@@ -6,6 +6,7 @@ import ./design { Design }
 import ./differences { Tally }
 import ./drawing
 import ./film { Wind }
+import ./framing { Percent }
 import ./piece { Piece }
 import ./shares { Shares }
 import ./stroke { Stroke }
@@ -18,8 +19,6 @@ pub table Pace | label: Str | speed: F64 {
   hurrying     | "Faster"   | 3.0
 }
 
-pub type Percent = Int where 0 <= it <= 100
-
 pub var tool = Tool.sill
 pub var wind: Wind = 35
 pub var pace = Pace.playing
@@ -29,8 +28,8 @@ pub var cleaning = Cleaning.off
 // ends, they stay where they are unless another pace is chosen.
 pub var destination: Year? = none
 
-// How much of the building, from the left, is shown as it was when it was new.
-pub var shown_new: Percent = 0
+// How far across the building its new self gives way to the weathered one.
+pub var then_and_now: Percent = 0
 
 // How far across the picture the pinned wall gives way to the current one.
 pub var divider: Percent = 50
@@ -53,11 +52,15 @@ var pointer: Vec2? = none
 var scrubbed: List<Vec2> = []
 
 pub live is_drawing = @stroke is not none
+pub live is_waiting_for_trip = @destination is not none and not @is_drawing
 pub live is_comparing = drawing.pinned is not none
 pub live built = drawing.design.assemble()
 pub live pinned_built = (drawing.pinned else Design {}).assemble()
 
-pub live shown_pinned = if @is_comparing and not @is_drawing and not @shows_differences {
+// The picture follows each of the two sliders only while that's in use.
+pub live shown_new: Percent = if @is_comparing { 0 } else { @then_and_now }
+
+pub live shown_pinned: Percent = if @is_comparing and not @is_drawing and not @shows_differences {
   @divider
 } else {
   0
@@ -103,7 +106,7 @@ pub fn set_wind(chosen: Wind) { @wind = chosen }
 
 pub fn set_cleaning(chosen: Cleaning) { @cleaning = chosen }
 
-pub fn show_new(part: Percent) { @shown_new = part }
+pub fn move_then_and_now(to: Percent) { @then_and_now = to }
 
 pub fn move_divider(to: Percent) { @divider = to }
 
