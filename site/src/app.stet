@@ -44,11 +44,11 @@ task play {
 fn do_as_chosen(edit walls: Walls) {
   if drawing.pinned is none { walls.unpin() }
   walls.follow(drawing.design)
-  scrubbed = studio.take_scrubbed()
+  washed = studio.take_washed()
   if studio.destination is some(year) {
     travel(edit walls, Trip { year, wind: studio.wind, cleaning: studio.cleaning })
   } else {
-    for at in scrubbed { walls.scrub(at) }
+    for at in washed { walls.wash(at) }
   }
 }
 

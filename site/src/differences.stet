@@ -5,8 +5,8 @@ import ./wall { Wall }
 
 pub type Change = alike | more | less
 
-// What one cell has of soot, which is dust and crust, or of green.
-type Amount = Int where 0 <= it <= 2 * stain.most
+// What one cell has of green, or of soot. That's dust and crust, so it can be twice a stain's most.
+type Thickness = Int where 0 <= it <= 2 * stain.most
 
 // This much of each hides half of the stone's color, as facade.stet paints it.
 const half_soot = 11_000
@@ -17,13 +17,13 @@ const least_visible = 50
 
 // How much of the stone's color a stain hides, in thousandths. A trace hardly shows, and nor does
 // more soot on what's already black.
-fn cover(amount: Amount, half: Amount) -> Int {
+fn cover(amount: Thickness, half: Thickness) -> Int {
   require half > 0
 
   1000 * amount * amount / (amount * amount + half * half)
 }
 
-proof fn cover_grows(less: Amount, more: Amount, half: Amount) {
+proof fn cover_grows(less: Thickness, more: Thickness, half: Thickness) {
   require half > 0 and less <= more
   claim if cover(less, half) returns low and cover(more, half) returns high { low <= high }
 
@@ -34,7 +34,7 @@ proof fn cover_grows(less: Amount, more: Amount, half: Amount) {
   prove small * (large + rest) <= large * (small + rest)
 }
 
-fn change(current: Amount, pinned: Amount, half: Amount) -> Change {
+fn change(current: Thickness, pinned: Thickness, half: Thickness) -> Change {
   require half > 0
   claim if result == :more { current > pinned }
   claim if result == :less { current < pinned }
@@ -100,10 +100,10 @@ pub fn between(current: Wall, pinned: Wall) -> Differences {
   Differences { tints, tally }
 }
 
-fn soot_at(wall: Wall, cell: Cell) -> Amount { wall.dust.at(cell) + wall.crust.at(cell) }
+fn soot_at(wall: Wall, cell: Cell) -> Thickness { wall.dust.at(cell) + wall.crust.at(cell) }
 
 // Glass holds green as stone does, but none of it shows.
-fn green_at(wall: Wall, cell: Cell) -> Amount {
+fn green_at(wall: Wall, cell: Cell) -> Thickness {
   if wall.relief.surface(cell) == :glass { 0 } else { wall.green.at(cell) }
 }
 
@@ -117,7 +117,7 @@ spec fn shows_more_green(wall: Wall, other: Wall, cell: Cell) -> Bool {
 }
 
 // The picture paints green on everything but glass.
-spec fn shown_green(wall: Wall, cell: Cell) -> Amount {
+spec fn shown_green(wall: Wall, cell: Cell) -> Thickness {
   if wall.relief.surface(cell) != :glass { wall.green.at(cell) } else { 0 }
 }
 

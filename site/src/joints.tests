@@ -76,7 +76,7 @@ test "chiseling off the middle of a run is as if it had never been drawn" {
 
   tap(edit design, :remove, vec2(360, 203))
   world.follow(design)
-  world = world.cleaned()
+  world = world.at_year_zero()
   expect world == World(never_drawn)
   while world.year() < 50 { world.step(35) }
   expect (green_on(world.wall, :stone, 215), green_on(world.wall, :gutter, 215)) == (3_333_706, 0)

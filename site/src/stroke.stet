@@ -14,7 +14,7 @@ pub type Stroke {
   stem: List<Vec2>,
   start: Vec2,
   end: Vec2,
-  scrubbed: Size = 0,  // How many points of the path the brush has already been used on.
+  washed: Size = 0,  // How many points of the path the brush has already been used on.
 }
 
 pub fn Stroke.new(tool: Tool, at: Vec2) -> Stroke {
@@ -42,9 +42,9 @@ fn within_reach(at: Vec2) -> Vec2 {
 }
 
 // The places that the brush has come to since this was last asked. Other tools have none.
-pub fn Stroke.take_scrubbed(edit self) -> List<Vec2> {
+pub fn Stroke.take_washed(edit self) -> List<Vec2> {
   if @tool != :wash { return [] }
-  @path[replace(edit @scrubbed, @path.size)..]
+  @path[replace(edit @washed, @path.size)..]
 }
 
 // The pieces that the stroke would add, or the ones that it would change.

@@ -122,15 +122,15 @@ test "a window that's wholly behind a plaque changes no cell, until the plaque i
   expect design == Building.blank.design()
 }
 
-test "the brush is used once on each point of its path, and no other tool scrubs" {
+test "the brush is used once on each point of its path, and no other tool washes" {
   var brush = Stroke(:wash, vec2(200, 200))
-  expect brush.take_scrubbed() == [vec2(200, 200)]
+  expect brush.take_washed() == [vec2(200, 200)]
   brush.extend(vec2(207, 200))
-  expect brush.take_scrubbed() == [vec2(203, 200), vec2(206, 200)]
-  expect brush.take_scrubbed().is_empty()
+  expect brush.take_washed() == [vec2(203, 200), vec2(206, 200)]
+  expect brush.take_washed().is_empty()
 
   var chisel = Stroke(:remove, vec2(200, 200))
-  expect chisel.take_scrubbed().is_empty()
+  expect chisel.take_washed().is_empty()
 }
 
 test "the chisel takes nothing off the roof from the sky above it" {
@@ -209,7 +209,7 @@ test "no tool changes the building from beyond the grid, even if that cuts its p
     stroke.apply(edit design)
     expect design == built
 
-    for at in stroke.take_scrubbed() { world.scrub(at) }
+    for at in stroke.take_washed() { world.wash(at) }
     expect world.wall.ledger().in_street == 0
   }
 }

@@ -48,8 +48,8 @@ pub var tally = Tally {}
 var stroke: Stroke? = none
 var pointer: Vec2? = none
 
-// The places that have been scrubbed since the last frame.
-var scrubbed: List<Vec2> = []
+// The places that have been washed since the last frame.
+var washed: List<Vec2> = []
 
 pub live is_drawing = @stroke is not none
 pub live is_waiting_for_trip = @destination is not none and not @is_drawing
@@ -82,7 +82,7 @@ pub fn point_at(at: Vec2) {
   @pointer = at
   if edit @stroke is some(drag) {
     drag.extend(at)
-    @scrubbed.append(drag.take_scrubbed())
+    @washed.append(drag.take_washed())
   }
 }
 
@@ -90,7 +90,7 @@ pub fn point_away() { @pointer = none }
 
 pub fn finish_stroke() {
   var drag = @stroke.take() else return
-  @scrubbed.append(drag.take_scrubbed())
+  @washed.append(drag.take_washed())
   var changed = copy drawing.design
   drag.apply(edit changed)
   drawing.change_to(changed)
@@ -98,7 +98,7 @@ pub fn finish_stroke() {
 
 pub fn drop_stroke() { @stroke = none }
 
-pub fn take_scrubbed() -> List<Vec2> { replace(edit @scrubbed, []) }
+pub fn take_washed() -> List<Vec2> { replace(edit @washed, []) }
 
 pub fn pick(chosen: Tool) { @tool = chosen }
 

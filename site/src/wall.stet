@@ -47,8 +47,8 @@ pub type Wall {
   claim every pub method except [flow] {
     @dissolved == old @dissolved and every cell: Cell { @green.at(cell) <= old @green.at(cell) }
   }
-  // The pavement only turns green under water, which is the runoff or what's used to wash the wall.
-  claim every pub method except [flow, wash, wash_down] { @green.street == old @green.street }
+  // The pavement only turns green under water, which is the runoff, Wash's or a cleaning's.
+  claim every pub method except [flow, wash, clean] { @green.street == old @green.street }
   // No soot appears unless it settles, and none is written off.
   claim every pub method except [settle] { @landed == old @landed }
   // The weather doesn't change what's built.
@@ -112,7 +112,7 @@ spec fn Wall.dust_after(self, turn: Size, cell: Cell) -> Int {
   min(@dust.at(cell) + @relief.surface(cell).grip, stain.most)
 }
 
-// Washes a percentage of what's on a cell down into the street.
+// What the Wash tool does to a cell: it takes a percentage of what's there down into the street.
 pub fn Wall.wash(edit self, cell: Cell, percent: u8) {
   claim @stains_at(cell)
     == (
@@ -129,9 +129,9 @@ pub fn Wall.wash(edit self, cell: Cell, percent: u8) {
   @green.knock_off(cell, @green.at(cell) * percent / 100)
 }
 
-// Cleans the whole building, which washes four fifths of its soot and half of its green down into
-// the street.
-pub fn Wall.wash_down(edit self) {
+// A cleaning of the whole building, which takes four fifths of its soot and half of its green down
+// into the street.
+pub fn Wall.clean(edit self) {
   claim every cell: Cell {
     @stains_at(cell)
       == (

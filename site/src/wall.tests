@@ -139,7 +139,7 @@ test "a cleaning takes four fifths of the soot and half of the green straight do
   }
 
   before = copy wall
-  wall.wash_down()
+  wall.clean()
   for (cell, left, fallen) in [
     (corner, (200, 200, 500), (1600, 500)),
     (full, (50_000, 50_000, 125_000), (400_000, 125_000)),

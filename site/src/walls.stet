@@ -43,26 +43,26 @@ fn stepped(world: World, wind: Wind) -> World {
 
 fn aged(world: World, wind: Wind, cleaning: Cleaning) -> World {
   var next = stepped(world, wind)
-  if cleaning.is_due(next.tick) { next.wash_down() }
+  if cleaning.is_due(next.tick) { next.clean() }
   next
 }
 
-fn scrubbed(world: World, at: Vec2) -> World {
+fn washed(world: World, at: Vec2) -> World {
   var next = world
-  next.scrub(at)
+  next.wash(at)
   next
 }
 
-spec fn played(clean: World, trip: Trip, ticks: Int) -> World {
+spec fn played(start: World, trip: Trip, ticks: Int) -> World {
   if ticks <= 0 {
-    clean
+    start
   } else {
-    aged(played(clean, trip, ticks - 1), trip.wind, trip.cleaning)
+    aged(played(start, trip, ticks - 1), trip.wind, trip.cleaning)
   }
 }
 
 spec fn is_played(world: World, trip: Trip) -> Bool {
-  identical(world, played(world.cleaned(), trip, world.tick))
+  identical(world, played(world.at_year_zero(), trip, world.tick))
 }
 
 pub fn Walls.new(design: Design, pinned: Design?) -> Walls {
@@ -93,18 +93,18 @@ pub fn Walls.step(edit self, wind: Wind, cleaning: Cleaning) {
   @current.step(wind)
   if edit @pinned is some(pinned) { pinned.step(wind) }
   if cleaning.is_due(@current.tick) {
-    @current.wash_down()
-    if edit @pinned is some(pinned) { pinned.wash_down() }
+    @current.clean()
+    if edit @pinned is some(pinned) { pinned.clean() }
   }
 }
 
-pub fn Walls.scrub(edit self, at: Vec2) {
-  claim identical(@current, scrubbed(old @current, at))
-  claim identical(@pinned, (old @pinned).map(pinned => scrubbed(pinned, at)))
+pub fn Walls.wash(edit self, at: Vec2) {
+  claim identical(@current, washed(old @current, at))
+  claim identical(@pinned, (old @pinned).map(pinned => washed(pinned, at)))
 
   @trip = none
-  @current.scrub(at)
-  if edit @pinned is some(pinned) { pinned.scrub(at) }
+  @current.wash(at)
+  if edit @pinned is some(pinned) { pinned.wash(at) }
 }
 
 // Makes the current wall match the drawing, if it doesn't already.
@@ -133,14 +133,17 @@ pub fn Walls.travel(edit self, trip: Trip) -> Bool {
   spec ticks = trip.year * weather.ticks_per_year
   claim @trip == trip and result == (@current.tick == ticks)
   claim @current.tick == min(if old @trip == trip { old @current.tick + 1 } else { 1 }, ticks)
-  claim identical(@current, played((old @current).cleaned(), trip, @current.tick))
+  claim identical(@current, played((old @current).at_year_zero(), trip, @current.tick))
   claim identical(
     @pinned,
-    (old @pinned).map(pinned => played(pinned.cleaned(), trip, @current.tick)),
+    (old @pinned).map(pinned => played(pinned.at_year_zero(), trip, @current.tick)),
   )
 
   if @trip != trip {
-    self = Walls { current: @current.cleaned(), pinned: @pinned.map(kept => kept.cleaned()) }
+    self = Walls {
+      current: @current.at_year_zero(),
+      pinned: @pinned.map(kept => kept.at_year_zero()),
+    }
   }
 
   last_tick = trip.year * weather.ticks_per_year

@@ -19,13 +19,13 @@ fn soot(wall: Wall, across: (Int, Int), down: (Int, Int)) -> Int {
   total(wall.dust, across, down) + total(wall.crust, across, down)
 }
 
-test "equal designs get equal stains, through a change of wind and a scrubbing" {
+test "equal designs get equal stains, through a change of wind and a wash" {
   set_time_limit(10m)
   var walls = compared(Building.town_hall.design())
   play_to(edit walls, 10)
   play_to(edit walls, 30, wind: -60)
   before = soot(pinned_wall(walls), (500, 540), (112, 120))
-  for x in 480..560 by 3 { walls.scrub(vec2(F32(x), 116)) }
+  for x in 480..560 by 3 { walls.wash(vec2(F32(x), 116)) }
   expect soot(pinned_wall(walls), (500, 540), (112, 120)) < before / 10
 
   play_to(edit walls, 50, wind: -60)
@@ -56,7 +56,7 @@ test "a change in mid-shower, a new wind and the brush leave the rows well above
   building: Building,
   scribbles: Scribbles,
   winds: (Wind, Wind),
-  scrubbed: Spot,
+  washed: Spot,
 ) {
   set_time_limit(10m)
   var design = building.design(), walls = compared(building.design()), highest = grid.rows
@@ -68,7 +68,7 @@ test "a change in mid-shower, a new wind and the brush leave the rows well above
     for _ in 0..5 { walls.step(winds.1, :off) }
   }
 
-  walls.scrub(scrubbed.place())
+  walls.wash(washed.place())
   play_to(edit walls, 3, wind: winds.1)
   expect unlike_cells(walls.current.wall, pinned_wall(walls)).all(((_, y)) => y >= highest - 3)
 }
@@ -261,7 +261,7 @@ test "going back to a year gives the stains and the water of playing there from 
   chapel = Building.chapel.design()
   var walls = Walls(chapel, none)
   play_to(edit walls, 30)
-  walls.scrub(vec2(320, 200))
+  walls.wash(vec2(320, 200))
   go_to(edit walls, 20)
   expect have_played(walls, chapel, none, 20) and walls.current.wall.films.size > 1000
 
@@ -294,7 +294,7 @@ test "a trip has its cleanings, and begins again if the choice changes on the wa
   expect have_played(walls, gallery, hall, 10, cleaning: :every_5)
 }
 
-type Detour = draw(Spot) | scrub(Spot) | play(Wind) | set_out(Trip)
+type Detour = draw(Spot) | wash(Spot) | play(Wind) | set_out(Trip)
 type Detours = List<Detour> where it.size <= 4
 
 test "whatever happens on the way, a trip ends with both walls as playing would leave them" (
@@ -308,7 +308,7 @@ test "whatever happens on the way, a trip ends with both walls as playing would 
     for _ in 0..30 { _ = walls.travel(Trip { year: 2, wind, cleaning: :off }) }
     match detour {
       :draw(spot) => tap(edit design, :plaque, spot.place())
-      :scrub(spot) => walls.scrub(spot.place())
+      :wash(spot) => walls.wash(spot.place())
       :play(other) => walls.step(other, :off)
       :set_out(other) => _ = walls.travel(other)
     }

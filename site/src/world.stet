@@ -28,7 +28,7 @@ pub fn World.new(design: Design) -> World {
 }
 
 // The same building, clean and at year 0. That's much quicker than building it again.
-pub fn World.cleaned(self) -> World {
+pub fn World.at_year_zero(self) -> World {
   claim result.tick == 0 and identical(result.design, @design)
   claim identical(result.wall, Wall(@wall.relief))
 
@@ -62,21 +62,22 @@ pub fn World.follow(edit self, design: Design) {
   @design = design
 }
 
-pub fn World.wash_down(edit self) {
-  claim identical(self, World { ..old self, wall: washed_down(old @wall) })
+// One of the cleanings that the Cleaning choice calls for.
+pub fn World.clean(edit self) {
+  claim identical(self, World { ..old self, wall: after_cleaning(old @wall) })
 
-  @wall.wash_down()
+  @wall.clean()
 }
 
 // This is only for the claim.
-fn washed_down(wall: Wall) -> Wall {
+fn after_cleaning(wall: Wall) -> Wall {
   var next = wall
-  next.wash_down()
+  next.clean()
   next
 }
 
-// One touch of a round brush, which is gentler toward its edge.
-pub fn World.scrub(edit self, at: Vec2) {
+// One touch of the Wash tool's round brush, which is gentler toward its edge.
+pub fn World.wash(edit self, at: Vec2) {
   (center_x, center_y) = (at.x.to_int_clamped(-999, 999), at.y.to_int_clamped(-999, 999))
   for across in -brush_radius..=brush_radius {
     x = Column.of(center_x + across) else continue

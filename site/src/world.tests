@@ -157,8 +157,8 @@ test "two gutters that meet in a dip are empty soon after a shower" {
 test "the brush cleans a round patch, even at the edge of the grid" {
   var world = aged(Building.blank.design(), 1)
   before = mean_soot(world, (200, 201), (300, 301))
-  for _ in 0..8 { world.scrub(vec2(200, 300)) }
-  world.scrub(vec2(-3, 440))
+  for _ in 0..8 { world.wash(vec2(200, 300)) }
+  world.wash(vec2(-3, 440))
   expect mean_soot(world, (197, 203), (297, 303)) < before / 50
   expect mean_soot(world, (211, 212), (311, 312)) >= 480
 }
