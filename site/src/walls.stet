@@ -5,6 +5,7 @@ import ./cleaning { Cleaning }
 import ./design { Design }
 import ./differences { Differences }
 import ./film { Wind }
+import ./outcomes { after_tick, after_wash, after_weather, is_played, played }
 import ./weather
 import ./world { World }
 
@@ -34,37 +35,6 @@ pub type Walls {
 
 spec fn Walls.are_twins(self) -> Bool { @pinned is some(pinned) and identical(pinned, @current) }
 
-// What becomes of a world that's all alone. These are only for the claims.
-fn stepped(world: World, wind: Wind) -> World {
-  var next = world
-  next.step(wind)
-  next
-}
-
-fn aged(world: World, wind: Wind, cleaning: Cleaning) -> World {
-  var next = stepped(world, wind)
-  if cleaning.is_due(next.tick) { next.clean() }
-  next
-}
-
-fn washed(world: World, at: Vec2) -> World {
-  var next = world
-  next.wash(at)
-  next
-}
-
-spec fn played(start: World, trip: Trip, ticks: Int) -> World {
-  if ticks <= 0 {
-    start
-  } else {
-    aged(played(start, trip, ticks - 1), trip.wind, trip.cleaning)
-  }
-}
-
-spec fn is_played(world: World, trip: Trip) -> Bool {
-  identical(world, played(world.at_year_zero(), trip, world.tick))
-}
-
 pub fn Walls.new(design: Design, pinned: Design?) -> Walls {
   claim result.current.tick == 0 and not result.is_unfair
   claim (result.pinned is none) == (pinned is none)
@@ -79,14 +49,14 @@ pub fn Walls.differences(self) -> Differences? {
 
 pub fn Walls.step(edit self, wind: Wind, cleaning: Cleaning) {
   // Both get the same wind and the same cleaning, and nothing passes between them.
-  claim identical(@current, aged(old @current, wind, cleaning))
-  claim identical(@pinned, (old @pinned).map(pinned => aged(pinned, wind, cleaning)))
+  claim identical(@current, after_tick(old @current, wind, cleaning))
+  claim identical(@pinned, (old @pinned).map(pinned => after_tick(pinned, wind, cleaning)))
   claim @current.tick == old @current.tick + 1
 
   // With no cleaning, only the weather acts on them.
   claim if cleaning == :off {
-    identical(@current, stepped(old @current, wind))
-      and identical(@pinned, (old @pinned).map(pinned => stepped(pinned, wind)))
+    identical(@current, after_weather(old @current, wind))
+      and identical(@pinned, (old @pinned).map(pinned => after_weather(pinned, wind)))
   }
 
   @trip = none
@@ -99,8 +69,8 @@ pub fn Walls.step(edit self, wind: Wind, cleaning: Cleaning) {
 }
 
 pub fn Walls.wash(edit self, at: Vec2) {
-  claim identical(@current, washed(old @current, at))
-  claim identical(@pinned, (old @pinned).map(pinned => washed(pinned, at)))
+  claim identical(@current, after_wash(old @current, at))
+  claim identical(@pinned, (old @pinned).map(pinned => after_wash(pinned, at)))
 
   @trip = none
   @current.wash(at)

@@ -3,6 +3,7 @@ import shading { Vec2, smoothstep, vec2 }
 import ./design { Design }
 import ./film { Wind }
 import ./grid { Cell, Column, Row }
+import ./outcomes { after_cleaning }
 import ./rain
 import ./wall { Wall, is_untouched }
 import ./weather
@@ -67,13 +68,6 @@ pub fn World.clean(edit self) {
   claim identical(self, World { ..old self, wall: after_cleaning(old @wall) })
 
   @wall.clean()
-}
-
-// This is only for the claim.
-fn after_cleaning(wall: Wall) -> Wall {
-  var next = wall
-  next.clean()
-  next
 }
 
 // One touch of the Wash tool's round brush, which is gentler toward its edge.
