@@ -8,9 +8,11 @@ pub type Change = alike | more | less
 // What one cell has of green, or of soot. That's dust and crust, so it can be twice a stain's most.
 type Thickness = Int where 0 <= it <= 2 * stain.most
 
-// This much of each hides half of the stone's color, as facade.stet paints it.
-const half_soot = 11_000
-const half_green = 5_400
+// This much of each hides half of the stone's color as facade.stet paints it, and facade.tests
+// checks that. Its `sooted` looks halfway from stone to black at about 1.2 times `thick_soot`, and
+// its `weathered_stone` is half green at the square root of 0.6 times `thick_green`.
+pub const half_soot = 11_000
+pub const half_green = 5_400
 
 // In thousandths of the stone's color.
 const least_visible = 50

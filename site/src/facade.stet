@@ -10,7 +10,8 @@ import ./elevation { Elevation }
 import ./grid
 import ./wall { Wall }
 
-// This much of each is enough to hide most of the stone's color.
+// The units that stains are painted in. `half_soot` and `half_green` in differences.stet follow
+// from these.
 const thick_soot: F32 = 9000
 const thick_green: F32 = 7000
 

@@ -73,9 +73,9 @@ fn window(piece: Piece, point: Vec2) -> Finish {
 // Two paneled leaves, under a fanlight.
 fn door(piece: Piece, point: Vec2) -> Finish {
   radius = piece.half_size().x
-  offset = point - vec2(piece.center().x, piece.top_left().y + radius)
+  offset = shapes.from_spring(piece, point)
   spoke = abs(fract(offset.y.atan2(offset.x) * 1.91 + 0.5) - 0.5) * offset.length()
-  if offset.y < -2 and spoke > 1.2 and 6 < offset.length() < radius - 2 {
+  if shapes.is_in_fanlight(piece, point) and spoke > 1.2 and 6 < offset.length() < radius - 2 {
     return Finish { color: rgb(0.01, 0.014, 0.02), height: -5, glass: 1, lamp: 0.7 }
   }
 

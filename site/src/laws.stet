@@ -126,11 +126,15 @@ pub spec fn soot_ending_in(films: [Film], x: Column) -> Int {
   films.sum(film => if is_spent(film) and film.x == x { film.soot } else { 0 })
 }
 
+// The most that `is_soaked` lets a lip drink, which is 1 + 40 * 3 / 2 at its thirst of 40. It's
+// written out, so that a thirstier lip would break the claim and not quietly loosen it.
+const most_drunk_by_lip = 61
+
 // It's under a plain ledge, above the last row, and has more water than that cell can drink.
 pub spec fn can_cling(film: Film, relief: Relief) -> Bool {
   film.stage == :on_wall
     and relief.surface(film.cell()) == :lip
-    and film.water > 61
+    and film.water > most_drunk_by_lip
     and film.y < rows - 1
 }
 

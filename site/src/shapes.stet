@@ -46,18 +46,25 @@ fn pilaster(piece: Piece, at: Vec2) -> Profile? {
   Profile { height: 2.6 + swell - flutes * 0.8 }
 }
 
+// Where a point is from the center of an arched head, which is level with where the arch springs.
+pub fn from_spring(piece: Piece, at: Vec2) -> Vec2 {
+  at - vec2(piece.center().x, piece.top_left().y + piece.half_size().x)
+}
+
+// Whether a point of a door is above its fanlight's lower edge.
+pub fn is_in_fanlight(piece: Piece, at: Vec2) -> Bool { from_spring(piece, at).y < -2 }
+
 // How far a point is inside a window or a door. It's negative outside.
 pub fn inside_opening(piece: Piece, at: Vec2) -> F32 {
-  radius = piece.half_size().x
-  from_spring = at - vec2(piece.center().x, piece.top_left().y + radius)
-  if piece.kind == :window or from_spring.y > 0 { return piece.inset(at) }
-  min(radius - from_spring.length(), piece.inset(at))
+  offset = from_spring(piece, at)
+  if piece.kind == :window or offset.y > 0 { return piece.inset(at) }
+  min(piece.half_size().x - offset.length(), piece.inset(at))
 }
 
 // A recess, with a molding up its sides and over its head. A door is wood below its fanlight.
 fn opening(piece: Piece, at: Vec2) -> Profile? {
   inside = inside_opening(piece, at)
-  is_wood = piece.kind == :door and at.y >= piece.top_left().y + piece.half_size().x - 2
+  is_wood = piece.kind == :door and not is_in_fanlight(piece, at)
   if inside >= 0 {
     return Profile { height: -5, surface: if is_wood { :wood } else { :glass } }
   }

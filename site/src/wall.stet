@@ -307,6 +307,10 @@ spec fn Wall.soot_at(self, cell: Cell) -> Int { @dust.at(cell) + @crust.at(cell)
 
 spec fn Wall.soot_below(self, x: Column) -> Int { @dust.street[x] + @crust.street[x] }
 
+// Each film trades soot and copper with the cell that it's on, and loses some water there.
+//
+// Most of these claims are `flow`'s again. The prover can't follow this loop from there, so they're
+// proved here for the soaking, and `flow` then proves that moving and draining keep them true.
 fn Wall.soak(edit self) {
   claim @films.size == old @films.size
   claim every k, was in old @films { is_soaked(was, @films[k], @relief) }
