@@ -1,7 +1,7 @@
 import ./buildings { Building }
 import ./dice { Dice }
 import ./film { Film, Wind }
-import ./helpers { Scribble, Scribbles, Spots, drag, scribble }
+import ./helpers { Scribble, Scribbles, Spots, drag, film_at, scribble }
 import ./piece { Kind }
 
 type Rise = Int where -60 <= it <= 60
@@ -19,14 +19,7 @@ fn ledge(kind: Kind, rise: Rise, offset: Offset, has_groove: Bool) -> Piece {
 
 // Where a film is when it leaves the wall, or when it gets down to row 400.
 fn follow(relief: Relief, x: Column, y: Row, seed: u32, wind: Wind = 0) -> Film {
-  var film = Film {
-    x,
-    y,
-    water: 100,
-    heading: if seed % 2 == 0 { 1 } else { -1 },
-    dice: Dice(seed),
-  }
-
+  var film = film_at(x, y, seed)
   for _ in 0..2000 {
     if film.stage != :on_wall or film.y == 400 { return film }
     film.advance(relief, wind)
@@ -74,14 +67,7 @@ test "a gutter or a pipe that's drawn at any angle keeps its water until its low
   (relief, gutter) = (design.build(), design.parts[1].pieces[0])
   ends = [gutter.from, gutter.to].filter(end => end.y == gutter.bottom_right().y)
 
-  var film = Film {
-    x: 200,
-    y: 300,
-    water: 100,
-    heading: if seed % 2 == 0 { 1 } else { -1 },
-    dice: Dice(seed),
-  }
-
+  var film = film_at(200, 300, seed)
   while relief.surface(film.cell()) == :gutter { film.advance(relief, 0) }
   expect ends.any(end => (vec2(F32(film.x), F32(film.y)) - end).length() < 10)
 }
@@ -120,14 +106,7 @@ test "whatever is drawn, water finds its way to the street from all over the wal
   relief = design.build()
   for cell in 0..grid.cell_count by 211 {
     (x, y) = (cell / grid.rows, cell % grid.rows)
-    var film = Film {
-      x,
-      y,
-      water: 100,
-      heading: if cell % 2 == 0 { 1 } else { -1 },
-      dice: dice.split(),
-    }
-
+    var film = Film { ..film_at(x, y, u32(cell)), dice: dice.split() }
     for _ in 0..5000 {
       if film.stage == :in_street { break }
       film.advance(relief, wind)

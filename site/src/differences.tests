@@ -1,6 +1,6 @@
 import ./dice { Dice }
 import ./grid { cell_at }
-import ./helpers { fill, flat_wall }
+import ./helpers { dusty, fill, flat_wall }
 import ./relief { Relief, Surface }
 
 test "a visible difference hides a twentieth more of the stone, so it takes more on dark stone" {
@@ -25,17 +25,12 @@ test "a share is rounded to the nearest tenth of a percent, but only none is 0.0
   expect Tally {}.share(0) == 0
 }
 
-// Fifty years of dust, with none of it washed off.
-fn aged(take relief: Relief) -> Wall {
-  var wall = Wall(relief)
-  for turn in 0..3600 { wall.settle(turn) }
-  wall
-}
+const fifty_years = 3600
 
 test "green decides the tint where it disagrees with soot, and both are counted" {
   var relief = flat_wall()
   fill(edit relief, (200, 201), (431, 432), :copper, 8)
-  pinned = aged(relief)
+  pinned = dusty(relief, turns: fifty_years)
   var current = copy pinned
   for _ in 0..1000 {
     current.wet(200, 431, 5000, 1, Dice(1))
@@ -78,6 +73,6 @@ test "green counts as none on glass, on either wall, but it does count on a door
 test "a cell that only one wall has is neither tinted nor counted" {
   var moved = Relief()
   fill(edit moved, (250, 400), (200, grid.rows), :stone, 8)
-  found = between(aged(moved), aged(flat_wall()))
+  found = between(dusty(moved, turns: fifty_years), dusty(flat_wall(), turns: fifty_years))
   expect found.tally == Tally { built: 50 * 232 } and found.tints.all(tint => tint == :alike)
 }

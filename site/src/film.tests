@@ -1,16 +1,8 @@
-import ./helpers { fill, flat_wall, wall_with_ledge }
+import ./helpers { fill, film_at, flat_wall, wall_with_ledge }
 
 // Every place that a film is in, on its way from (x, y) to the street.
 fn route(relief: Relief, x: Column, y: Row, seed: u32, wind: Wind = 0) -> List<Film> {
-  var film = Film {
-    x,
-    y,
-    water: 100,
-    heading: if seed % 2 == 0 { 1 } else { -1 },
-    dice: Dice(seed),
-  }
-
-  var places = List<Film>()
+  var film = film_at(x, y, seed), places = List<Film>()
   while film.stage != :in_street and places.size < 5000 {
     film.advance(relief, wind)
     places.push(film)

@@ -1,13 +1,17 @@
-// Hand-built and drawn walls for the tests of the rules.
+// For the tests of the rules: walls that are built by hand or drawn, and ways to age and measure
+// them.
 import shading { Vec2, vec2 }
 import ./buildings { Building }
 import ./design { Design }
+import ./dice { Dice }
+import ./film { Film, Wind }
 import ./grid { Column, Row, cell_at }
 import ./relief { Relief, Surface }
 import ./stain { Stain }
 import ./stroke { Stroke }
 import ./tool { Tool }
-import ./wall { Wall }
+import ./wall { Wall, settling_turns }
+import ./world { World }
 
 // Sets the cells from `left` up to `right`, and from `top` down to `bottom`.
 pub fn fill(
@@ -85,6 +89,25 @@ pub fn scribble(edit design: Design, drawn: Scribble) {
   }
 }
 
+// A film that sets out to the right if its seed is even, and to the left if that's odd.
+pub fn film_at(x: Column, y: Row, seed: u32) -> Film {
+  Film { x, y, water: 100, heading: if seed % 2 == 0 { 1 } else { -1 }, dice: Dice(seed) }
+}
+
+// A wall that soot has settled on, with no rain to wash any off.
+pub fn dusty(take relief: Relief, turns: Int = 10 * settling_turns) -> Wall {
+  var wall = Wall(relief)
+  for turn in 0..turns { wall.settle(turn) }
+  wall
+}
+
+// A design that has stood in the weather from clean.
+pub fn weathered(design: Design, years: Int, wind: Wind = 35) -> World {
+  var world = World(design)
+  while world.year() < years { world.step(wind) }
+  world
+}
+
 pub fn total(stain: Stain, across: (Int, Int), down: (Int, Int)) -> Int {
   var sum = 0
   for x in across.0..across.1 {
@@ -92,6 +115,10 @@ pub fn total(stain: Stain, across: (Int, Int), down: (Int, Int)) -> Int {
   }
 
   sum
+}
+
+pub fn total_soot(wall: Wall, across: (Int, Int), down: (Int, Int)) -> Int {
+  total(wall.dust, across, down) + total(wall.crust, across, down)
 }
 
 // The cells in which two walls don't have just the same stains.

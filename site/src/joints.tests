@@ -7,7 +7,7 @@ import ./design { Design }
 import ./dice { Dice }
 import ./film { Film }
 import ./grid { cell_at }
-import ./helpers { drag, tap }
+import ./helpers { drag, tap, weathered }
 import ./piece { Piece }
 import ./relief { Surface }
 import ./wall { Wall }
@@ -15,7 +15,7 @@ import ./world { World }
 
 // The blank wall at year 50, with a plaque and then some gutters. Each is dragged from the first
 // column and row to the second.
-fn aged(plaque: [F32; 4], gutters: [[F32; 4]], is_mirrored: Bool = false) -> Wall {
+fn plaque_over_gutters(plaque: [F32; 4], gutters: [[F32; 4]], is_mirrored: Bool = false) -> Wall {
   var design = Building.blank.design()
   for k, line in [plaque] + gutters {
     (from_x, to_x) = if is_mirrored { (640 - line[0], 640 - line[2]) } else { (line[0], line[2]) }
@@ -27,9 +27,7 @@ fn aged(plaque: [F32; 4], gutters: [[F32; 4]], is_mirrored: Bool = false) -> Wal
     )
   }
 
-  var world = World(design)
-  while world.year() < 50 { world.step(35) }
-  world.wall
+  weathered(design, 50).wall
 }
 
 // The green on a surface from a row down. A pipe wets the last row at its foot, so that's left out.
@@ -53,7 +51,7 @@ test "a gutter that leads into a gentler one takes the green on to the pipe" {
     ([300, 200, 420, 200], false),
   )
 
-  wall = aged(
+  wall = plaque_over_gutters(
     [200, 120, 260, 160],
     [[180, 180, 300, 200], second, [420, second[3], 420, 440]],
     is_mirrored: is_mirrored,
@@ -70,8 +68,7 @@ test "chiseling off the middle of a run is as if it had never been drawn" {
   drag(edit design, :gutter, vec2(302, 198), vec2(420, 208))
   drag(edit design, :gutter, vec2(420, 208), vec2(420, 440))
   drag(edit never_drawn, :gutter, vec2(420, 208), vec2(420, 440))
-  var world = World(design)
-  while world.year() < 50 { world.step(35) }
+  var world = weathered(design, 50)
   expect (green_on(world.wall, :stone, 215), green_on(world.wall, :gutter, 215)) == (0, 274_919)
 
   tap(edit design, :remove, vec2(360, 203))
@@ -85,7 +82,7 @@ test "chiseling off the middle of a run is as if it had never been drawn" {
 test "two gutters both drain into a pipe that's two cells off center" {
   set_time_limit(10m)
   (left, pipe): (F32, F32) = each((230, 302), (320, 298))
-  wall = aged(
+  wall = plaque_over_gutters(
     [left, 130, left + 50, 170],
     [[200, 188, 300, 200], [400, 188, 300, 200], [pipe, 200, pipe, 440]],
   )
@@ -94,7 +91,7 @@ test "two gutters both drain into a pipe that's two cells off center" {
 
 test "with no pipe, two gutters brim over where they meet, and green the stone below" {
   set_time_limit(10m)
-  wall = aged([230, 130, 280, 170], [[200, 188, 300, 200], [400, 188, 300, 200]])
+  wall = plaque_over_gutters([230, 130, 280, 170], [[200, 188, 300, 200], [400, 188, 300, 200]])
   expect green_on(wall, :stone, 210) == 6_555_545
 }
 

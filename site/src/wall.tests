@@ -1,13 +1,7 @@
 import shading { vec2 }
 import ./grid { cell_at }
 import ./helpers {
-  drag, drained_plaque, fill, flat_wall, grooved_sill, total, unlike_cells, wall_with_ledge,
-}
-
-fn dirty(take relief: Relief, rounds: Int = 10) -> Wall {
-  var wall = Wall(relief)
-  for turn in 0..settling_turns * rounds { wall.settle(turn) }
-  wall
+  drag, drained_plaque, dusty, fill, flat_wall, grooved_sill, total, unlike_cells, wall_with_ledge,
 }
 
 // Pours films on the wall at one place, and lets them all run out.
@@ -21,7 +15,7 @@ fn pour(edit wall: Wall, x: Column, y: Row, water: Water, count: Int = 40) {
 }
 
 test "soot settles evenly on all of the stone, and not on the air" {
-  wall = dirty(flat_wall(), rounds: 2)
+  wall = dusty(flat_wall(), turns: 2 * settling_turns)
   for cell in 0..cell_count {
     expect wall.dust.at(cell) == (if wall.relief.surface(cell) == :air { 0 } else { 480 })
   }
@@ -30,14 +24,14 @@ test "soot settles evenly on all of the stone, and not on the air" {
 }
 
 test "a strong film washes soot into the street below it" {
-  var wall = dirty(flat_wall())
+  var wall = dusty(flat_wall())
   pour(edit wall, 200, 380, 5000)
   expect wall.dust.at(cell_at(200, 380)) < 1000
   expect wall.dust.street[190..210].sum() == wall.dust.in_street > 0
 }
 
 test "a weak film takes soot from where it starts, and leaves all of it where it dries" {
-  var wall = dirty(flat_wall())
+  var wall = dusty(flat_wall())
   pour(edit wall, 200, 200, 300)
   expect total(wall.dust, (190, 210), (200, 215)) < 20 * 15 * 2400
   expect total(wall.crust, (170, 230), (240, 400)) > wall.crust.on_wall / 2 > 0
@@ -45,7 +39,7 @@ test "a weak film takes soot from where it starts, and leaves all of it where it
 }
 
 test "the wall under a drip groove is untouched, and under a plain ledge it's streaked" {
-  var grooved = dirty(wall_with_ledge(:groove)), plain = dirty(wall_with_ledge(:lip))
+  var grooved = dusty(wall_with_ledge(:groove)), plain = dusty(wall_with_ledge(:lip))
   pour(edit grooved, 200, 302, 2000)
   pour(edit plain, 200, 302, 2000)
   expect every x in 100..300 { grooved.dust.at(cell_at(x, 315)) == 2400 }
@@ -77,14 +71,14 @@ test "water that runs off the end of a ledge leaves nothing in the air" {
   var relief = flat_wall()
   fill(edit relief, (280, 310), (300, 306), :copper, 14)
   fill(edit relief, (280, 310), (290, 300), :air, 0)
-  var wall = dirty(relief)
+  var wall = dusty(relief)
   pour(edit wall, 305, 302, 2000)
   expect total(wall.green, (300, 320), (306, grid.rows)) == 0
   expect wall.green.in_street > 0
 }
 
 test "a new ledge is clean, and the soot that it replaces is in the street" {
-  var wall = dirty(flat_wall())
+  var wall = dusty(flat_wall())
   wall.remodel(wall_with_ledge(:lip))
   expect wall.dust.at(cell_at(200, 303)) == 0 and wall.dust.at(cell_at(200, 299)) == 2400
   expect wall.ledger().in_street == 100 * 8 * 2400
@@ -123,7 +117,7 @@ test "washing carries green to the street below" {
 }
 
 test "washing moves soot to the street below" {
-  var wall = dirty(flat_wall())
+  var wall = dusty(flat_wall())
   wall.wash(cell_at(120, 300), 25)
   expect wall.dust.at(cell_at(120, 300)) == 1800 and wall.dust.street[120] == 600
 }
@@ -156,7 +150,7 @@ test "a cleaning takes four fifths of the soot and half of the green straight do
 
 test "even a thin film clings under a plain ledge until it has dried there" {
   water = each(1, 30, 61, 62, 99)
-  var wall = dirty(wall_with_ledge(:lip))
+  var wall = dusty(wall_with_ledge(:lip))
   pour(edit wall, 200, 306, water)
   expect wall.ledger() == Ledger { on_wall: wall.landed, in_runoff: 0, in_street: 0 }
   expect wall.crust.on_wall > 0
@@ -221,7 +215,7 @@ test "a difference doesn't climb the wall, even by films that are full of soot" 
   set_time_limit(5m)
   var relief = Relief()
   fill(edit relief, (0, grid.columns), (290, 320), :lip, 8)
-  var walls = [dirty(relief, rounds: 900); 2], dice = Dice(7)
+  var walls = [dusty(relief, turns: 900 * settling_turns); 2], dice = Dice(7)
   fill(edit relief, (100, 101), (310, 311), :stone, 8)
   walls[1].remodel(relief)
   for y in reverse 300..310 {

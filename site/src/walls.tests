@@ -1,6 +1,8 @@
 import shading { vec2 }
 import ./buildings { Building }
-import ./helpers { Scribbles, Spot, drag, highest_difference, scribble, tap, total, unlike_cells }
+import ./helpers {
+  Scribbles, Spot, drag, highest_difference, scribble, tap, total, total_soot, unlike_cells,
+}
 import ./wall { Wall }
 import ./differences { Tally }
 import ./grid
@@ -15,18 +17,14 @@ fn play_to(edit walls: Walls, year: Int, wind: Wind = 35, cleaning: Cleaning = :
 
 fn pinned_wall(walls: Walls) -> Wall { (walls.pinned else panic("nothing is pinned")).wall }
 
-fn soot(wall: Wall, across: (Int, Int), down: (Int, Int)) -> Int {
-  total(wall.dust, across, down) + total(wall.crust, across, down)
-}
-
 test "equal designs get equal stains, through a change of wind and a wash" {
   set_time_limit(10m)
   var walls = compared(Building.town_hall.design())
   play_to(edit walls, 10)
   play_to(edit walls, 30, wind: -60)
-  before = soot(pinned_wall(walls), (500, 540), (112, 120))
+  before = total_soot(pinned_wall(walls), (500, 540), (112, 120))
   for x in 480..560 by 3 { walls.wash(vec2(F32(x), 116)) }
-  expect soot(pinned_wall(walls), (500, 540), (112, 120)) < before / 10
+  expect total_soot(pinned_wall(walls), (500, 540), (112, 120)) < before / 10
 
   play_to(edit walls, 50, wind: -60)
   expect walls.pinned == walls.current and not walls.is_unfair
@@ -43,7 +41,7 @@ test "a groove in a low sill only changes the stains that its water can reach" {
   play_to(edit walls, 50)
   (current, pinned) = (walls.current.wall, pinned_wall(walls))
   expect unlike_cells(current, pinned).all(((x, y)) => y >= 380 and x <= 200)
-  expect soot(current, (62, 102), (388, 398)) > 2 * soot(pinned, (62, 102), (388, 398))
+  expect total_soot(current, (62, 102), (388, 398)) > 2 * total_soot(pinned, (62, 102), (388, 398))
 
   found = differences.between(current, pinned)
   tinted = List.filled_by(400, k => found.tints[grid.cell_at(62 + k / 10, 388 + k % 10)])
@@ -123,7 +121,8 @@ test "a plaque over a window is greener only on the stone" {
   expect total(current.green, (240, 400), (170, 330)) > 10_000_000
   for x in 240..400 {
     for y in 170..330 {
-      more_soot = soot(current, (x, x + 1), (y, y + 1)) - soot(pinned, (x, x + 1), (y, y + 1))
+      more_soot =
+        total_soot(current, (x, x + 1), (y, y + 1)) - total_soot(pinned, (x, x + 1), (y, y + 1))
       match found.tints[grid.cell_at(x, y)] {
         :more => expect more_soot > 0
         :less => expect more_soot < 0

@@ -1,30 +1,18 @@
 import ./buildings { Building }
 import ./grid { cell_at }
 import ./helpers {
-  Scribbles, drag, drained_plaque, highest_difference, scribble, tap, unlike_cells,
+  Scribbles, drag, drained_plaque, highest_difference, scribble, tap, total_soot, unlike_cells,
+  weathered,
 }
 import ./shares { Shares }
 
-fn aged(design: Design, years: Int, wind: Wind = 35) -> World {
-  var world = World(design)
-  while world.year() < years { world.step(wind) }
-  world
-}
-
 fn mean_soot(world: World, across: (Int, Int), down: (Int, Int)) -> Int {
-  var sum = 0
-  for x in across.0..across.1 {
-    for y in down.0..down.1 {
-      sum += world.wall.dust.at(cell_at(x, y)) + world.wall.crust.at(cell_at(x, y))
-    }
-  }
-
-  sum / ((across.1 - across.0) * (down.1 - down.0))
+  total_soot(world.wall, across, down) / ((across.1 - across.0) * (down.1 - down.0))
 }
 
 test "fifty years leave washed shoulders, black shadows and green trails beneath the copper" {
   set_time_limit(10m)
-  world = aged(Building.town_hall.design(), 50)
+  world = weathered(Building.town_hall.design(), 50)
   expect world.tick == 60 * weather.ticks_per_second
   expect shares.of(world.wall.ledger()) == Shares { on_wall: 350, in_runoff: 0, in_street: 650 }
   expect world.wall.ledger().on_wall == 2_028_778_763 and world.wall.green.on_wall == 136_887_087
@@ -58,7 +46,7 @@ test "at year 50, each of the other buildings has its own exact soot and green" 
     (Building.blank, 1_846_871_599, 0, 288),
   )
 
-  wall = aged(building.design(), 50).wall
+  wall = weathered(building.design(), 50).wall
   expect (wall.ledger().on_wall, wall.green.on_wall) == (soot, green)
   expect shares.of(wall.ledger()).on_wall == share
 }
@@ -73,7 +61,7 @@ test "each building keeps the share of soot that its wall had before the rain wa
     (Building.gallery, 3052),
     (Building.blank, 2883),
   )
-  wall = aged(building.design(), 50).wall
+  wall = weathered(building.design(), 50).wall
   expect (wall.ledger().on_wall * 10_000 / wall.landed - share).abs() < 50
 }
 
@@ -86,14 +74,15 @@ test "whatever is drawn, the stains are the same more than three rows above it" 
   var design = building.design()
   for drawn in scribbles { scribble(edit design, drawn) }
 
-  (plain, changed) = (aged(building.design(), 3, wind: wind).wall, aged(design, 3, wind: wind).wall)
+  (plain, changed) =
+    (weathered(building.design(), 3, wind: wind).wall, weathered(design, 3, wind: wind).wall)
   highest = highest_difference(plain.relief, changed.relief)
   expect unlike_cells(plain, changed).all(((_, y)) => y >= highest - 3)
 }
 
 test "a gutter and a pipe under a drip groove keep the green off the pavement below it" {
   set_time_limit(10m)
-  world = aged(drained_plaque(), 50, wind: 0)
+  world = weathered(drained_plaque(), 50, wind: 0)
   (green, relief) = (world.wall.green, world.wall.relief)
   expect green.street[200..=400].sum() == 0
   expect green.street[496..504].sum() > 0
@@ -108,14 +97,14 @@ test "a gutter and a pipe under a drip groove keep the green off the pavement be
 
 test "a wall with no copper never turns green" {
   set_time_limit(10m)
-  world = aged(Building.blank.design(), 10)
+  world = weathered(Building.blank.design(), 10)
   expect world.wall.green.total() == 0 and world.wall.crust.on_wall > 0
 }
 
 test "the windward side is washed cleaner" {
   set_time_limit(10m)
   wind = each(-100, 100)
-  world = aged(Building.blank.design(), 16, wind: wind)
+  world = weathered(Building.blank.design(), 16, wind: wind)
   (left, right) =
     (mean_soot(world, (60, 160), (100, 400)), mean_soot(world, (480, 580), (100, 400)))
   expect if wind > 0 { left < right } else { right < left }
@@ -155,7 +144,7 @@ test "two gutters that meet in a dip are empty soon after a shower" {
 }
 
 test "the brush cleans a round patch, even at the edge of the grid" {
-  var world = aged(Building.blank.design(), 1)
+  var world = weathered(Building.blank.design(), 1)
   before = mean_soot(world, (200, 201), (300, 301))
   for _ in 0..8 { world.wash(vec2(200, 300)) }
   world.wash(vec2(-3, 440))
