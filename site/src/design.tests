@@ -1,32 +1,10 @@
 import ./buildings { Building }
 import ./dice { Dice }
 import ./film { Film, Wind }
-import ./helpers { Scribble, Scribbles, Spots, drag, film_at, scribble }
+import ./helpers {
+  Scribble, Scribbles, Spots, Offset, Rise, film_at, follow, ledge, scribble, wall_with,
+}
 import ./piece { Kind }
-
-type Rise = Int where -60 <= it <= 60
-type Offset = Int where 0 <= it < 10
-
-fn wall_with(pieces: [Piece]) -> Relief {
-  Design.of(pieces + [Piece { kind: :block, from: vec2(100, 200), to: vec2(300, 432) }]).build()
-}
-
-// A ledge from column 150 to 250, with its middle at about row 300.
-fn ledge(kind: Kind, rise: Rise, offset: Offset, has_groove: Bool) -> Piece {
-  (middle, half) = (vec2(200, 300 + F32(offset) / 10), vec2(50, F32(rise) / 2))
-  Piece { kind, from: middle - half, to: middle + half, has_groove }
-}
-
-// Where a film is when it leaves the wall, or when it gets down to row 400.
-fn follow(relief: Relief, x: Column, y: Row, seed: u32, wind: Wind = 0) -> Film {
-  var film = film_at(x, y, seed)
-  for _ in 0..2000 {
-    if film.stage != :on_wall or film.y == 400 { return film }
-    film.advance(relief, wind)
-  }
-
-  panic("the film is trapped")
-}
 
 test "at any slope and wind, a grooved ledge sheds the water on its face, and a plain one doesn't" (
   is_cornice: Bool,
@@ -46,47 +24,6 @@ test "a steep sill's rounded edge doesn't lead water off its end" {
   relief = wall_with([ledge(:sill, 59, 7, true)])
   for x in 170..230 {
     expect follow(relief, x, 302 + (x - 200) * 59 / 100, u32(x)).stage == :falling
-  }
-}
-
-test "at any slope, a gutter pours out at its lower end" (rise: Rise, offset: Offset, seed: u32) {
-  if rise.abs() < 2 { return }
-  film = follow(wall_with([ledge(:gutter, rise, offset, false)]), 200, 280, seed)
-  expect (film.x - (if rise > 0 { 253 } else { 146 })).abs() < 15
-}
-
-type Reach = Int where -90 <= it <= 90
-
-test "a gutter or a pipe that's drawn at any angle keeps its water until its lower end" (
-  across: Reach,
-  down: Reach,
-  seed: u32,
-) {
-  var design = Design.of([Piece { kind: :block, from: vec2(100, 200), to: vec2(300, 432) }])
-  drag(edit design, :gutter, vec2(200, 300), vec2(F32(200 + across), F32(300 + down)))
-  (relief, gutter) = (design.build(), design.parts[1].pieces[0])
-  ends = [gutter.from, gutter.to].filter(end => end.y == gutter.bottom_right().y)
-
-  var film = film_at(200, 300, seed)
-  while relief.surface(film.cell()) == :gutter { film.advance(relief, 0) }
-  expect ends.any(end => (vec2(F32(film.x), F32(film.y)) - end).length() < 10)
-}
-
-test "water that lands right by a gutter's upper end doesn't pour out of that end" {
-  relief = wall_with([ledge(:gutter, 5, 0, false)])
-  for x in 148..170 {
-    for seed in u32(0)..2 { expect follow(relief, x, 298, seed).x > 240 }
-  }
-}
-
-test "a gutter hands its water to a downpipe that it meets" {
-  relief = wall_with([
-    Piece { kind: :gutter, from: vec2(150, 250), to: vec2(250, 254) },
-    Piece { kind: :gutter, from: vec2(250, 254), to: vec2(230, 428) },
-  ])
-
-  for seed in u32(0)..10 {
-    expect relief.surface(follow(relief, 170, 230, seed).cell()) == :gutter
   }
 }
 

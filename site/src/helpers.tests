@@ -6,6 +6,7 @@ import ./design { Design }
 import ./dice { Dice }
 import ./film { Film, Wind }
 import ./grid { Column, Row, cell_at }
+import ./piece { Kind, Piece }
 import ./relief { Relief, Surface }
 import ./stain { Stain }
 import ./stroke { Stroke }
@@ -39,6 +40,20 @@ pub fn wall_with_ledge(underside: Surface) -> Relief {
   fill(edit relief, (150, 250), (300, 306), :stone, 14)
   fill(edit relief, (150, 250), (306, 308), underside, 14)
   relief
+}
+
+pub type Rise = Int where -60 <= it <= 60
+pub type Offset = Int where 0 <= it < 10
+
+// The same stone as `flat_wall`, with pieces built on it.
+pub fn wall_with(pieces: [Piece]) -> Relief {
+  Design.of(pieces + [Piece { kind: :block, from: vec2(100, 200), to: vec2(300, 432) }]).build()
+}
+
+// A ledge from column 150 to 250, with its middle at about row 300.
+pub fn ledge(kind: Kind, rise: Rise, offset: Offset, has_groove: Bool) -> Piece {
+  (middle, half) = (vec2(200, 300 + F32(offset) / 10), vec2(50, F32(rise) / 2))
+  Piece { kind, from: middle - half, to: middle + half, has_groove }
 }
 
 pub fn drag(edit design: Design, tool: Tool, from: Vec2, to: Vec2) {
@@ -94,6 +109,17 @@ pub fn film_at(x: Column, y: Row, seed: u32) -> Film {
   Film { x, y, water: 100, heading: if seed % 2 == 0 { 1 } else { -1 }, dice: Dice(seed) }
 }
 
+// Where a film is when it leaves the wall, or when it gets down to row 400.
+pub fn follow(relief: Relief, x: Column, y: Row, seed: u32, wind: Wind = 0) -> Film {
+  var film = film_at(x, y, seed)
+  for _ in 0..2000 {
+    if film.stage != :on_wall or film.y == 400 { return film }
+    film.advance(relief, wind)
+  }
+
+  panic("the film is trapped")
+}
+
 // A wall that soot has settled on, with no rain to wash any off.
 pub fn dusty(take relief: Relief, turns: Int = 10 * settling_turns) -> Wall {
   var wall = Wall(relief)
@@ -106,6 +132,16 @@ pub fn weathered(design: Design, years: Int, wind: Wind = 35) -> World {
   var world = World(design)
   while world.year() < years { world.step(wind) }
   world
+}
+
+// The films that are left from the first shower, just before the second begins.
+pub fn films_left_over(design: Design) -> List<Film> {
+  var world = World(design)
+  for _ in 0..300 { world.step(35) }
+  expect world.wall.films.size > 1000
+
+  for _ in 0..370 { world.step(35) }
+  world.wall.films
 }
 
 pub fn total(stain: Stain, across: (Int, Int), down: (Int, Int)) -> Int {

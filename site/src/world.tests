@@ -1,8 +1,7 @@
 import ./buildings { Building }
 import ./grid { cell_at }
 import ./helpers {
-  Scribbles, drag, drained_plaque, highest_difference, scribble, tap, total_soot, unlike_cells,
-  weathered,
+  Scribbles, films_left_over, highest_difference, scribble, total_soot, unlike_cells, weathered,
 }
 import ./shares { Shares }
 
@@ -80,21 +79,6 @@ test "whatever is drawn, the stains are the same more than three rows above it" 
   expect unlike_cells(plain, changed).all(((_, y)) => y >= highest - 3)
 }
 
-test "a gutter and a pipe under a drip groove keep the green off the pavement below it" {
-  set_time_limit(10m)
-  world = weathered(drained_plaque(), 50, wind: 0)
-  (green, relief) = (world.wall.green, world.wall.relief)
-  expect green.street[200..=400].sum() == 0
-  expect green.street[496..504].sum() > 0
-
-  for x in 200..=400 {
-    for y in reverse 0..grid.rows {
-      if relief.surface_at(x, y) == :gutter { break }
-      expect green.at(cell_at(x, y)) == 0
-    }
-  }
-}
-
 test "a wall with no copper never turns green" {
   set_time_limit(10m)
   world = weathered(Building.blank.design(), 10)
@@ -110,37 +94,9 @@ test "the windward side is washed cleaner" {
   expect if wind > 0 { left < right } else { right < left }
 }
 
-// The films that are left from the first shower, just before the second begins.
-fn films_left_over(design: Design) -> List<film.Film> {
-  var world = World(design)
-  for _ in 0..300 { world.step(35) }
-  expect world.wall.films.size > 1000
-
-  for _ in 0..370 { world.step(35) }
-  world.wall.films
-}
-
 test "on every building, the water is gone soon after a shower" {
   set_time_limit(10m)
   expect films_left_over(Building.all[each(0..Building.all.size)].design()).size < 10
-}
-
-test "a gutter that reaches either edge of the grid is empty soon after a shower" {
-  set_time_limit(10m)
-  var design = Building.blank.design()
-  tap(edit design, :gutter, vec2(each(31, 609), 100))
-  expect films_left_over(design).is_empty()
-}
-
-test "two gutters that meet in a dip are empty soon after a shower" {
-  set_time_limit(10m)
-  var design = Building.blank.design()
-  drag(edit design, :gutter, vec2(60, 90), vec2(320, 110))
-  drag(edit design, :gutter, vec2(320, 110), vec2(580, 90))
-
-  // The last few have had a long way to go, and are nearly at the street.
-  left_over = films_left_over(design)
-  expect left_over.size < 10 and left_over.all(film => film.y > 350)
 }
 
 test "the brush cleans a round patch, even at the edge of the grid" {
