@@ -1,11 +1,12 @@
 import test_tabs { role, wait }
-import ./viewer { color, contrast, drag, is_copper, is_green, open, rebuild, row, watch }
+import ./canvas_helpers { color, contrast, drag, is_copper, is_green, rebuild, row, watch }
+import ./page_helpers { open }
 
 with test_tabs
 
 test "a pale building stands on a street, under a blue sky" {
   set_time_limit(20m)
-  tab = open()
+  tab = open(:painting)
   watch(tab, 0s)
   (stone, sky) = (color(tab, 320, 250), color(tab, 0, -20))
   expect stone.r > 200 and stone.r > stone.b
@@ -29,7 +30,7 @@ fn has_glint(cells: [Int]) -> Bool {
 
 test "a shower wets the wall and the street, drips from the canopy, and brings out umbrellas" {
   set_time_limit(20m)
-  tab = open()
+  tab = open(:painting)
   watch(tab, 4s)
   expect color(tab, 0, -20).g < 130
 
@@ -53,7 +54,7 @@ test "a shower wets the wall and the street, drips from the canopy, and brings o
 
 test "the years leave stains, which can be hidden or washed off, and which outlast the GPU" {
   set_time_limit(20m)
-  tab = open()
+  tab = open(:painting)
   watch(tab, 0s)
   clean_pavement = row(tab, 80, 110, 436).sum()
   tab.type("Wet wind", "-100")
@@ -95,7 +96,7 @@ test "the years leave stains, which can be hidden or washed off, and which outla
 
 test "the chapel has its gable, medallion, vines and downpipe" {
   set_time_limit(20m)
-  tab = open()
+  tab = open(:painting)
   rebuild(tab, () => tab.click("Chapel"))
   watch(tab, 0s)
   expect color(tab, 320, 50).r > 200 and color(tab, 100, 120).b > color(tab, 100, 120).r

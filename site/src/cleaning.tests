@@ -1,5 +1,5 @@
-import test_tabs { BrowserTab, becomes_true, css, open_blank_tab, open_tab, wait }
-import ./viewer { arrive, go_to, open_unpainted, set_out, tenths, year }
+import test_tabs { BrowserTab, becomes_true, css, open_tab, wait }
+import ./page_helpers { arrive, go_to, open, set_out, shown_soot, tenths, year }
 
 fn due_ticks(cleaning: Cleaning) -> List<Int> {
   List.filled_by(80 * 72 + 1, tick => tick).filter(tick => cleaning.is_due(tick))
@@ -22,28 +22,26 @@ fn choose(tab: BrowserTab, label: Str) { tab.type("Cleaning", label) }
 
 fn next(tab: BrowserTab) -> List<Text> { tab.texts(css("#next-cleaning")) }
 
-fn soot(tab: BrowserTab) -> List<Text> { tab.texts(css(".ledger dd")) }
-
 test "the panel names the next cleaning, and a trip ends just after one" with test_tabs {
   set_time_limit(20m)
-  tab = open_unpainted()
+  tab = open(:idle)
   expect tab.value("Cleaning") == "off" and not tab.screen().contains("Next")
   expect tab.texts(css("option")) == ["Never", "Every 5 years", "Every 10 years", "Every 25 years"]
   go_to(tab, 10)
-  expect soot(tab) == ["74.3%", "1.6%", "24.1%"]
+  expect shown_soot(tab) == ["74.3%", "1.6%", "24.1%"]
 
   // The year has already turned, so this year's cleaning is missed.
   choose(tab, "Every 10 years")
-  expect soot(tab) == ["74.3%", "1.6%", "24.1%"] and next(tab) == ["Next: year 20"]
+  expect shown_soot(tab) == ["74.3%", "1.6%", "24.1%"] and next(tab) == ["Next: year 20"]
   go_to(tab, 9)
-  expect soot(tab)[0] == "73.9%" and next(tab) == ["Next: year 10"]
+  expect shown_soot(tab)[0] == "73.9%" and next(tab) == ["Next: year 10"]
   go_to(tab, 10)
-  expect soot(tab) == ["14.8%", "1.6%", "83.6%"] and next(tab) == ["Next: year 20"]
+  expect shown_soot(tab) == ["14.8%", "1.6%", "83.6%"] and next(tab) == ["Next: year 20"]
 
   choose(tab, "Every 25 years")
   expect next(tab) == ["Next: year 25"]
   choose(tab, "Never")
-  expect soot(tab) == ["14.8%", "1.6%", "83.6%"] and not tab.screen().contains("Next")
+  expect shown_soot(tab) == ["14.8%", "1.6%", "83.6%"] and not tab.screen().contains("Next")
 }
 
 // Waits for a year, and expects the wall's share in tenths of a percent. The year's first frame may
@@ -51,7 +49,7 @@ test "the panel names the next cleaning, and a trip ends just after one" with te
 fn expect_share_at(tab: BrowserTab, awaited: Int, share: Int) {
   var seen = 0
   expect becomes_true(2m, () => {
-    seen = tenths(soot(tab)[0])
+    seen = tenths(shown_soot(tab)[0])
     year(tab) == awaited
   })
 
@@ -61,7 +59,7 @@ fn expect_share_at(tab: BrowserTab, awaited: Int, share: Int) {
 test "a cleaning happens once at any pace, on a slow device and through a pause" with test_tabs {
   set_time_limit(30m)
   (pace, frame_rate) = each(("Play", 60), ("Faster", 60), ("Play", 10))
-  tab = open_unpainted()
+  tab = open(:idle)
   for label in ["Pause", "Chapel"] { tab.click(label) }
   choose(tab, "Every 25 years")
   tab.set_frame_rate(frame_rate)
@@ -70,16 +68,16 @@ test "a cleaning happens once at any pace, on a slow device and through a pause"
   expect_share_at(tab, 25, 93)
 
   tab.click("Pause")
-  paused = soot(tab)
+  paused = shown_soot(tab)
   wait(2s)
-  expect year(tab) == 25 and soot(tab) == paused and next(tab) == ["Next: year 50"]
+  expect year(tab) == 25 and shown_soot(tab) == paused and next(tab) == ["Next: year 50"]
   tab.click(pace)
   expect_share_at(tab, 49, 265)
 }
 
 test "a new choice begins a trip again, and both walls are cleaned on the way" with test_tabs {
   set_time_limit(20m)
-  tab = open_unpainted()
+  tab = open(:idle)
   tab.click("Compare")
   set_out(tab, "10")
   wait(1ms)
@@ -87,14 +85,14 @@ test "a new choice begins a trip again, and both walls are cleaned on the way" w
   choose(tab, "Every 5 years")
   expect year(tab) < 5 <= reached
   arrive(tab)
-  expect soot(tab)[0] == "10.4%" and soot(tab)[..3] == soot(tab)[3..]
+  expect shown_soot(tab)[0] == "10.4%" and shown_soot(tab)[..3] == shown_soot(tab)[3..]
   expect not tab.screen().contains("unfair")
 }
 
 test "each tab has its own choice, which isn't a step to undo and lasts until a reload"
     with test_tabs {
   set_time_limit(20m)
-  (first, second) = (open_unpainted(), open_unpainted())
+  (first, second) = (open(:idle), open(:idle))
   choose(first, "Every 5 years")
   wait(100ms)
   expect second.value("Cleaning") == "off" and first.is_disabled("Undo")
@@ -121,10 +119,7 @@ test "the choice works by keyboard" with test_tabs {
 
 test "the choice fits a phone, and works by touch" with test_tabs {
   set_time_limit(10m)
-  tab = open_blank_tab()
-  tab.add_touch_screen()
-  tab.resize(320, 640)
-  tab.visit("/")
+  tab = open(:missing, size: (320, 640), has_touch: true)
   tab.tap("Cleaning")
   choose(tab, "Every 25 years")
   expect next(tab) == ["Next: year 25"]

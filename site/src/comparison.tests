@@ -1,26 +1,20 @@
-import test_tabs { BrowserTab, TestColor, css, open_blank_tab, open_tab, wait }
-import ./viewer {
-  color, go_to, is_copper, is_green, is_paused, open_unpainted, point, rebuild, row, set_out,
-  stroke, watch, year,
-}
+import test_tabs { BrowserTab, TestColor, css, open_tab, wait }
+import ./canvas_helpers { color, is_copper, is_green, point, rebuild, row, stroke, watch }
+import ./page_helpers { arrive, go_to, is_paused, open, set_out, shown_soot, year }
 
 with test_tabs
 
-fn soot(tab: BrowserTab, side: Str) -> List<Text> {
-  tab.texts(css("[aria-label='{side} soot'] dd"))
-}
-
 fn is_clean(tab: BrowserTab) -> Bool {
-  year(tab) == 0 and tab.texts(css(".ledger dd")).all(share => share == "0.0%")
+  year(tab) == 0 and shown_soot(tab).all(share => share == "0.0%")
 }
 
 fn says_unfair(tab: BrowserTab) -> Bool { tab.screen().contains("unfair") }
 
 test "two buildings age as they would alone, and keeping the current one leaves it as it is" {
   set_time_limit(20m)
-  tab = open_unpainted()
+  tab = open(:idle)
   go_to(tab, 4)
-  hall = tab.texts(css("dd"))
+  hall = shown_soot(tab)
   tab.click("Compare")
   expect is_clean(tab)
   go_to(tab, 1)
@@ -28,12 +22,12 @@ test "two buildings age as they would alone, and keeping the current one leaves 
   expect is_clean(tab) and not says_unfair(tab)
 
   go_to(tab, 4)
-  gallery = soot(tab, "Current")
-  expect soot(tab, "Pinned") == hall and hall != gallery
+  gallery = shown_soot(tab, wall: "Current")
+  expect shown_soot(tab, wall: "Pinned") == hall and hall != gallery
   tab.click("Keep current")
-  expect year(tab) == 4 and tab.texts(css("dd")) == gallery and tab.is_visible("Then and now")
+  expect year(tab) == 4 and shown_soot(tab) == gallery and tab.is_visible("Then and now")
   go_to(tab, 4)
-  expect tab.texts(css("dd")) == gallery
+  expect shown_soot(tab) == gallery
 
   tab.reload()
   expect tab.is_visible("Compare")
@@ -41,15 +35,16 @@ test "two buildings age as they would alone, and keeping the current one leaves 
 
 test "the wind and the brush act on both walls, and a late change is unfair until a clean start" {
   set_time_limit(20m)
-  tab = open_unpainted()
+  tab = open(:idle)
   tab.click("Compare")
   tab.type("Wet wind", "-60")
   wait(1.5s)
   tab.click("Pause")
-  before = soot(tab, "Pinned")
+  before = shown_soot(tab, wall: "Pinned")
   tab.click("Wash")
   stroke(tab, (100, 120), (500, 120))
-  expect soot(tab, "Current") == soot(tab, "Pinned") and soot(tab, "Pinned") != before
+  expect shown_soot(tab, wall: "Current") == shown_soot(tab, wall: "Pinned")
+    and shown_soot(tab, wall: "Pinned") != before
   expect not says_unfair(tab)
 
   tab.click("Drip groove")
@@ -73,7 +68,7 @@ test "the wind and the brush act on both walls, and a late change is unfair unti
 
 test "keeping a pinned design that's just like the drawing still starts clean" {
   set_time_limit(10m)
-  tab = open_unpainted()
+  tab = open(:idle)
   tab.click("Compare")
   go_to(tab, 1)
   tab.click("Keep pinned")
@@ -82,7 +77,7 @@ test "keeping a pinned design that's just like the drawing still starts clean" {
 
 test "pinning in one tab starts another clean, even on a trip, and either can end the comparison" {
   set_time_limit(20m)
-  (first, second) = (open_unpainted(), open_unpainted())
+  (first, second) = (open(:idle), open(:idle))
   go_to(first, 1)
   set_out(second, "100")
   expect year(second) > 0
@@ -127,7 +122,7 @@ fn look_with_divider(tab: BrowserTab, percent: Int) {
 // The town hall's plaque reaches from column 282 to 358, and the gallery has a window there.
 test "each side of the divider has its own pieces, and a stroke shows all of the current ones" {
   set_time_limit(20m)
-  tab = open_unpainted()
+  tab = open(:idle)
   tab.click("Pause")
   tab.click("Compare")
   rebuild(tab, () => tab.click("Gallery"))
@@ -174,7 +169,7 @@ fn green_columns(tab: BrowserTab) -> (Int, Int) {
 
 test "a plain sill has green trails on the pinned side, and a grooved one a shadow on the current" {
   set_time_limit(30m)
-  tab = open_unpainted()
+  tab = open(:idle)
   tab.type("Then and now", "100")
   for label in ["Pause", "Blank", "Plaque"] { tab.click(label) }
   stroke(tab, (270, 150), (330, 190))
@@ -197,7 +192,7 @@ test "a plain sill has green trails on the pinned side, and a grooved one a shad
 
 test "each side has its own drips" {
   set_time_limit(20m)
-  tab = open_unpainted()
+  tab = open(:idle)
   for label in ["Pause", "Compare", "Drip groove"] { tab.click(label) }
   stroke(tab, (320, 316), (320, 316))
   go_to(tab, 4)
@@ -226,7 +221,7 @@ fn four_shares(tab: BrowserTab) -> List<Text> { tab.texts(css(".differences div"
 
 test "Differences tints and counts what a groove changes, on all of the current wall" {
   set_time_limit(30m)
-  tab = open_unpainted()
+  tab = open(:idle)
   for label in ["Pause", "Compare", "Differences", "Drip groove"] { tab.click(label) }
   go_to(tab, 1)
   expect four_shares(tab) == ["Sootier 0.0%", "Less sooty 0.0%", "Greener 0.0%", "Less green 0.0%"]
@@ -255,18 +250,19 @@ test "Differences tints and counts what a groove changes, on all of the current 
 // This is README.md's example.
 test "a groove in one low sill makes 0.9% of the town hall sootier in fifty years" {
   set_time_limit(20m)
-  tab = open_unpainted()
+  tab = open(:idle)
   for label in ["Compare", "Drip groove"] { tab.click(label) }
   wait(100ms)
   stroke(tab, (82, 383), (82, 383))
   expect says_unfair(tab) and tab.value("Go to year") == "50"
   tab.click("Go")
-  viewer.arrive(tab)
+  arrive(tab)
   expect year(tab) == 50 and not says_unfair(tab) and tab.is_enabled("Divider")
 
   tab.click("Differences")
   expect four_shares(tab) == ["Sootier 0.9%", "Less sooty 0.1%", "Greener 0.0%", "Less green 0.0%"]
-  expect soot(tab, "Pinned")[0] == "35.0%" and soot(tab, "Current")[0] == "35.1%"
+  expect shown_soot(tab, wall: "Pinned")[0] == "35.0%"
+    and shown_soot(tab, wall: "Current")[0] == "35.1%"
   expect tab.is_disabled("Divider")
   tab.click("Differences")
   expect tab.is_enabled("Divider")
@@ -274,7 +270,7 @@ test "a groove in one low sill makes 0.9% of the town hall sootier in fifty year
 
 test "Differences tints a plaque's trails on the stone, and not on the panes below" {
   set_time_limit(30m)
-  tab = open_unpainted()
+  tab = open(:idle)
   for label in ["Pause", "Blank", "Window"] { tab.click(label) }
   stroke(tab, (240, 170), (400, 330))
   for label in ["Compare", "Plaque"] { tab.click(label) }
@@ -290,10 +286,7 @@ test "Differences tints a plaque's trails on the stone, and not on the panes bel
 
 test "a comparison fits a phone, and works by touch" {
   set_time_limit(10m)
-  tab = open_blank_tab()
-  tab.add_touch_screen()
-  tab.resize(320, 640)
-  tab.visit("/")
+  tab = open(:missing, size: (320, 640), has_touch: true)
   for label in ["Compare", "Go", "Differences"] { tab.tap(label) }
   expect tab.is_visible("Going to 50…") and four_shares(tab).size == 4
   expect not tab.overflows_horizontally(css("html"))

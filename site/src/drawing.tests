@@ -1,13 +1,12 @@
 import json
 import shading { vec2 }
-import test_tabs { BrowserTab, css, open_tab, wait }
+import test_tabs { BrowserTab, open_tab, wait }
+import ./canvas_helpers { drag, has_piece_at, pixel_of }
 import ./dice { Dice }
 import ./helpers { Scribbles, scribble }
+import ./page_helpers { go_to, open, open_with_chisel, shown_soot, year }
+import ./storage_helpers { is_own, saved_aside, saved_design, saved_pinned, tap_wall }
 import ./tool { Tool }
-import ./viewer {
-  drag, go_to, has_piece_at, open_unpainted, open_with_chisel, pixel_of, saved_aside, saved_design,
-  saved_pinned, year,
-}
 
 with test_tabs
 
@@ -21,15 +20,6 @@ test "the drawing is still there after a reload" {
   expect has_piece_at(tab, 340.0, 285.0) and not has_piece_at(tab, 340.0, 225.0)
 }
 
-// Taps with a tool on the page, and returns what that should make of the design that it `shows`.
-fn add_piece(tab: BrowserTab, shows: Design, tool: Tool) -> Design {
-  drag(tab, tool.label, (320, 250), (320, 250))
-  var drawn = shows
-  helpers.tap(edit drawn, tool, vec2(320, 250))
-  expect drawn != shows
-  drawn
-}
-
 test "a drawing outlasts a look at other buildings and a reload, and changes places with the next" {
   set_time_limit(5m)
   tab = open_with_chisel()
@@ -37,7 +27,7 @@ test "a drawing outlasts a look at other buildings and a reload, and changes pla
   tab.click("Chapel")
   expect tab.is_disabled("My drawing")
 
-  chapel = add_piece(tab, Building.chapel.design(), :plaque)
+  chapel = tap_wall(tab, Building.chapel.design(), :plaque)
   tab.click("Gallery")
   tab.click("Blank")
   tab.reload()
@@ -46,7 +36,7 @@ test "a drawing outlasts a look at other buildings and a reload, and changes pla
   tab.click("Undo")
   expect saved_design(tab) == Building.blank.design()
 
-  blank = add_piece(tab, Building.blank.design(), :sill)
+  blank = tap_wall(tab, Building.blank.design(), :sill)
   tab.click("My drawing")
   expect saved_design(tab) == chapel
   tab.reload()
@@ -71,13 +61,13 @@ test "a second tab shows the same drawing, and the first can undo what the secon
 
 test "starting from a building in one tab changes the drawing in another, but not its year" {
   set_time_limit(10m)
-  (first, second) = (open_unpainted(), open_unpainted())
+  (first, second) = (open(:idle), open(:idle))
   for tab in [first, second] { go_to(tab, 3) }
-  expect first.texts(css("dd")) == ["80.2%", "12.2%", "7.6%"]
+  expect shown_soot(first) == ["80.2%", "12.2%", "7.6%"]
   second.click("Chapel")
   wait(100ms)
-  expect year(second) == 0 and second.texts(css("dd")) == ["0.0%", "0.0%", "0.0%"]
-  expect year(first) == 3 and first.texts(css("dd")) == ["44.8%", "12.1%", "43.1%"]
+  expect year(second) == 0 and shown_soot(second) == ["0.0%", "0.0%", "0.0%"]
+  expect year(first) == 3 and shown_soot(first) == ["44.8%", "12.1%", "43.1%"]
 }
 
 test "drawing goes on when the browser has no room, and the page says that it isn't saved" {
@@ -91,10 +81,10 @@ test "drawing goes on when the browser has no room, and the page says that it is
 test "tabs share the drawing that's set aside" {
   set_time_limit(5m)
   (first, second) = (open_with_chisel(), open_with_chisel())
-  hall = add_piece(first, Building.town_hall.design(), :plaque)
+  hall = tap_wall(first, Building.town_hall.design(), :plaque)
   wait(1s)
   second.click("Blank")
-  blank = add_piece(second, Building.blank.design(), :sill)
+  blank = tap_wall(second, Building.blank.design(), :sill)
   wait(1s)
   first.click("My drawing")
   expect saved_design(first) == hall
@@ -127,27 +117,27 @@ test "a tab that has missed what another set aside still starts from that" {
 test "with no room, a drawing is set aside until a reload, and the page says that it isn't saved" {
   set_time_limit(5m)
   tab = open_with_chisel()
-  _ = add_piece(tab, Building.town_hall.design(), :plaque)
+  _ = tap_wall(tab, Building.town_hall.design(), :plaque)
   expect not tab.screen().contains("saved")
   tab.set_storage_full(true)
   tab.click("Chapel")
   expect tab.screen().contains("saved") and saved_aside(tab) is none
 
   // This one has never been saved at all.
-  chapel = add_piece(tab, Building.chapel.design(), :plaque)
+  chapel = tap_wall(tab, Building.chapel.design(), :plaque)
   tab.click("Gallery")
 
   // Only a save shows a test what the page has, so one more stroke is made once there's room.
   tab.click("My drawing")
   tab.set_storage_full(false)
-  with_sill = add_piece(tab, chapel, :sill)
+  with_sill = tap_wall(tab, chapel, :sill)
   expect saved_design(tab) == with_sill
 }
 
 test "a drawing that was set aside with no room is saved with the next change that has some" {
   set_time_limit(5m)
   tab = open_with_chisel()
-  drawn = add_piece(tab, Building.town_hall.design(), :plaque)
+  drawn = tap_wall(tab, Building.town_hall.design(), :plaque)
   tab.set_storage_full(true)
   tab.click("Chapel")
   tab.set_storage_full(false)
@@ -181,9 +171,9 @@ test "a pinned design outlasts undo, redo and a reload, and keeping it sets the 
   set_time_limit(5m)
   tab = open_with_chisel()
   tab.click("Chapel")
-  with_plaque = add_piece(tab, Building.chapel.design(), :plaque)
+  with_plaque = tap_wall(tab, Building.chapel.design(), :plaque)
   tab.click("Compare")
-  with_sill = add_piece(tab, with_plaque, :sill)
+  with_sill = tap_wall(tab, with_plaque, :sill)
   for label in ["Undo", "Undo", "Redo", "Redo"] {
     tab.click(label)
     expect saved_pinned(tab) == with_plaque
@@ -204,9 +194,9 @@ test "keeping a pinned design that's just like the drawing sets nothing aside" {
   set_time_limit(5m)
   tab = open_with_chisel()
   tab.click("Blank")
-  blank = add_piece(tab, Building.blank.design(), :plaque)
+  blank = tap_wall(tab, Building.blank.design(), :plaque)
   tab.click("Gallery")
-  gallery = add_piece(tab, Building.gallery.design(), :sill)
+  gallery = tap_wall(tab, Building.gallery.design(), :sill)
   tab.reload()
   for label in ["Compare", "Keep pinned"] { tab.click(label) }
   expect tab.is_visible("Compare") and saved_design(tab) == gallery
@@ -306,10 +296,6 @@ fn Model.change_to(edit self, design: Design) {
   @versions.truncate(@shown + 1)
   @versions.push(design)
   @shown += 1
-}
-
-fn is_own(design: Design) -> Bool {
-  every building in Building.all { building.design() != design }
 }
 
 // A drawing of the person's own is set aside if it has left the wall, and not otherwise.

@@ -1,19 +1,19 @@
 import test_tabs { css, open_tab, role, wait }
+import ./page_helpers { open, shown_soot, tenths }
 import ./tool { Tool }
-import ./viewer { tenths }
 
 with test_tabs
 
 test "the years pass at the chosen pace, and the soot is all accounted for" {
   set_time_limit(20m)
-  tab = viewer.open()
+  tab = open(:painting)
   tab.set_frame_rate(30)
-  expect tab.texts(css("dd")) == ["100.0%", "0.0%", "0.0%"]
+  expect shown_soot(tab) == ["100.0%", "0.0%", "0.0%"]
 
   wait(6s)
   tab.click("Pause")
   expect tab.texts(role(:timer)) == ["Year 5"]
-  shares = tab.texts(css("dd")).map(text => tenths(text))
+  shares = shown_soot(tab).map(text => tenths(text))
   expect shares.sum() == 1000 and shares[0] > shares[2] > shares[1] > 0
 
   wait(3s)
@@ -25,7 +25,7 @@ test "the years pass at the chosen pace, and the soot is all accounted for" {
   tab.click("Start clean")
   wait(200ms)
   expect tab.texts(role(:timer)) == ["Year 0"]
-  expect tab.texts(css("dd")) == ["100.0%", "0.0%", "0.0%"]
+  expect shown_soot(tab) == ["100.0%", "0.0%", "0.0%"]
 }
 
 test "the wind is named by where it comes from" {

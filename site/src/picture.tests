@@ -1,14 +1,14 @@
-import test_tabs { BrowserTab, css, open_blank_tab, wait }
+import test_tabs { BrowserTab, css, wait }
+import ./canvas_helpers { color, drag, has_piece_at, is_copper, rebuild, watch }
+import ./page_helpers { open, open_with_chisel, shown_soot }
+import ./storage_helpers { saved_design }
 import ./tool { Tool }
-import ./viewer {
-  color, drag, has_piece_at, is_copper, open, open_with_chisel, rebuild, saved_design, watch,
-}
 
 with test_tabs
 
 test "zooming in enlarges the building, and the tools still work under the pointer" {
   set_time_limit(20m)
-  tab = open()
+  tab = open(:painting)
   tab.click("Pause")
   watch(tab, 0s)
   expect not is_copper(color(tab, 385, 150))
@@ -23,7 +23,7 @@ test "zooming in enlarges the building, and the tools still work under the point
 
 test "a gutter that's deepened at a joint is painted as deep as its water runs" {
   set_time_limit(20m)
-  tab = open()
+  tab = open(:painting)
   for label in ["Pause", "Blank"] { tab.click(label) }
   drag(tab, "Gutter", (302, 198), (420, 198))
   watch(tab, 0s)
@@ -36,10 +36,7 @@ test "a gutter that's deepened at a joint is painted as deep as its water runs" 
 }
 
 test "a second finger zooms, and gives up the first one's stroke" {
-  tab = open_blank_tab()
-  tab.add_touch_screen()
-  tab.resize(390, 800)
-  tab.visit("/")
+  tab = open(:missing, size: (390, 800), has_touch: true)
   expect not tab.overflows_horizontally(css("html"))
   expect tab.is_disabled("Zoom out")
 
@@ -56,26 +53,20 @@ test "a second finger zooms, and gives up the first one's stroke" {
 }
 
 // The wall is paused with its first soot on it, so anything that's washed off shows in the panel.
-fn open_on_touch_screen() -> BrowserTab {
-  tab = open_blank_tab()
-  tab.add_gpu()
-  tab.set_gpu_drawing(false)
-  tab.add_touch_screen()
-  tab.resize(1000, 520)
-  tab.visit("/")
-  wait(100ms)
+fn open_paused() -> BrowserTab {
+  tab = open(:idle, has_touch: true)
   tab.click("Pause")
   tab
 }
 
 fn is_untouched(tab: BrowserTab) -> Bool {
   wait(50ms)
-  tab.is_disabled("Undo") and tab.texts(css("dd")) == ["100.0%", "0.0%", "0.0%"]
+  tab.is_disabled("Undo") and shown_soot(tab) == ["100.0%", "0.0%", "0.0%"]
 }
 
 test "zooming with two fingers doesn't wash the wall, but a tap does" {
   set_time_limit(10m)
-  tab = open_on_touch_screen()
+  tab = open_paused()
   tab.click("Wash")
   tab.finger_down(css("canvas"), 180.0, 180.0)
   tab.finger_down(css("canvas"), 220.0, 180.0, finger: 2)
@@ -91,7 +82,7 @@ test "zooming with two fingers doesn't wash the wall, but a tap does" {
 
 test "with any tool, a touch that's given up before it's a tap or a drag changes nothing" {
   set_time_limit(10m)
-  tab = open_on_touch_screen()
+  tab = open_paused()
   for tool in Tool.all {
     tab.click(tool.label)
     for is_pinch in [true, false] {
@@ -165,8 +156,7 @@ test "a stroke that's let go over the panel is finished, and one that's interrup
 }
 
 test "a sill can be placed with the keyboard alone" {
-  tab = test_tabs.open_tab("/")
-  tab.resize(1000, 520)
+  tab = open(:missing)
   for key in ["tab", "down", "enter", "enter"] { tab.press(key) }
   expect tab.is_enabled("Undo")
 }
@@ -186,9 +176,8 @@ fn press_arrows(tab: BrowserTab, across: Int, down: Int) {
 test "with every tool, the keys draw just what the mouse does" {
   set_time_limit(10m)
   is_zoomed = each(false, true)
-  tabs = ["mouse", "keys"].map(name => test_tabs.open_tab("/", browser: name))
+  tabs = ["mouse", "keys"].map(name => open(:missing, browser: name))
   for tab in tabs {
-    tab.resize(1000, 520)
     if is_zoomed { tab.click("Zoom in") }
   }
 
@@ -258,7 +247,7 @@ test "a stroke of the keys ignores the mouse and a held Enter, and Escape or Tab
 
 test "the keys can wash the wall" {
   set_time_limit(10m)
-  tab = open_on_touch_screen()
+  tab = open_paused()
   tab.focus(css("canvas"))
   for key in ["h", "down"] { tab.press(key) }
   expect is_untouched(tab)

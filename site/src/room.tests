@@ -7,8 +7,9 @@ import ./buildings { Building }
 import ./design { Design }
 import ./dice { Dice }
 import ./helpers
+import ./page_helpers { open_with_chisel }
+import ./storage_helpers { is_own, saved_aside, saved_design, saved_pinned, tap_wall }
 import ./tool { Tool }
-import ./viewer { open_with_chisel, saved_aside, saved_design, saved_pinned, stroke }
 
 with test_tabs
 
@@ -31,26 +32,17 @@ fn all_saved(tab: BrowserTab) -> List<Design?> {
   [saved_design(tab), saved_aside(tab), saved_pinned(tab)]
 }
 
-// Taps with a tool on the page, and returns what that should make of the design that it `shows`.
-fn tap(tab: BrowserTab, shows: Design, tool: Tool) -> Design {
-  tab.click(tool.label)
-  stroke(tab, (320, 250), (320, 250))
-  var drawn = shows
-  helpers.tap(edit drawn, tool, vec2(320, 250))
-  drawn
-}
-
 test "with no room to set a drawing aside, a smaller one isn't saved over it" {
   set_time_limit(5m)
   is_room_made = each(false, true)
   tab = open_with_chisel()
-  hall = tap(tab, Building.town_hall.design(), :plaque)
+  hall = tap_wall(tab, Building.town_hall.design(), :plaque)
   fill_storage(tab)
   tab.click("Blank")
   expect says_unsaved(tab)
 
   if is_room_made { make_room(tab) }
-  blank = tap(tab, Building.blank.design(), :sill)
+  blank = tap_wall(tab, Building.blank.design(), :sill)
   expect says_unsaved(tab) != is_room_made
   tab.reload()
   expect all_saved(tab)
@@ -61,9 +53,9 @@ test "with no room, keeping the pinned design loses neither version" {
   set_time_limit(5m)
   tab = open_with_chisel()
   tab.click("Blank")
-  with_plaque = tap(tab, Building.blank.design(), :plaque)
+  with_plaque = tap_wall(tab, Building.blank.design(), :plaque)
   tab.click("Compare")
-  with_sill = tap(tab, with_plaque, :sill)
+  with_sill = tap_wall(tab, with_plaque, :sill)
   fill_storage(tab)
   tab.click("Keep pinned")
   expect says_unsaved(tab) and tab.is_visible("Compare")
@@ -77,10 +69,6 @@ data Held { design: Design, saved_as: Design? = none }
 data Hands { drawing: Held, aside: Held?, pinned: Held? }
 
 fn Hands.designs(self) -> List<Design?> { [@drawing.design, @aside?.design, @pinned?.design] }
-
-fn is_own(design: Design) -> Bool {
-  not Building.all.any(building => building.design() == design)
-}
 
 fn Hands.start_from(edit self, fresh: Held) {
   if fresh.design == @drawing.design {
@@ -112,7 +100,7 @@ fn Hands.expect_none_lost(edit self, tab: BrowserTab) {
 fn Hands.take_any_step(edit self, tab: BrowserTab, edit dice: Dice) {
   match dice.below(6) {
     0 => @drawing.design =
-      tap(tab, @drawing.design, if dice.percent(50) { :plaque } else { :remove })
+      tap_wall(tab, @drawing.design, if dice.percent(50) { :plaque } else { :remove })
     1 => {
       building = if dice.percent(50) { Building.blank } else { Building.gallery }
       tab.click(building.label)
@@ -173,7 +161,7 @@ test "whatever is done with no room, a reload would lose only what was never sav
     }
 
     make_room(tab)
-    hands.drawing.design = tap(tab, hands.drawing.design, :sill)
+    hands.drawing.design = tap_wall(tab, hands.drawing.design, :sill)
     expect all_saved(tab) == hands.designs() and not says_unsaved(tab)
   }
 }
@@ -193,6 +181,6 @@ test "another tab's change doesn't cost a drawing that there was no room to move
 
   make_room(tab)
   tab.store(:unsent, "design", json.encode(Building.chapel.design()))
-  chapel = tap(tab, Building.chapel.design(), :sill)
+  chapel = tap_wall(tab, Building.chapel.design(), :sill)
   expect saved_design(tab) == chapel and all_saved(tab).has(mine) and not says_unsaved(tab)
 }

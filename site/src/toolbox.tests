@@ -1,19 +1,17 @@
 import test_tabs { css, role, wait }
 import ./buildings { Building }
-import ./viewer {
-  color, drag, is_copper, open, open_with_chisel, point, rebuild, saved_design, watch,
-}
+import ./canvas_helpers { begin_stroke, color, drag, is_copper, point, rebuild, watch }
+import ./page_helpers { open, open_with_chisel, shown_soot }
+import ./storage_helpers { saved_design }
 
 with test_tabs
 
 test "a plaque is blue while it's dragged out, is built in copper, and can be undone and redone" {
   set_time_limit(20m)
-  tab = open()
+  tab = open(:painting)
   tab.click("Pause")
   tab.click("Plaque")
-  point(tab, 290, 230)
-  tab.pointer_down()
-  point(tab, 350, 270)
+  begin_stroke(tab, (290, 230), (350, 270))
   watch(tab, 0s)
   expect color(tab, 295, 235).b > color(tab, 295, 235).r + 40
   expect tab.is_disabled("Undo")
@@ -24,7 +22,7 @@ test "a plaque is blue while it's dragged out, is built in copper, and can be un
   expect not is_copper(color(tab, 286, 235)) and not is_copper(color(tab, 345, 275))
 
   // The plaque's 2,400 cells held about a hundredth of the soot, which is now in the street.
-  expect tab.texts(css("dd")) == ["98.8%", "0.0%", "1.2%"]
+  expect shown_soot(tab) == ["98.8%", "0.0%", "1.2%"]
 
   rebuild(tab, () => tab.press("ctrl+z"))
   watch(tab, 0s)
@@ -57,7 +55,7 @@ test "the keys undo and redo a step at a time, and a new stroke leaves nothing t
 
 test "undoing a fresh start brings back the drawing, but not its years" {
   set_time_limit(20m)
-  tab = open()
+  tab = open(:painting)
   drag(tab, "Plaque", (290, 230), (350, 270))
   wait(1.3s)
   tab.click("Pause")
@@ -82,7 +80,7 @@ test "undoing a fresh start brings back the drawing, but not its years" {
 
 test "My drawing starts on a clean wall at year 0" {
   set_time_limit(20m)
-  tab = open()
+  tab = open(:painting)
   drag(tab, "Plaque", (290, 230), (350, 270))
   tab.click("Blank")
   watch(tab, 2.5s)
@@ -97,12 +95,11 @@ test "My drawing starts on a clean wall at year 0" {
   watch(tab, 0s)
   expect is_copper(color(tab, 295, 235)) and is_copper(color(tab, 286, 204))
   expect tab.texts(role(:timer)) == ["Year 0"]
-  expect tab.texts(css("dd")) == ["0.0%", "0.0%", "0.0%"]
+  expect shown_soot(tab) == ["0.0%", "0.0%", "0.0%"]
 }
 
 test "a key picks a tool, and a stroke that changes nothing isn't a step to undo" {
-  tab = test_tabs.open_tab("/")
-  tab.resize(1000, 520)
+  tab = open(:missing)
   tab.press("x")
   expect tab.attribute("Remove", "aria-pressed") == "true"
   expect tab.has_text(css(".hint"), "chisel it off")

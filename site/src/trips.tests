@@ -1,11 +1,10 @@
 // Going to a year, on the page. A test's clock stands still while the walls age, so a trip goes a
 // year in each frame. Each step or wait of a test ends with three more frames.
 import test_tabs { BrowserTab, css, wait }
-import ./viewer { arrive, go_to, is_paused, open_unpainted, set_out, stroke, year }
+import ./canvas_helpers { stroke }
+import ./page_helpers { arrive, go_to, is_paused, open, set_out, shown_soot, year }
 
 with test_tabs
-
-fn soot(tab: BrowserTab) -> List<Text> { tab.texts(css("dd")) }
 
 // Returns the year that the trip has got to.
 fn go_partway(tab: BrowserTab, destination: Int) -> Int {
@@ -17,17 +16,20 @@ fn go_partway(tab: BrowserTab, destination: Int) -> Int {
 
 test "a trip pauses at its year, one press repeats it, and anything but a year is refused" {
   set_time_limit(20m)
-  tab = open_unpainted()
+  tab = open(:idle)
   go_to(tab, 3)
-  arrived = soot(tab)
+  arrived = shown_soot(tab)
   for typed in ["101", "-1", "2.5", "", "ten", "1e1"] {
     set_out(tab, typed)
     tab.click("Go")
-    expect year(tab) == 3 and is_paused(tab) and soot(tab) == arrived and tab.is_visible("0 to 100")
+    expect year(tab) == 3
+      and is_paused(tab)
+      and shown_soot(tab) == arrived
+      and tab.is_visible("0 to 100")
   }
 
   go_to(tab, 0)
-  expect soot(tab) == ["0.0%", "0.0%", "0.0%"]
+  expect shown_soot(tab) == ["0.0%", "0.0%", "0.0%"]
 
   go_to(tab, 3)
   tab.click("Wash")
@@ -38,12 +40,12 @@ test "a trip pauses at its year, one press repeats it, and anything but a year i
   tab.click("Go")
   expect tab.is_visible("Going to 3…") and not is_paused(tab)
   arrive(tab)
-  expect year(tab) == 3 and soot(tab) == arrived and not tab.is_visible("Going to 3…")
+  expect year(tab) == 3 and shown_soot(tab) == arrived and not tab.is_visible("Going to 3…")
 }
 
 test "a pace ends a trip where it has got to, and a clean start ends it at year 0" {
   set_time_limit(20m)
-  tab = open_unpainted()
+  tab = open(:idle)
   for (pace, years) in [("Pause", 0), ("Play", 1), ("Faster", 3)] {
     reached = go_partway(tab, 100)
     tab.click(pace)
@@ -62,7 +64,7 @@ test "a pace ends a trip where it has got to, and a clean start ends it at year 
 
 test "a new piece or wind begins a trip again, and the brush can't change where it ends" {
   set_time_limit(20m)
-  tab = open_unpainted()
+  tab = open(:idle)
   var ends = List<List<Text>>()
   for change in ["Cornice", "Wet wind", "Wash"] {
     if change != "Wet wind" { tab.click(change) }
@@ -72,9 +74,9 @@ test "a new piece or wind begins a trip again, and the brush can't change where 
     expect (year(tab) < reached) == (change != "Wash")
     expect tab.has_text(css(".hint"), "can't be washed") == (change == "Wash")
     arrive(tab)
-    ends.push(soot(tab))
+    ends.push(shown_soot(tab))
     go_to(tab, 20)
-    expect soot(tab) == ends.last()
+    expect shown_soot(tab) == ends.last()
   }
 
   expect ends[0] != ends[1] and ends[1] == ends[2]
