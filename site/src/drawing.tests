@@ -1,3 +1,5 @@
+// The drawing and those that are set aside and pinned, through presses, reloads and other tabs.
+// saving.tests has what happens when the browser is full.
 import json
 import shading { vec2 }
 import test_tabs { BrowserTab, open_tab, wait }
@@ -70,14 +72,6 @@ test "starting from a building in one tab changes the drawing in another, but no
   expect year(first) == 3 and shown_soot(first) == ["44.8%", "12.1%", "43.1%"]
 }
 
-test "drawing goes on when the browser has no room, and the page says that it isn't saved" {
-  set_time_limit(5m)
-  tab = open_with_chisel()
-  tab.set_storage_full(true)
-  drag(tab, "Remove", (320, 190), (320, 190))
-  expect tab.is_enabled("Undo") and tab.screen().contains("saved")
-}
-
 test "tabs share the drawing that's set aside" {
   set_time_limit(5m)
   (first, second) = (open_with_chisel(), open_with_chisel())
@@ -110,39 +104,6 @@ test "a tab that has missed what another set aside still starts from that" {
     tab.store(:unsent, "aside", json.encode(drawn), is_heard: is_heard)
   }
 
-  tab.click("My drawing")
-  expect saved_design(tab) == drawn
-}
-
-test "with no room, a drawing is set aside until a reload, and the page says that it isn't saved" {
-  set_time_limit(5m)
-  tab = open_with_chisel()
-  _ = tap_wall(tab, Building.town_hall.design(), :plaque)
-  expect not tab.screen().contains("saved")
-  tab.set_storage_full(true)
-  tab.click("Chapel")
-  expect tab.screen().contains("saved") and saved_aside(tab) is none
-
-  // This one has never been saved at all.
-  chapel = tap_wall(tab, Building.chapel.design(), :plaque)
-  tab.click("Gallery")
-
-  // Only a save shows a test what the page has, so one more stroke is made once there's room.
-  tab.click("My drawing")
-  tab.set_storage_full(false)
-  with_sill = tap_wall(tab, chapel, :sill)
-  expect saved_design(tab) == with_sill
-}
-
-test "a drawing that was set aside with no room is saved with the next change that has some" {
-  set_time_limit(5m)
-  tab = open_with_chisel()
-  drawn = tap_wall(tab, Building.town_hall.design(), :plaque)
-  tab.set_storage_full(true)
-  tab.click("Chapel")
-  tab.set_storage_full(false)
-  tab.click("Gallery")
-  tab.reload()
   tab.click("My drawing")
   expect saved_design(tab) == drawn
 }
@@ -202,40 +163,6 @@ test "keeping a pinned design that's just like the drawing sets nothing aside" {
   expect tab.is_visible("Compare") and saved_design(tab) == gallery
   tab.click("My drawing")
   expect saved_design(tab) == blank
-}
-
-test "with no room, comparing goes on, the page says so, and the next change tries again" {
-  tab = open_tab("/")
-  tab.set_storage_full(true)
-  tab.click("Compare")
-  expect tab.screen().contains("saved") and tab.is_visible("Keep pinned")
-  expect saved_pinned(tab) is none
-  tab.set_storage_full(false)
-  tab.click("Chapel")
-  expect saved_pinned(tab) == Building.town_hall.design()
-
-  // The end of a comparison is saved late in the same way.
-  tab.set_storage_full(true)
-  tab.click("Keep pinned")
-  tab.set_storage_full(false)
-  tab.click("Gallery")
-  expect saved_pinned(tab) is none
-
-  // Pinning is a change too.
-  tab.set_storage_full(true)
-  tab.click("Blank")
-  tab.set_storage_full(false)
-  tab.click("Compare")
-  expect saved_design(tab) == Building.blank.design() and saved_pinned(tab) == saved_design(tab)
-}
-
-test "a design that was pinned with no room can still be kept" {
-  tab = open_tab("/")
-  tab.set_storage_full(true)
-  for label in ["Chapel", "Compare", "Gallery", "Keep pinned"] { tab.click(label) }
-  tab.set_storage_full(false)
-  tab.click("Compare")
-  expect saved_design(tab) == Building.chapel.design() and saved_pinned(tab) == saved_design(tab)
 }
 
 test "a tab that has missed another's changes still pins and keeps the newest designs" {

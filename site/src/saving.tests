@@ -1,17 +1,98 @@
-// What's saved when the browser is really full, so that it refuses a save that needs more room but
-// takes one that needs less. `set_storage_full` refuses both.
-import json
+// What's saved, and what the page says, when the browser has no room.
 import shading { vec2 }
-import test_tabs { BrowserTab }
+import test_tabs { BrowserTab, open_tab }
 import ./buildings { Building }
-import ./design { Design }
+import ./canvas_helpers { drag }
 import ./dice { Dice }
 import ./helpers
 import ./page_helpers { open_with_chisel }
 import ./storage_helpers { is_own, saved_aside, saved_design, saved_pinned, tap_wall }
-import ./tool { Tool }
 
 with test_tabs
+
+fn says_unsaved(tab: BrowserTab) -> Bool { tab.screen().contains("saved") }
+
+fn all_saved(tab: BrowserTab) -> List<Design?> {
+  [saved_design(tab), saved_aside(tab), saved_pinned(tab)]
+}
+
+test "drawing goes on when the browser has no room, and the page says that it isn't saved" {
+  set_time_limit(5m)
+  tab = open_with_chisel()
+  tab.set_storage_full(true)
+  drag(tab, "Remove", (320, 190), (320, 190))
+  expect tab.is_enabled("Undo") and says_unsaved(tab)
+}
+
+test "with no room, a drawing is set aside until a reload, and the page says that it isn't saved" {
+  set_time_limit(5m)
+  tab = open_with_chisel()
+  _ = tap_wall(tab, Building.town_hall.design(), :plaque)
+  expect not says_unsaved(tab)
+  tab.set_storage_full(true)
+  tab.click("Chapel")
+  expect says_unsaved(tab) and saved_aside(tab) is none
+
+  // This one has never been saved at all.
+  chapel = tap_wall(tab, Building.chapel.design(), :plaque)
+  tab.click("Gallery")
+
+  // Only a save shows a test what the page has, so one more stroke is made once there's room.
+  tab.click("My drawing")
+  tab.set_storage_full(false)
+  with_sill = tap_wall(tab, chapel, :sill)
+  expect saved_design(tab) == with_sill
+}
+
+test "a drawing that was set aside with no room is saved with the next change that has some" {
+  set_time_limit(5m)
+  tab = open_with_chisel()
+  drawn = tap_wall(tab, Building.town_hall.design(), :plaque)
+  tab.set_storage_full(true)
+  tab.click("Chapel")
+  tab.set_storage_full(false)
+  tab.click("Gallery")
+  tab.reload()
+  tab.click("My drawing")
+  expect saved_design(tab) == drawn
+}
+
+test "with no room, comparing goes on, the page says so, and the next change tries again" {
+  tab = open_tab("/")
+  tab.set_storage_full(true)
+  tab.click("Compare")
+  expect says_unsaved(tab) and tab.is_visible("Keep pinned")
+  expect saved_pinned(tab) is none
+  tab.set_storage_full(false)
+  tab.click("Chapel")
+  expect saved_pinned(tab) == Building.town_hall.design()
+
+  // The end of a comparison is saved late in the same way.
+  tab.set_storage_full(true)
+  tab.click("Keep pinned")
+  tab.set_storage_full(false)
+  tab.click("Gallery")
+  expect saved_pinned(tab) is none
+
+  // Pinning is a change too.
+  tab.set_storage_full(true)
+  tab.click("Blank")
+  tab.set_storage_full(false)
+  tab.click("Compare")
+  expect saved_design(tab) == Building.blank.design() and saved_pinned(tab) == saved_design(tab)
+}
+
+test "a design that was pinned with no room can still be kept" {
+  tab = open_tab("/")
+  tab.set_storage_full(true)
+  for label in ["Chapel", "Compare", "Gallery", "Keep pinned"] { tab.click(label) }
+  tab.set_storage_full(false)
+  tab.click("Compare")
+  expect saved_design(tab) == Building.chapel.design() and saved_pinned(tab) == saved_design(tab)
+}
+
+// `set_storage_full` refuses every save. The tests below really fill the browser, so that it
+// refuses a save that needs more room but takes one that needs less.
 
 // Chromium's quota in characters, less the 130 or so of Stet's own keys, and 15 to spare. Each of
 // the page's keys has a prefix there.
@@ -25,12 +106,6 @@ fn fill_storage(tab: BrowserTab) {
 }
 
 fn make_room(tab: BrowserTab) { tab.store(:device, "f", none) }
-
-fn says_unsaved(tab: BrowserTab) -> Bool { tab.screen().contains("saved") }
-
-fn all_saved(tab: BrowserTab) -> List<Design?> {
-  [saved_design(tab), saved_aside(tab), saved_pinned(tab)]
-}
 
 test "with no room to set a drawing aside, a smaller one isn't saved over it" {
   set_time_limit(5m)
