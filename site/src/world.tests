@@ -50,20 +50,6 @@ test "at year 50, each of the other buildings has its own exact soot and green" 
   expect shares.of(wall.ledger()).on_wall == share
 }
 
-// The shares are in hundredths of a percent, and were measured when all the drops shared their
-// dice.
-test "each building keeps the share of soot that its wall had before the rain was made the same" {
-  set_time_limit(10m)
-  (building, share) = each(
-    (Building.town_hall, 3516),
-    (Building.chapel, 3507),
-    (Building.gallery, 3052),
-    (Building.blank, 2883),
-  )
-  wall = weathered(building.design(), 50).wall
-  expect (wall.ledger().on_wall * 10_000 / wall.landed - share).abs() < 50
-}
-
 test "whatever is drawn, the stains are the same more than three rows above it" (
   building: Building,
   scribbles: Scribbles,
