@@ -104,7 +104,8 @@ pub fn between(current: Wall, pinned: Wall) -> Differences {
 
 fn soot_at(wall: Wall, cell: Cell) -> Thickness { wall.dust.at(cell) + wall.crust.at(cell) }
 
-// Glass holds green as stone does, but none of it shows.
+// Glass holds green as stone does, but none shows on a pane. Some does on a window's bars, which
+// count as glass all the same.
 fn green_at(wall: Wall, cell: Cell) -> Thickness {
   if wall.relief.surface(cell) == :glass { 0 } else { wall.green.at(cell) }
 }
@@ -118,7 +119,7 @@ spec fn shows_more_green(wall: Wall, other: Wall, cell: Cell) -> Bool {
   shown_green(wall, cell) > shown_green(other, cell)
 }
 
-// The picture paints green on everything but glass.
+// The picture paints green on everything but a pane, and a cell of glass is taken for one.
 spec fn shown_green(wall: Wall, cell: Cell) -> Thickness {
   if wall.relief.surface(cell) != :glass { wall.green.at(cell) } else { 0 }
 }
