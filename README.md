@@ -94,9 +94,9 @@ These hold for any design, wind and order of events. The proofs start from cells
 
 - **Soot adds up exactly (rule 1),** and none is on a cell of open air. The panel's three percentages add up to 100 once any has landed, and each is within 0.1 of the truth.
 - **Soot moves only in these ways.** It settles on each built cell in turn, unless that's full. A splash takes none from below. A film lifts some from the cell that it's on, unless there's only a trace of soot or water, or it can carry no more. A film that dries up leaves all its soot on its cell, unless that's full, though this is only proved of the last film there. Otherwise a film's soot goes to the street below where it ends. Soot that flakes, or is washed, cleaned or built over, falls straight down, and none leaves the street. Rebuilding cleans just the cells that it changes.
-- **A film starts to fall at a groove or in open air, and nowhere else (rule 2).** On the wall it never jumps or climbs. It creeps along under a plain ledge or goes on down, and elsewhere it runs down unless what's below stands further out. No gutter traps it. Each step on the building costs it some water, but no more than the surface can drink, and it's only taken away when it's dry or in the street.
+- **A film starts to fall at a groove or in open air, and nowhere else (rule 2).** On the wall it never jumps or climbs. It creeps along under a plain ledge or goes on down, and no gutter traps it. Anywhere else it runs down, unless what's below stands further out. Each step on the building costs it some water, but no more than the surface can drink, and it's only taken away when it's dry or in the street.
 - **A drip falls steadily with all that it carries, and marks nothing.** It only comes back by landing in the first gutter that it comes down onto, by the top edge or from the *mouth*, the strip of cells just over that.
-- **A cell only turns greener under a film that has copper or is taking some up (rule 3).** A film starts with none, and gains some on copper and nowhere else. With more than a trace it greens each cell that it wets, up to a limit, and it never takes green off. The pavement only turns green by films that land there wet, or by Wash or a cleaning right above. All the copper that has dissolved is accounted for.
+- **A cell only turns greener under a film that has copper or is taking some up (rule 3).** A film starts with none, only gains any on copper, and always takes some along from there. With more than a trace it greens each cell that it wets, up to a limit, and it never takes green off. The pavement only turns green by films that land there wet, or by Wash or a cleaning right above. All the copper that has dissolved is accounted for.
 - **A tick is the weather, and then one cleaning if that's due (part of rule 5).** A cleaning takes off what "Cleaning" says, and leaves no cell sootier or greener **(rule 6).** "Next" is worked out as the first one still to come.
 - **All the way to a year, each wall is as if it had been played from clean (rule 7),** and a trip ends just at the start of its year.
 - **Two walls are the same age, and a tick or Wash does to each what it would do to that wall alone (rule 8).** A design that's compared with itself has the same stains and water on both **(part of rule 9).** Changing the drawing leaves the pinned wall alone, and makes the comparison unfair just if a tick has passed. Ending the comparison leaves the current wall alone.
